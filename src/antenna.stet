@@ -1,0 +1,72 @@
+// Screens the measured readings, and fills in the band between them.
+
+import ./complex { Complex }
+
+pub type Hertz = Int where 1_000 <= it <= 100_000_000_000
+
+pub data Reading { frequency: Hertz, impedance: Complex }
+
+// Writes a frequency in MHz, to the nearest kHz or more finely if it needs that.
+pub fn megahertz(frequency: Hertz) -> Text {
+  fraction = (frequency % 1_000_000).zero_pad(6)
+  "{frequency / 1_000_000}.{fraction[..3]}{fraction[3..].trim_end_chars("0")}"
+}
+
+// A passive antenna can't give back more power than it gets, so its resistance isn't negative.
+pub fn Reading.is_possible(self) -> Bool {
+  claim result == (@impedance.real >= 0.0)
+
+  @impedance.real >= 0.0
+}
+
+pub type Unusable = no_readings | repeated(Hertz)
+
+// The readings that passed screening, from the lowest frequency to the highest. They set the band.
+pub type Antenna { pub readonly readings: List<Reading> }
+  claim @readings.size > 0
+  claim every reading in @readings { reading.impedance.real >= 0.0 }
+
+pub fn Antenna.screened(measured: [Reading]) -> Antenna {
+  // What's kept depends only on the readings that have no negative resistance, and is all of them.
+  claim if succeeds {
+    identical(
+      result.readings,
+      measured.filter(reading => reading.impedance.real >= 0.0).sorted_by(kept => kept.frequency),
+    )
+  }
+
+  readings = measured.filter(reading => reading.is_possible()).sorted_by(kept => kept.frequency)
+  if readings.is_empty() { fail Unusable.no_readings }
+  for at in 1..readings.size {
+    frequency = readings[at].frequency
+    if frequency == readings[at - 1].frequency { fail Unusable.repeated(frequency) }
+  }
+
+  Antenna { readings }
+}
+
+pub fn Antenna.lowest(self) -> Hertz { @readings[0].frequency }
+
+pub fn Antenna.highest(self) -> Hertz { @readings[@readings.size - 1].frequency }
+
+// Returns every reading, with enough points between them that none is over `max_step` Hz from the
+// next. Resistance and reactance are taken to change in a straight line between two readings.
+pub fn Antenna.sweep(self, max_step: Int) -> List<Reading> {
+  require max_step >= 1
+
+  var points: List<Reading> = [@readings[0]]
+  for at in 1..@readings.size {
+    low = @readings[at - 1]
+    high = @readings[at]
+    gap = high.frequency - low.frequency
+    steps = gap.ceil_div(max_step)
+    for step in 1..=steps {
+      offset = gap.mul_div(step, steps, :down) else panic("it's no more than the gap")
+      share = F64(offset) / F64(gap)
+      impedance = low.impedance * (1.0 - share) + high.impedance * share
+      points.push(Reading { frequency: low.frequency + offset, impedance })
+    }
+  }
+
+  points
+}
