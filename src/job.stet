@@ -1,0 +1,135 @@
+// Reads a job file: her goal, her cables and her readings. README.md describes the format.
+
+import ./antenna { Antenna, Hertz, Reading, megahertz }
+import ./cable { Cable, Millimeters }
+import ./complex { Complex }
+import ./line { Swr }
+
+pub type Tolerance = Int where 0 <= it <= 1000
+
+pub data Goal {
+  radio_ohms: F64 = 50.0,
+  target: Swr = 2,
+  tolerance: Tolerance = 10,  // how many millimeters long or short each cut may be
+  loss_limit_db: F64 = 1.0,   // the most rated loss that one piece may have
+}
+
+pub data Job { goal: Goal, cables: List<Cable>, antenna: Antenna }
+
+pub data Mistake { message: Text }
+
+fn number(word: Str, what: Str, low: F64, high: F64) -> F64 {
+  if word.to_float() is some(value) and low <= value <= high { return value }
+  fail Mistake { message: "{what} must be a number from {low} to {high}, but is {word}" }
+}
+
+// Reads a number exactly, and returns it in units of its last decimal place.
+fn exact_units<D: Decimal>(word: Str, what: Str, low: D, high: D) -> Int {
+  if D.read(word) is some(value) and low <= value <= high { return value.units }
+  range = "from {low.text().without_trailing_zeros()} to {high.text().without_trailing_zeros()}"
+  places = if D.places == 0 { "whole number" } else { "number with up to {D.places} decimals" }
+  fail Mistake { message: "{what} must be a {places} {range}, but is {word}" }
+}
+
+type Megahertz = Decimal(6)
+type Meters = Decimal(3)
+type Whole = Decimal(0)
+
+fn frequency(word: Str) -> Hertz { exact_units<Megahertz>(word, "a frequency", 0.001, 100_000) }
+
+fn impedance(word: Str) -> F64 { number(word, "an impedance", 1.0, 10_000.0) }
+
+table Keyword | word: Str    | example: Str {
+  reading     | "reading"    | "reading 7.100 MHz 32.5 -41"
+  cable       | "cable"      | "cable RG-58 12.5 m 50 ohm 0.66 vf 4.6 dB/100m at 10 MHz"
+  radio       | "radio"      | "radio 50 ohm"
+  target      | "target"     | "target 2.0"
+  tolerance   | "tolerance"  | "tolerance 10 mm"
+  loss_limit  | "loss-limit" | "loss-limit 1 dB"
+}
+
+// What the file says, before its readings are screened.
+pub type JobFile {
+  goal: Goal = Goal {},
+  cables: List<Cable> = [],
+  measured: List<Reading> = [],
+  seen: Set<Keyword> = Set(),
+}
+
+fn JobFile.add_line(edit self, words: [Str]) {
+  first = words.first() else return
+  keyword = Keyword.all.first_where(each_one => each_one.word == first) else {
+    known = Keyword.all.map(each_one => each_one.word).join(", ")
+    fail Mistake { message: "{first} isn't one of {known}" }
+  }
+
+  if @seen.has(keyword) and keyword is not (:reading | :cable) {
+    fail Mistake { message: "{first} was already given" }
+  }
+
+  @seen.add(keyword)
+  match words {
+    ["reading", at, "MHz", resistance, reactance] => @measured.push(Reading {
+      frequency: frequency(at),
+      impedance: Complex {
+        real: number(resistance, "a resistance", -1e6, 1e6),
+        imaginary: number(reactance, "a reactance", -1e6, 1e6),
+      },
+    })
+    ["cable", name, length, "m", ohms, "ohm", factor, "vf", loss, "dB/100m", "at", at, "MHz"] => {
+      @add_cable(Cable {
+        name,
+        length: exact_units<Meters>(length, "a length", 0, 10_000),
+        ohms: impedance(ohms),
+        velocity_factor: number(factor, "a velocity factor", 0.1, 1.0),
+        loss_db_per_100m: number(loss, "a loss", 0.0, 10_000.0),
+        rated_at: frequency(at),
+      })
+    }
+    ["radio", ohms, "ohm"] => @goal.radio_ohms = impedance(ohms)
+    ["target", swr] => @goal.target = Swr.units(exact_units<Swr>(swr, "the target", 1, 100))
+    ["tolerance", mm, "mm"] => @goal.tolerance = exact_units<Whole>(mm, "the tolerance", 0, 1000)
+    ["loss-limit", db, "dB"] => @goal.loss_limit_db = number(db, "the loss limit", 0.0, 100.0)
+    else => fail Mistake { message: "expected a line like: {keyword.example}" }
+  }
+}
+
+fn JobFile.add_cable(edit self, take added: Cable) {
+  if @cables.any(other => other.name == added.name) {
+    fail Mistake {
+      message: "there's already a cable named {added.name}, and each needs its own name",
+    }
+  }
+
+  @cables.push(added)
+}
+
+pub fn JobFile.read(text: Str) -> JobFile {
+  var file = JobFile {}
+  for index, whole_line in text.lines() {
+    (content, _) = whole_line.cut('#')
+    file.add_line(content.words().list()) catch e {
+      fail Mistake { message: "line {index + 1}: {e.message}" }
+    }
+  }
+
+  file
+}
+
+pub fn JobFile.rejected(self) -> List<Reading> {
+  @measured.filter(reading => not reading.is_possible())
+}
+
+pub fn JobFile.screened(self) -> Job {
+  if @cables.is_empty() { fail Mistake { message: "there's no cable to cut" } }
+  screened = Antenna.screened(@measured) catch e {
+    fail Mistake {
+      message: match e {
+        :no_readings => "there's no usable reading"
+        :repeated(at) => "there are two readings at {megahertz(at)} MHz"
+      },
+    }
+  }
+
+  Job { goal: @goal, cables: @cables, antenna: screened }
+}

@@ -1,0 +1,65 @@
+const a_cable = "cable RG-58 12.5 m 50 ohm 0.66 vf 4.6 dB/100m at 10 MHz"
+const a_reading = "reading 7.1 MHz 32.5 -41"
+
+fn mistake_in(text: Str) -> Text {
+  _ = JobFile.read(text).screened() catch e { return e.message }
+  "none"
+}
+
+test "every kind of line is read" {
+  settings = "radio 75 ohm\r\ntarget 1.5  # a comment\n\ntolerance 3 mm\n\tloss-limit 0.5 dB"
+  job = JobFile.read("{settings}\n{a_cable}\n{a_reading}").screened()
+  expect job.goal == Goal { radio_ohms: 75.0, target: 1.5, tolerance: 3, loss_limit_db: 0.5 }
+  expect job.antenna.readings
+    == [Reading { frequency: 7_100_000, impedance: Complex { real: 32.5, imaginary: -41.0 } }]
+  expect job.cables == [
+    Cable {
+      name: "RG-58",
+      length: 12_500,
+      ohms: 50.0,
+      velocity_factor: 0.66,
+      loss_db_per_100m: 4.6,
+      rated_at: 10_000_000,
+    },
+  ]
+}
+
+test "the goal has defaults" {
+  expect JobFile.read("{a_cable}\n{a_reading}").screened().goal
+    == Goal { radio_ohms: 50.0, target: 2, tolerance: 10, loss_limit_db: 1.0 }
+}
+
+test "a mistake is named, with its line" {
+  expect mistake_in("\nswr 2")
+    == "line 2: swr isn't one of reading, cable, radio, target, tolerance, loss-limit"
+  expect mistake_in("tolerance 1 cm") == "line 1: expected a line like: tolerance 10 mm"
+  expect mistake_in("target 2\ntarget 3") == "line 2: target was already given"
+  expect mistake_in("{a_cable}\n{a_cable}").starts_with("line 2: there's already a cable named")
+  expect mistake_in(a_cable) == "there's no usable reading"
+  expect mistake_in(a_reading) == "there's no cable to cut"
+  expect mistake_in("{a_cable}\n{a_reading}\n{a_reading}") == "there are two readings at 7.100 MHz"
+}
+
+test "a number that's out of range is refused" {
+  expect mistake_in("target 0.9")
+    == "line 1: the target must be a number with up to 2 decimals from 1 to 100, but is 0.9"
+  expect mistake_in("tolerance -1 mm")
+    == "line 1: the tolerance must be a whole number from 0 to 1000, but is -1"
+  expect mistake_in(a_cable.replace("0.66", "66"))
+    == "line 1: a velocity factor must be a number from 0.1 to 1, but is 66"
+  expect mistake_in(a_cable.replace("4.6", "-4.6")).starts_with("line 1: a loss must")
+  expect mistake_in(a_cable.replace("50", "-50")).starts_with("line 1: an impedance must")
+  expect mistake_in(a_cable.replace("12.5", "-1")).starts_with("line 1: a length must")
+  expect mistake_in("reading 0 MHz 50 0").starts_with("line 1: a frequency must")
+  expect mistake_in("reading 7 MHz {each("nan", "inf", "1e999")} 0")
+    .starts_with("line 1: a resistance must")
+}
+
+test "each line's example is valid" (keyword: Keyword) { _ = JobFile.read(keyword.example) }
+
+test "a damaged file is read or refused, with no panic" (position: u16, new_byte: u8?) {
+  var bytes = copy Keyword.all.map(keyword => keyword.example).join("\n").bytes
+  index = Int(position) % bytes.size
+  if new_byte is some(byte) { bytes[index] = byte } else { bytes.truncate(index) }
+  _ = mistake_in(bytes.utf8_lossy())
+}
