@@ -1,0 +1,68 @@
+// A design, and whether it can be cut from what she owns.
+//
+//   antenna ====== line ======+====== her feed line to the radio
+//                             |
+//                            stub
+
+import ./cable { Cable, Millimeters }
+import ./job { Tolerance }
+
+// `cable` is a position in the job's cables. A piece with no length isn't cut at all.
+pub data Piece { cable: Size, length: Millimeters }
+
+pub const no_piece = Piece { cable: 0, length: 0 }
+
+pub type End = open | shorted
+
+pub data Design { line: Piece, stub: Piece, end: End }
+
+pub const bare_antenna = Design { line: no_piece, stub: no_piece, end: :open }
+
+// How far the piece may be from its length. What isn't cut can't be miscut.
+pub fn Piece.slack(self, tolerance: Tolerance) -> Tolerance {
+  claim result == if @length == 0 { 0 } else { tolerance }
+
+  if @length == 0 { 0 } else { tolerance }
+}
+
+// Every whole length that she might end up with.
+pub fn Piece.miscuts(self, tolerance: Tolerance) -> List<Int> {
+  claim if @length == 0 {
+    result == [0]
+  } else {
+    result.size == 2 * tolerance + 1
+      and every at, length in result { length == @length - tolerance + at }
+  }
+
+  slack = @slack(tolerance)
+  List.filled_by(2 * slack + 1, at => @length - slack + at)
+}
+
+// The most that the design takes from one cable, which is when every cut runs long.
+pub fn Design.most_taken(self, cable: Size, tolerance: Tolerance) -> Int {
+  var total = 0
+  if @line.cable == cable { total += @line.length + @line.slack(tolerance) }
+  if @stub.cable == cable { total += @stub.length + @stub.slack(tolerance) }
+  total
+}
+
+spec fn taken(piece: Piece, cable: Int, error: Int) -> Int {
+  if piece.cable == cable and piece.length > 0 { piece.length + error } else { 0 }
+}
+
+// Both pieces come from her cables, and with these errors no cable gives more than its length.
+pub spec fn has_enough(cables: [Cable], design: Design, line_error: Int, stub_error: Int) -> Bool {
+  design.line.cable < cables.size
+    and design.stub.cable < cables.size
+    and every at, owned in cables {
+      taken(design.line, at, line_error) + taken(design.stub, at, stub_error) <= owned.length
+    }
+}
+
+pub fn Design.fits(self, cables: [Cable], tolerance: Tolerance) -> Bool {
+  claim result == has_enough(cables, self, tolerance, tolerance)
+
+  [@line.cable, @stub.cable].all(cable => {
+    cable < cables.size and @most_taken(cable, tolerance) <= cables[cable].length
+  })
+}
