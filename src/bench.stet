@@ -1,0 +1,113 @@
+// Works out how a design behaves across the band, both as planned and when it's miscut.
+
+import ./antenna { Reading }
+import ./cable { Millimeters }
+import ./design { Design, End }
+import ./hyperbolic
+import ./job { Job, Tolerance }
+import ./line { Admittance, Load, Swr }
+
+// The band is checked in at least this many steps, however few readings there are.
+pub const min_steps = 60
+
+// A long stub changes quickly with frequency, and could hide a bad match between two points. So no
+// piece turns by more than this from one point to the next.
+const max_degrees_per_step = 4.0
+
+// What a piece of cable is used for.
+pub type Role = line | stub(End)
+
+pub type Bench {
+  pub readonly job: read Job,
+  pub readonly points: List<Reading>,  // where the band is checked
+}
+
+// The longest piece of a cable that's worth trying.
+pub fn longest_piece(job: Job, cable: Size) -> Millimeters {
+  job.cables[cable].longest_within(job.goal.loss_limit_db, job.antenna.highest())
+}
+
+pub fn Bench.new(job: Job) -> Bench {
+  top = job.antenna.highest()
+  var max_step = F64(top - job.antenna.lowest()) / F64(min_steps)
+  for at, cable in job.cables {
+    degrees = (cable.propagation(top).imaginary * F64(longest_piece(job, at))).to_degrees()
+    if degrees > 0.0 {
+      max_step = min(max_step, F64(top) * max_degrees_per_step / degrees)
+    }
+  }
+
+  whole_hertz = max_step.ceil().to_int() else panic("it's within the band")
+  Bench { job, points: job.antenna.sweep(max(whole_hertz, 1)) }
+}
+
+fn Role.load_at(self, point: Reading) -> Load {
+  match self {
+    :line => Load.of_impedance(point.impedance)
+    :stub(:open) => line.open_circuit
+    :stub(:shorted) => line.short_circuit
+  }
+}
+
+// What the junction sees of one cable: a row for each point, with a column for each length.
+pub fn Bench.admittances(self, role: Role, cable: Size, lengths: [Int]) -> List<List<Admittance>> {
+  coax = @job.cables[cable]
+  tanhs = hyperbolic.tanh_each(@points.flat_map(point => {
+    propagation = coax.propagation(point.frequency)
+    lengths.map(length => propagation * F64(length))
+  }))
+
+  List.filled_by(@points.size, at => {
+    load = role.load_at(@points[at])
+    tanhs[at * lengths.size..(at + 1) * lengths.size].map(
+      tanh => load.admittance_through(coax.ohms, tanh)
+    )
+  })
+}
+
+fn joined_swr(from_line: Admittance, from_stub: Admittance, radio_ohms: F64) -> Swr {
+  line.swr(from_line.siemens + from_stub.siemens, radio_ohms)
+}
+
+fn worst_pairing(lines: [Admittance], stubs: [Admittance], radio_ohms: F64) -> Swr {
+  claim every from_line in lines {
+    every from_stub in stubs { joined_swr(from_line, from_stub, radio_ohms) <= result }
+  }
+
+  var worst: Swr = 1
+  for from_line in lines {
+    for from_stub in stubs {
+      worst = max(worst, joined_swr(from_line, from_stub, radio_ohms))
+    }
+  }
+
+  worst
+}
+
+// The worst SWR at each point, over every way to miscut both pieces. Trying only the longest and
+// shortest cuts would miss a resonance that lies between them.
+pub fn Bench.worst_swrs(self, design: Design, tolerance: Tolerance) -> List<Swr> {
+  lines = @admittances(:line, design.line.cable, design.line.miscuts(tolerance))
+  stubs = @admittances(:stub(design.end), design.stub.cable, design.stub.miscuts(tolerance))
+  List.filled_by(@points.size, at => worst_pairing(lines[at], stubs[at], @job.goal.radio_ohms))
+}
+
+// The SWR at each point if both cuts are exact.
+pub fn Bench.exact_swrs(self, design: Design) -> List<Swr> { @worst_swrs(design, 0) }
+
+// The share of the power arriving at the junction that gets to the antenna, at each point.
+pub fn Bench.efficiencies(self, design: Design) -> List<F64> {
+  coax = @job.cables[design.line.cable]
+  lines = @admittances(:line, design.line.cable, [design.line.length])
+  stubs = @admittances(:stub(design.end), design.stub.cable, [design.stub.length])
+  tanhs = hyperbolic.tanh_each(
+    @points.map(point => coax.propagation(point.frequency) * F64(design.line.length))
+  )
+
+  List.filled_by(@points.size, at => {
+    into_line = lines[at][0].siemens.real
+    if into_line == 0.0 { return 0.0 }
+    Role.line.load_at(@points[at]).efficiency_through(coax.ohms, tanhs[at]) * into_line
+      / (into_line + stubs[at][0].siemens.real)
+  })
+}

@@ -1,0 +1,75 @@
+import ./design { Piece, bare_antenna, no_piece }
+import ./model { job_of }
+
+const ideal = "cable ideal 1 m 50 ohm 1 vf 0 dB/100m at 10 MHz"
+
+// At this frequency a wavelength in the ideal cable is 1 m.
+const one_meter = "reading 299.792458 MHz"
+
+fn cut(line_mm: Millimeters, stub_mm: Millimeters, end: End) -> Design {
+  Design {
+    line: Piece { cable: 0, length: line_mm },
+    stub: Piece { cable: 0, length: stub_mm },
+    end,
+  }
+}
+
+test "the textbook's two matches for 60 - j80 ohms are matches" {
+  // Pozar, Microwave Engineering, example 5.2.
+  textbook = job_of([ideal, "{one_meter} 60 -80"])
+  expect Bench.new(textbook).exact_swrs(bare_antenna) == [3.92]  // 3.911, rounded up
+  expect Bench.new(textbook).exact_swrs(each(cut(110, 95, :shorted), cut(260, 405, :shorted)))[0]
+    <= 1.03
+}
+
+test "a resonance between the longest and shortest cuts is found" {
+  matched = job_of([ideal, "{one_meter} 50 0"])
+  bench = Bench.new(matched)
+  expect bench.exact_swrs(cut(0, each(250, 750), :shorted)) == [1]
+  expect bench.worst_swrs(cut(0, 500, :shorted), 250) == [line.off_scale]
+}
+
+test "long cable makes the points closer" {
+  readings = ["reading 140 MHz 50 0", "reading 152 MHz 50 0"]
+  short = job_of([ideal, readings[0], readings[1]])
+  expect Bench.new(short).points.size == 61
+
+  // Across 12 MHz, 100 m turns by 1,441 degrees.
+  long = job_of([ideal.replace("1 m", "100 m"), readings[0], readings[1]])
+  expect Bench.new(long).points.size == 362
+}
+
+test "power is lost in the line and in the stub" {
+  lossy = job_of(["cable thin 9 m 50 ohm 1 vf 100 dB/100m at 299.792458 MHz", "{one_meter} 50 0"])
+  bench = Bench.new(lossy)
+  expect bench.efficiencies(bare_antenna) == [1.0]
+  expect bench.efficiencies(cut(3000, 0, :open))[0].is_near(0.5012, 1e-4)
+
+  // A half-wave open stub with 0.5 dB of loss has 0.0575 of the antenna's conductance.
+  expect bench.efficiencies(cut(0, 500, :open))[0].is_near(1.0 / 1.0575, 1e-4)
+}
+
+type Length = Int where 4 <= it <= 5000
+
+test "the worst SWRs agree with the plain model" (
+  resistance: u8,
+  reactance: i8,
+  line_mm: Length?,
+  stub_mm: Length,
+  end: End,
+) {
+  two_cables = job_of([
+    "tolerance 3 mm",
+    "radio 52 ohm",
+    "cable a 6 m 50 ohm 0.66 vf 4.6 dB/100m at 10 MHz",
+    "cable b 6 m 75 ohm 0.82 vf 6 dB/100m at 100 MHz",
+    "reading 50 MHz {resistance} {reactance}",
+    "reading 54 MHz 40 25",
+  ])
+
+  bench = Bench.new(two_cables)
+  from_line = if line_mm is some(length) { Piece { cable: 1, length } } else { no_piece }
+  both = Design { line: from_line, stub: Piece { cable: 0, length: stub_mm }, end }
+  expect bench.worst_swrs(both, 3).map(swr => swr.units)
+    == bench.points.map(point => model.worst_hundredths(two_cables, both, point))
+}

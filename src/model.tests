@@ -1,0 +1,53 @@
+// A slow, plain model of a matched antenna, for tests. It shares no arithmetic with the program: it
+// follows reflections by sines and cosines, and never uses a hyperbolic tangent.
+
+import math { pi }
+import ./antenna { Reading }
+import ./cable { Cable }
+import ./design { Design }
+import ./job { Job, JobFile }
+
+pub fn job_of(lines: [Str]) -> Job { JobFile.read(lines.join("\n")).screened() }
+
+fn divide(top: (F64, F64), bottom: (F64, F64)) -> (F64, F64) {
+  size = bottom.0 * bottom.0 + bottom.1 * bottom.1
+  ((top.0 * bottom.0 + top.1 * bottom.1) / size, (top.1 * bottom.0 - top.0 * bottom.1) / size)
+}
+
+// The admittance of a cable with the given reflection at its far end.
+fn admittance(coax: Cable, hertz: Int, mm: Int, reflection: (F64, F64)) -> (F64, F64) {
+  meters = F64(mm) / 1000.0
+  db = coax.loss_db_per_100m * (F64(hertz) / F64(coax.rated_at)).sqrt() * meters / 100.0
+  wavelength = 299_792_458.0 * coax.velocity_factor / F64(hertz)
+  size = reflection.0.hypot(reflection.1) * 10.0.pow(-2.0 * db / 20.0)
+  angle = reflection.1.atan2(reflection.0) - 4.0 * pi * meters / wavelength
+  (x, y) = (size * angle.cos(), size * angle.sin())
+  divide((1.0 - x, -y), (coax.ohms * (1.0 + x), coax.ohms * y))
+}
+
+// The SWR at one point, with the line and the stub off by these many millimeters.
+pub fn swr(job: Job, design: Design, point: Reading, errors: (Int, Int)) -> F64 {
+  line = job.cables[design.line.cable]
+  (r, x) = (point.impedance.real, point.impedance.imaginary)
+  antenna = divide((r - line.ohms, x), (r + line.ohms, x))
+  end = (if design.end == :open { 1.0 } else { -1.0 }, 0.0)
+  a = admittance(line, point.frequency, design.line.length + errors.0, antenna)
+  b = admittance(job.cables[design.stub.cable], point.frequency, design.stub.length + errors.1, end)
+  (g, s) = ((a.0 + b.0) * job.goal.radio_ohms, (a.1 + b.1) * job.goal.radio_ohms)
+  reflection = (1.0 - g).hypot(s) / (1.0 + g).hypot(s)
+  if reflection < 1.0 { (1.0 + reflection) / (1.0 - reflection) } else { F64.infinity() }
+}
+
+// The worst SWR at one point over all miscuts, in hundredths, rounded up and at most 1000.00.
+pub fn worst_hundredths(job: Job, design: Design, point: Reading) -> Int {
+  line_slack = if design.line.length > 0 { job.goal.tolerance } else { 0 }
+  stub_slack = if design.stub.length > 0 { job.goal.tolerance } else { 0 }
+  var worst = 1.0
+  for line_error in -line_slack..=line_slack {
+    for stub_error in -stub_slack..=stub_slack {
+      worst = max(worst, swr(job, design, point, (line_error, stub_error)))
+    }
+  }
+
+  (worst * 100.0 - 1e-7).ceil().to_int_clamped(100, 100_000)
+}
