@@ -1,0 +1,53 @@
+import ./hyperbolic
+import ./line { Load }
+
+fn admittance(load: Load, propagation: Complex, length: Int) -> Complex {
+  load.admittance_through(75.0, hyperbolic.tanh_each([propagation * F64(length)])[0]).siemens
+}
+
+test "a disc holds the admittance of every length within its reach" (
+  resistance: u8,
+  reactance: i8,
+  loss: u8,
+  shortest: u8,
+  reach: u8,
+) {
+  load = Load.of_impedance(Complex { real: F64(resistance), imaginary: F64(reactance) })
+  propagation = Complex { real: F64(loss) / 1e5, imaginary: 0.007 }
+  middle = admittance(load, propagation, Int(shortest) + reach)
+  disc = Disc.around(middle, 75.0, propagation, reach)
+  for length in Int(shortest)..=Int(shortest) + 2 * Int(reach) {
+    expect (admittance(load, propagation, length) - disc.center).magnitude()
+      <= disc.radius * (1.0 + 1e-9) + 1e-15
+  }
+}
+
+test "a range that holds a resonance could be anything" {
+  propagation = Complex { real: 0.0, imaginary: 0.01 }
+  disc = Disc.around(admittance(line.open_circuit, propagation, 150), 75.0, propagation, 10)
+  expect disc == anywhere and least_reflection(disc, disc, 50.0) == 0.0
+}
+
+test "the least reflection is that of the nearest point of the joined discs" (
+  conductance: u8,
+  susceptance: i8,
+  radius: u8,
+) {
+  half = Disc {
+    center: Complex { real: F64(conductance), imaginary: F64(susceptance) } / 2000.0,
+    radius: F64(radius) / 20_000.0,
+  }
+
+  least = least_reflection(half, half, 50.0)
+  var nearest = F64.infinity()
+  for degrees in 0..360 {
+    turn = Complex { real: 0.0, imaginary: F64(degrees).to_radians() }.exp()
+    y = (half.center + turn * half.radius) * 100.0
+    nearest = min(nearest, (one - y).magnitude() / (one + y).magnitude())
+  }
+
+  expect least <= nearest
+  if (half.center * 2.0 - one / 50.0).magnitude() > 2.0 * half.radius {
+    expect least >= nearest - 0.01
+  }
+}
