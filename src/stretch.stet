@@ -10,8 +10,8 @@ pub data Stretch { first: Size, last: Size, hertz: Int, worst: Swr }
 // band, that leaves only the worst match.
 pub fn Stretch.rank(self) -> (Int, Swr) { (-@hertz, @worst) }
 
-pub fn Stretch.is_whole(self, points: [Reading]) -> Bool {
-  @first == 0 and @last == points.size - 1
+pub fn Stretch.is_whole(self, point_count: Size) -> Bool {
+  @first == 0 and @last == point_count - 1
 }
 
 // `swrs` has an SWR for each point. Of two stretches that rank the same, the lower one is returned.

@@ -1,0 +1,68 @@
+// Judges designs, and keeps the best few in order.
+
+import ./bench { Bench }
+import ./design { Design, End, bare_antenna }
+import ./line { Swr }
+import ./stretch { Stretch }
+
+// A design and the widest stretch over which it meets the target, however it's miscut.
+pub data Match { design: Design, stretch: Stretch }
+
+// Returns none if she can't cut the design, or if it meets the target nowhere.
+pub fn judge(on: Bench, candidate: Design) -> Match? {
+  claim if succeeds and result is some(found) {
+    found.design == candidate and candidate.fits(on.job.cables, on.job.goal.tolerance)
+  }
+
+  goal = on.job.goal
+  if not candidate.fits(on.job.cables, goal.tolerance) { return none }
+  swrs = on.worst_swrs(candidate, goal.tolerance)
+  Match { design: candidate, stretch: try stretch.widest(on.points, swrs, goal.target) }
+}
+
+// Lower is better. If the matches are as good, the design that uses less cable wins.
+pub fn Match.rank(self) -> ((Int, Swr), Int) {
+  (@stretch.rank(), @design.line.length + @design.stub.length)
+}
+
+// What's left of a design without its lengths: the line's cable, the stub's cable and the end.
+fn layout(of: Design) -> (Size?, Size?, End) {
+  (
+    if of.line.length > 0 { of.line.cable } else { none },
+    if of.stub.length > 0 { of.stub.cable } else { none },
+    of.end,
+  )
+}
+
+const places = 3
+
+// The winner, and then runners-up that are worth her time: each covers the whole band, beats
+// having no stub, and is more than a better design with slightly different lengths.
+pub type Ranking { point_count: Size, pub readonly matches: List<Match> = [] }
+
+pub fn Ranking.new(point_count: Size) -> Ranking { Ranking { point_count } }
+
+// If this is false, it stays false, and it's also false for any worse match with the same layout.
+pub fn Ranking.has_room_for(self, entry: Match) -> Bool {
+  var ahead = 0
+  for placed in @matches {
+    if placed.rank() > entry.rank() { break }
+    if placed.design == bare_antenna or layout(placed.design) == layout(entry.design) {
+      return false
+    }
+
+    ahead += 1
+  }
+
+  ahead == 0 or (ahead < places and entry.stretch.is_whole(@point_count))
+}
+
+pub fn Ranking.offer(edit self, entry: Match) {
+  claim every placed in @matches { placed == entry or (old @matches).has(placed) }
+
+  entries = (@matches + [entry]).sorted_by(each_entry => each_entry.rank())
+  @matches.clear()
+  for each_entry in entries {
+    if @has_room_for(each_entry) { @matches.push(each_entry) }
+  }
+}

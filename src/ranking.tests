@@ -1,0 +1,45 @@
+import ./design { Piece, no_piece }
+import ./model { job_of }
+
+// A stub at the antenna, on a band of ten points.
+fn stub(cable: Size, length: Int, worst: Swr, last: Size = 9) -> Match {
+  Match {
+    design: Design { line: no_piece, stub: Piece { cable, length }, end: :open },
+    stretch: Stretch { first: 0, last, hertz: last * 1000, worst },
+  }
+}
+
+fn ranked(entries: [Match]) -> List<Match> {
+  var ranking = Ranking.new(10)
+  for entry in entries { ranking.offer(entry) }
+  ranking.matches
+}
+
+test "the best three are kept, by worst match and then by length" {
+  (a, b, c, d) = (stub(0, 900, 1.2), stub(1, 100, 1.3), stub(2, 200, 1.3), stub(3, 50, 1.4))
+  expect ranked(each([a, b, c, d], [d, c, b, a], [c, d, a, b])) == [a, b, c]
+}
+
+test "a layout is listed once" {
+  expect ranked([stub(0, 101, 1.3), stub(1, 500, 1.5), stub(0, 100, 1.2)])
+    == [stub(0, 100, 1.2), stub(1, 500, 1.5)]
+}
+
+test "part of the band is shown only if nothing covers more" {
+  expect ranked([stub(0, 100, 1.1, 7), stub(1, 100, 1.9, 8)]) == [stub(1, 100, 1.9, 8)]
+  expect ranked([stub(1, 100, 1.1, 8), stub(2, 100, 2)]) == [stub(2, 100, 2)]
+}
+
+test "a stub has to beat the bare antenna" {
+  bare = stub(0, 0, 1.5)
+  expect ranked([stub(1, 100, 1.5), bare, stub(2, 100, 1.4)]) == [stub(2, 100, 1.4), bare]
+}
+
+test "a design is judged with its miscuts, and only if she has the cable" {
+  shorted = Design { line: no_piece, stub: Piece { cable: 0, length: 250 }, end: :shorted }
+  reading = "reading 299.792458 MHz 50 0"
+  enough = job_of([reading, "cable ideal 0.260 m 50 ohm 1 vf 0 dB/100m at 10 MHz"])
+  expect judge(Bench.new(enough), shorted)?.stretch.worst == 1.07
+  too_short = job_of([reading, "cable ideal 0.259 m 50 ohm 1 vf 0 dB/100m at 10 MHz"])
+  expect judge(Bench.new(too_short), shorted) is none
+}
