@@ -95,6 +95,10 @@ fn JobFile.add_line(edit self, words: [Str]) {
 }
 
 fn JobFile.add_cable(edit self, take added: Cable) {
+  if added.name.chars.any(c => c.is_unsafe_to_print()) {
+    fail Mistake { message: "a cable's name can't have control characters" }
+  }
+
   if @cables.any(other => other.name == added.name) {
     fail Mistake {
       message: "there's already a cable named {added.name}, and each needs its own name",

@@ -35,6 +35,7 @@ test "a mistake is named, with its line" {
   expect mistake_in("tolerance 1 cm") == "line 1: expected a line like: tolerance 10 mm"
   expect mistake_in("target 2\ntarget 3") == "line 2: target was already given"
   expect mistake_in("{a_cable}\n{a_cable}").starts_with("line 2: there's already a cable named")
+  expect mistake_in(a_cable.replace("RG", "\u{1b}[2J")).ends_with("can't have control characters")
   expect mistake_in(a_cable) == "there's no usable reading"
   expect mistake_in(a_reading) == "there's no cable to cut"
   expect mistake_in("{a_cable}\n{a_reading}\n{a_reading}") == "there are two readings at 7.100 MHz"

@@ -4,8 +4,12 @@
 import cli
 import io
 import system
+import ./bench { Bench }
+import ./hyperbolic { BadAnswer }
 import ./job { JobFile, Mistake }
+import ./line { ImpossibleAdmittance }
 import ./report
+import ./search
 
 // Finds a coax stub that matches an antenna across a band. The file has lines such as
 //
@@ -19,10 +23,12 @@ data Options { file: cli.File? }
 
 Options is cli.Cli { file as "FILE" }
 
-table Exit    | code: u8 {
-  target_met  | 0
-  bad_input   | 2
-  output_lost | 4
+table Exit      | code: u8 {
+  target_met    | 0
+  target_missed | 1
+  bad_input     | 2
+  bad_value     | 3
+  output_lost   | 4
 }
 
 type Failure { exit: Exit, message: Text }
@@ -42,8 +48,11 @@ fn print(text: Str) {
 fn run(options: Options) -> Exit {
   job_file = read_job_file(options.file)
   for reading in job_file.rejected() { print(report.rejection(reading)) }
-  print(report.heading(job_file.screened()))
-  :target_met
+  screened = job_file.screened()
+  on = Bench.new(screened)
+  matches = search.best_matches(on)
+  print(report.advice(on, matches))
+  if report.is_target_met(on, matches) { :target_met } else { :target_missed }
 }
 
 fn complain(exit: Exit, message: Str) -> u8 {
@@ -55,6 +64,8 @@ fn main() -> u8 {
   exit = run(options) catch e {
     return match e {
       Mistake(mistake) => complain(:bad_input, mistake.message)
+      BadAnswer(bad) => complain(:bad_value, "{bad.explained()}, so there's no advice")
+      ImpossibleAdmittance(bad) => complain(:bad_value, "{bad.explained()}, so there's no advice")
       Failure(failure) => complain(failure.exit, failure.message)
     }
   }

@@ -1,5 +1,7 @@
 // These tests run the real main on a simulated machine.
 import server/scenarios { CommandResult, run_command, start_command }
+import ./complex { Complex }
+import ./hyperbolic { Libm }
 
 const vertical = """
   cable RG-213 8 m 50 ohm 0.66 vf 2.0 dB/100m at 10 MHz
@@ -58,4 +60,52 @@ test "a reader that goes away ends the tool with 141" with scenarios {
     process.close_output()
     expect process.wait_for_exit(1m) == 141
   })
+}
+
+const vertical_sample: [u8] = embed "../samples/vertical-20m.txt"
+const dipole_sample: [u8] = embed "../samples/dipole-80m.txt"
+
+test "a target that's met comes with instructions and a ranking" with scenarios {
+  with_tool(() => {
+    outcome = run_command("", input: vertical_sample)
+    expect outcome.exit_code == 0
+    expect outcome.stdout.contains("TARGET MET. The SWR is at most 1.53, even if the cuts are off.")
+    expect outcome.stdout.contains("Rank  Worst SWR")
+  })
+}
+
+test "a target that's missed exits with 1, and shows the widest stretch" with scenarios {
+  with_tool(() => {
+    outcome = run_command("", input: dipole_sample)
+    expect outcome.exit_code == 1 and outcome.stdout.contains("TARGET NOT MET")
+    expect outcome.stdout.contains("The widest stretch that can be matched is 3.767 to 4.000 MHz")
+    expect outcome.stdout.contains("Run 11.827 m of RG-8X from the antenna to a tee.")
+    expect outcome.stdout.contains("Cut a stub, 5.195 m of RG-11,")
+    expect outcome.stdout.contains("far end SHORTED")
+  })
+}
+
+// Answers truly, except that one call gets a negative resistance.
+shared type FaultyLibm { calls_left: Int }
+
+FaultyLibm is Libm {
+  fn ctanh(edit self, arguments: [Complex]) -> List<Complex> {
+    @calls_left -= 1
+    arguments.map(z => {
+      scale = (2.0 * z.real).cosh() + (2.0 * z.imaginary).cos()
+      real = if @calls_left == 0 { -0.5 } else { (2.0 * z.real).sinh() / scale }
+      Complex { real, imaginary: (2.0 * z.imaginary).sin() / scale }
+    })
+  }
+}
+
+test "a negative resistance from C, early or late, gives a reason and no advice" with scenarios {
+  var faulty = FaultyLibm { calls_left: each(1, 5, 40) }
+  with Libm = edit faulty {
+    with_tool(() => {
+      outcome = run_command("vertical")
+      expect outcome.exit_code == 3 and outcome.stdout == ""
+      expect outcome.stderr.contains("would give a cable a negative resistance")
+    })
+  }
 }

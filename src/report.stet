@@ -1,7 +1,14 @@
 // Words the results for the person with the wire cutters.
 
-import ./antenna { Reading, megahertz }
+import unicode
+import ./antenna { Hertz, Reading, megahertz }
+import ./bench { Bench }
+import ./cable { meters }
+import ./design { Design, Piece, bare_antenna }
 import ./job { Job }
+import ./line { Swr }
+import ./ranking { Match }
+import ./stretch { Stretch }
 
 pub fn rejection(reading: Reading) -> Text {
   "Rejected the reading at {megahertz(reading.frequency)} MHz: its resistance is negative "
@@ -9,13 +16,148 @@ pub fn rejection(reading: Reading) -> Text {
     + "Calibrate the analyzer and measure it again.\n\n"
 }
 
-fn span(low: Int, high: Int) -> Text {
+fn span(low: Hertz, high: Hertz) -> Text {
   if low == high { "{megahertz(low)} MHz" } else { "{megahertz(low)} to {megahertz(high)} MHz" }
 }
 
-pub fn heading(job: Job) -> Text {
-  readings = job.antenna.readings.size.with_noun("reading", "readings")
-  "Band:   {span(job.antenna.lowest(), job.antenna.highest())}, from {readings}\n"
-    + "Target: SWR {job.goal.target} on {job.goal.radio_ohms} ohm, "
-    + "with each cut off by up to {job.goal.tolerance} mm\n"
+fn heading(asked: Job) -> Text {
+  goal = asked.goal
+  readings = asked.antenna.readings.size.with_noun("reading", "readings")
+  var text = "Band:   {span(asked.antenna.lowest(), asked.antenna.highest())}, from {readings}\n"
+  text += "Target: SWR {goal.target} on {goal.radio_ohms} ohm, "
+  text += "with each cut off by up to {goal.tolerance} mm\n"
+  for at, coax in asked.cables {
+    longest = bench.longest_piece(asked, at)
+    if longest < coax.length {
+      text += "Limit:  no piece of {coax.name} over {meters(longest)}, "
+      text += "which loses {goal.loss_limit_db} dB (loss-limit)\n"
+    }
+  }
+
+  text
+}
+
+fn ratio(swr: Swr) -> Text {
+  if swr >= line.off_scale { "1000+" } else { swr.text() }
+}
+
+fn worst(swrs: [Swr]) -> Swr { swrs.max() else panic("a band has a point") }
+
+// The ends are rounded inward, so that no unmatched frequency is included.
+fn stretch_span(on: Bench, matched: Stretch) -> Text {
+  low = on.points[matched.first].frequency
+  high = on.points[matched.last].frequency
+  unit = if high - low >= 10_000 { 1000 } else { 1 }
+  span(low.round_up(unit), high / unit * unit)
+}
+
+pub fn is_target_met(on: Bench, matches: [Match]) -> Bool {
+  matches.first() is some(winner) and winner.stretch.is_whole(on.points.size)
+}
+
+fn verdict(on: Bench, matches: [Match]) -> Text {
+  before = worst(on.exact_swrs(bare_antenna))
+  not_met = "TARGET NOT MET. No design from these cables covers the whole band.\n"
+  winner = matches.first()
+    else return "{not_met}No part of it can be matched, so there's nothing to cut.\n"
+
+  after = winner.stretch.worst
+  if not is_target_met(on, matches) {
+    return "{not_met}The widest stretch that can be matched is {stretch_span(on, winner.stretch)},\n"
+      + "where the SWR is at most {after}.\n"
+  }
+
+  if winner.design == bare_antenna { return "TARGET MET. The SWR is at most {after}.\n" }
+  optional = if before <= on.job.goal.target { ", which meets the target too" } else { "" }
+  "TARGET MET. The SWR is at most {after}, even if the cuts are off.\n"
+    + "With no stub it reaches {ratio(before)}{optional}.\n"
+}
+
+fn piece_text(asked: Job, piece: Piece) -> Text {
+  if piece.length == 0 {
+    "none"
+  } else {
+    "{meters(piece.length)} of {asked.cables[piece.cable].name}"
+  }
+}
+
+// The most that the line and the stub lose anywhere in the stretch.
+fn loss(on: Bench, found: Match) -> Text {
+  efficiency = on.efficiencies(found.design)[found.stretch.first..found.stretch.last + 1].min()
+    else panic("a stretch has a point")
+  if efficiency == 0.0 { "all" } else { "{(10.0 * efficiency.log10()).abs().to_fixed(2)} dB" }
+}
+
+fn instructions(on: Bench, winner: Match) -> Text {
+  chosen = winner.design
+  if chosen == bare_antenna {
+    return "  Cut nothing. No stub does better than the bare antenna.\n"
+  }
+
+  var text = if chosen.line.length == 0 {
+    "  1. Put a tee right at the antenna.\n"
+  } else {
+    "  1. Run {piece_text(on.job, chosen.line)} from the antenna to a tee.\n"
+  }
+
+  text += "  2. Cut a stub, {piece_text(on.job, chosen.stub)}, and attach it to the tee.\n"
+  text += match chosen.end {
+    :open => "  3. Leave the stub's far end OPEN, and insulate it.\n"
+    :shorted => "  3. Make the stub's far end SHORTED, center to shield.\n"
+  }
+
+  text += "  4. Run your {on.job.goal.radio_ohms} ohm feed line from the tee to the radio.\n\n"
+  for at, coax in on.job.cables {
+    taken = chosen.most_taken(at, on.job.goal.tolerance)
+    if taken > 0 {
+      text += "  It takes at most {meters(taken)} of your {meters(coax.length)} of {coax.name}.\n"
+    }
+  }
+
+  text + "  Power lost in the match: up to {loss(on, winner)}.\n"
+}
+
+fn ranking_table(on: Bench, matches: [Match]) -> Text {
+  var rows: List<List<Text>> = [["Rank", "Worst SWR", "Antenna to tee", "Stub", "End", "Loss"]]
+  for at, found in matches {
+    rows.push([
+      "{at + 1}",
+      ratio(found.stretch.worst),
+      piece_text(on.job, found.design.line),
+      piece_text(on.job, found.design.stub),
+      if found.design == bare_antenna { "" } else { found.design.end.name },
+      loss(on, found),
+    ])
+  }
+
+  unicode.format_table(rows, [:right, :right])
+}
+
+// The SWR at each frequency that she measured.
+fn readings_table(on: Bench, chosen: Design) -> Text {
+  var columns: List<(Text, List<Swr>)> = [("Before", on.exact_swrs(bare_antenna))]
+  if chosen != bare_antenna {
+    columns.push(("After", on.exact_swrs(chosen)))
+    columns.push(("If miscut", on.worst_swrs(chosen, on.job.goal.tolerance)))
+  }
+
+  measured = Set.of(on.job.antenna.readings.map(reading => reading.frequency))
+  var rows: List<List<Text>> = [["MHz"] + columns.map(column => column.0)]
+  for at, point in on.points {
+    if measured.has(point.frequency) {
+      rows.push([megahertz(point.frequency)] + columns.map(column => ratio(column.1[at])))
+    }
+  }
+
+  unicode.format_table(rows, [:left, :right, :right, :right])
+}
+
+// `matches` has the winner first.
+pub fn advice(on: Bench, matches: [Match]) -> Text {
+  var sections: List<Text> = [heading(on.job), verdict(on, matches)]
+  if matches.first() is some(winner) { sections.push(instructions(on, winner)) }
+  if matches.size > 1 { sections.push(ranking_table(on, matches)) }
+  chosen = matches.first()?.design else bare_antenna
+  sections.push(readings_table(on, chosen))
+  sections.join("\n")
 }
