@@ -4,6 +4,7 @@ import unicode
 import ./antenna { Hertz, Reading, megahertz }
 import ./bench { Bench }
 import ./cable { meters }
+import ./chart
 import ./design { Design, Piece, bare_antenna }
 import ./job { Job }
 import ./line { Swr }
@@ -158,6 +159,14 @@ pub fn advice(on: Bench, matches: [Match]) -> Text {
   if matches.first() is some(winner) { sections.push(instructions(on, winner)) }
   if matches.size > 1 { sections.push(ranking_table(on, matches)) }
   chosen = matches.first()?.design else bare_antenna
+  before = on.exact_swrs(bare_antenna)
+  after: List<Swr> = if chosen == bare_antenna {
+    []
+  } else {
+    on.worst_swrs(chosen, on.job.goal.tolerance)
+  }
+
+  sections.push(chart.draw(on.points, before, after, on.job.goal.target))
   sections.push(readings_table(on, chosen))
   sections.join("\n")
 }
