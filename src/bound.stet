@@ -10,24 +10,41 @@ const anywhere = Disc { center: Complex { real: 0.0 }, radius: F64.infinity() }
 
 // Returns a disc that holds the admittance of every length within `reach` millimeters of a piece
 // whose admittance is `middle`.
-//
-// Adding d millimeters turns the relative admittance y into (y + t) / (1 + y t), where t is
-// tanh(propagation d), so |t| is at most tan(|propagation| reach). That map takes discs to discs,
-// unless they hold its pole.
 pub fn Disc.around(middle: Complex, cable_ohms: F64, propagation: Complex, reach: Int) -> Disc {
-  angle = propagation.magnitude() * F64(reach)
+  relative = middle * cable_ohms
+  near = nearby(relative, propagation.magnitude() * F64(reach))
+  far = at_any_phase(relative, propagation.real * F64(reach))
+  smaller = if near.radius <= far.radius { near } else { far }
+  Disc { center: smaller.center / cable_ohms, radius: smaller.radius / cable_ohms }
+}
+
+// Adding d millimeters turns the relative admittance y into (y + t) / (1 + y t), where t is
+// tanh(propagation d), so |t| is at most tan(angle). That map takes discs to discs, unless they
+// hold its pole.
+fn nearby(y: Complex, angle: F64) -> Disc {
   if angle >= pi / 2.0 { return anywhere }
 
   t = angle.tan()
-  y = middle * cable_ohms
   clearance = 1.0 - y.magnitude_squared() * t * t
   if clearance < 0.01 { return anywhere }  // Nearer the pole, rounding would spoil the disc.
 
-  scale = 1.0 / (clearance * cable_ohms)
   Disc {
-    center: (y - y.conjugate() * (t * t)) * scale,
-    radius: t * (one - y * y).magnitude() * scale,
+    center: (y - y.conjugate() * (t * t)) / clearance,
+    radius: t * (one - y * y).magnitude() / clearance,
   }
+}
+
+// Along a cable the admittance goes round a circle of constant SWR, which only loss shrinks. This
+// lets the search rule out a stub for every length of line at once.
+fn at_any_phase(y: Complex, nepers: F64) -> Disc {
+  // Undoing more loss than this would magnify the rounding in `y`.
+  if nepers > 1.0 { return anywhere }
+
+  reflection = (one - y).magnitude() / (one + y).magnitude() * (2.0 * nepers).exp()
+  clearance = 1.0 - reflection * reflection
+  if clearance < 0.01 { return anywhere }
+
+  Disc { center: one * (2.0 - clearance) / clearance, radius: 2.0 * reflection / clearance }
 }
 
 // The least reflection at the radio from an admittance in one disc joined to one in the other.

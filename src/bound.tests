@@ -51,3 +51,9 @@ test "the least reflection is that of the nearest point of the joined discs" (
     expect least >= nearest - 0.01
   }
 }
+
+test "a line of any length stays within its circle of constant SWR" {
+  disc = Disc.around(one / 25.0, 50.0, Complex { real: 0.0, imaginary: 0.01 }, 100_000)
+  expect (disc.center.real - disc.radius).is_near(1.0 / 100.0, 1e-12)
+  expect (disc.center.real + disc.radius).is_near(1.0 / 25.0, 1e-12)
+}
