@@ -76,8 +76,17 @@ fn is_before(a: Region, b: Region) -> Bool { a.promise.rank() < b.promise.rank()
 
 type Search {
   on: read Bench,
+  max_rows: Size,
   regions: Heap<Region> = Heap(),
   discs: Map<Span, List<List<Disc>>> = Map(),  // Many regions share each span.
+}
+
+// Makes sure that `discs` has these spans. If it's full, it forgets the others.
+fn Search.recall(edit self, spans: [Span]) {
+  if @discs.size * @on.points.size > @max_rows { @discs.clear() }
+  for span in spans {
+    if not @discs.has(span) { @discs[span] = discs_of(@on, span) }
+  }
 }
 
 // Queues a region, unless none of its designs can be cut or can make the ranking.
@@ -86,10 +95,7 @@ fn Search.consider(edit self, from_line: Span, from_stub: Span, end: End, best: 
   shortest = Design { line: from_line.first_piece(), stub: from_stub.first_piece(), end }
   if not shortest.fits(@on.job.cables, goal.tolerance) { return }
 
-  for span in [from_line, from_stub] {
-    if not @discs.has(span) { @discs[span] = discs_of(@on, span) }
-  }
-
+  @recall([from_line, from_stub])
   line_discs = @discs[from_line]
   stub_discs = @discs[from_stub]
   least_swrs = List.filled_by(@on.points.size, at => {
@@ -120,6 +126,7 @@ fn Search.spread(self, span: Span, over: Stretch) -> F64 {
 
 // Halves whichever span leaves the promise more in doubt.
 fn Search.split(edit self, region: Region, best: Ranking) {
+  @recall([region.line, region.stub])
   over = region.promise.stretch
   end = region.promise.design.end
   splits_line = region.stub.is_single()
@@ -132,12 +139,13 @@ fn Search.split(edit self, region: Region, best: Ranking) {
 }
 
 // Returns the winner and its runners-up, or nothing if no design meets the target anywhere.
-pub fn best_matches(on: Bench) -> List<Match> {
+// `max_rows` trades memory for time, at about 100 bytes a row, and doesn't change the answer.
+pub fn best_matches(on: Bench, max_rows: Size = 10_000_000) -> List<Match> {
   claim if succeeds {
     every found in result { found.design.fits(on.job.cables, on.job.goal.tolerance) }
   }
 
-  var best = Ranking.new(on.points.size), search = Search { on }
+  var best = Ranking.new(on.points.size), search = Search { on, max_rows }
   if ranking.judge(on, bare_antenna) is some(bare) { best.offer(bare) }
   for from_line in [no_line] + whole_spans(on, :line) {
     for end in End.all {

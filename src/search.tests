@@ -109,3 +109,14 @@ test "a reel of lossy cable isn't used as a dummy load" {
   expect winner.design.line.length <= 3333 and winner.design.stub.length <= 3333
   expect not winner.stretch.is_whole(61)
 }
+
+test "forgetting discs doesn't change the answer" {
+  small = job_of([
+    "cable RG-213 8 m 50 ohm 0.66 vf 2.0 dB/100m at 10 MHz",
+    "reading 14 MHz 19 -12",
+    "reading 14.35 MHz 21 4",
+  ])
+
+  on = Bench.new(small)
+  expect best_matches(on, max_rows: 500) == best_matches(on)
+}
