@@ -82,11 +82,22 @@ fn piece_text(asked: Job, piece: Piece) -> Text {
   }
 }
 
-// The most that the line and the stub lose anywhere in the stretch.
-fn loss(on: Bench, found: Match) -> Text {
-  efficiency = on.efficiencies(found.design)[found.stretch.first..found.stretch.last + 1].min()
+// The least share of her power that reaches the antenna, anywhere in the stretch.
+fn least_efficiency(on: Bench, found: Match) -> F64 {
+  on.efficiencies(found.design)[found.stretch.first..found.stretch.last + 1].min()
     else panic("a stretch has a point")
-  if efficiency == 0.0 { "all" } else { "{(10.0 * efficiency.log10()).abs().to_fixed(2)} dB" }
+}
+
+fn loss(efficiency: F64) -> Text {
+  if efficiency == 0.0 { "100%" } else { "{(10.0 * efficiency.log10()).abs().to_fixed(2)} dB" }
+}
+
+// A badly mismatched cable loses far more than its rating, and an SWR meter can't show that.
+fn loss_lines(efficiency: F64) -> Text {
+  text = "  Power lost in the match: up to {loss(efficiency)}.\n"
+  if efficiency >= 0.5 { return text }
+  "{text}  WARNING: as little as {(efficiency * 100.0).to_fixed(1)}% of your power reaches the antenna.\n"
+    + "  The rest heats the coax, which flatters the SWR.\n"
 }
 
 fn instructions(on: Bench, winner: Match) -> Text {
@@ -115,7 +126,7 @@ fn instructions(on: Bench, winner: Match) -> Text {
     }
   }
 
-  text + "  Power lost in the match: up to {loss(on, winner)}.\n"
+  text + loss_lines(least_efficiency(on, winner))
 }
 
 fn ranking_table(on: Bench, matches: [Match]) -> Text {
@@ -127,7 +138,7 @@ fn ranking_table(on: Bench, matches: [Match]) -> Text {
       piece_text(on.job, found.design.line),
       piece_text(on.job, found.design.stub),
       if found.design == bare_antenna { "" } else { found.design.end.name },
-      loss(on, found),
+      loss(least_efficiency(on, found)),
     ])
   }
 

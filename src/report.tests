@@ -42,3 +42,8 @@ test "a loss limit that rules out some lengths is shown" {
   expect advice_for([coax, "loss-limit 0.1 dB", "reading 40 MHz 20 0"])
     .contains("Limit:  no piece of RG-213 over 2.500 m, which loses 0.1 dB (loss-limit)\n")
 }
+
+test "she's warned when a good SWR comes from heating the coax" {
+  expect advice_for([coax.replace("8 m", "30 m"), "reading 7 MHz 2 -900"]).contains("WARNING")
+  expect not advice_for([coax, "reading 14 MHz 20 -10"]).contains("WARNING")
+}
