@@ -13,11 +13,7 @@ pub fn megahertz(frequency: Hertz) -> Text {
 }
 
 // A passive antenna can't give back more power than it gets, so its resistance isn't negative.
-pub fn Reading.is_possible(self) -> Bool {
-  claim result == (@impedance.real >= 0.0)
-
-  @impedance.real >= 0.0
-}
+pub fn Reading.is_possible(self) -> Bool { @impedance.real >= 0.0 }
 
 pub type Unusable = no_readings | repeated(Hertz)
 

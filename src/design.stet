@@ -20,8 +20,6 @@ pub const bare_antenna = Design { line: no_piece, stub: no_piece, end: :open }
 
 // How far the piece may be from its length. What isn't cut can't be miscut.
 pub fn Piece.slack(self, tolerance: Tolerance) -> Tolerance {
-  claim result == if @length == 0 { 0 } else { tolerance }
-
   if @length == 0 { 0 } else { tolerance }
 }
 
@@ -46,21 +44,21 @@ pub fn Design.most_taken(self, cable: Size, tolerance: Tolerance) -> Int {
   total
 }
 
-spec fn taken(piece: Piece, cable: Int, error: Int) -> Int {
-  if piece.cable == cable and piece.length > 0 { piece.length + error } else { 0 }
+spec fn taken(piece: Piece, cable: Int, excess: Int) -> Int {
+  if piece.cable == cable and piece.length > 0 { piece.length + excess } else { 0 }
 }
 
-// Both pieces come from her cables, and with these errors no cable gives more than its length.
-pub spec fn has_enough(cables: [Cable], design: Design, line_error: Int, stub_error: Int) -> Bool {
+// Both pieces come from her cables, and if each is cut too long by `excess`, no cable runs out.
+pub spec fn has_enough(cables: [Cable], design: Design, excess: Int) -> Bool {
   design.line.cable < cables.size
     and design.stub.cable < cables.size
     and every at, owned in cables {
-      taken(design.line, at, line_error) + taken(design.stub, at, stub_error) <= owned.length
+      taken(design.line, at, excess) + taken(design.stub, at, excess) <= owned.length
     }
 }
 
 pub fn Design.fits(self, cables: [Cable], tolerance: Tolerance) -> Bool {
-  claim result == has_enough(cables, self, tolerance, tolerance)
+  claim result == has_enough(cables, self, tolerance)
 
   [@line.cable, @stub.cable].all(cable => {
     cable < cables.size and @most_taken(cable, tolerance) <= cables[cable].length

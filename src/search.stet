@@ -141,8 +141,11 @@ fn Search.split(edit self, region: Region, best: Ranking) {
 // Returns the winner and its runners-up, or nothing if no design meets the target anywhere.
 // `max_rows` trades memory for time, at about 100 bytes a row, and doesn't change the answer.
 pub fn best_matches(on: Bench, max_rows: Size = 10_000_000) -> List<Match> {
+  // She has the cable for every design that's returned, even if both cuts run long.
   claim if succeeds {
-    every found in result { found.design.fits(on.job.cables, on.job.goal.tolerance) }
+    every found in result {
+      design.has_enough(on.job.cables, found.design, on.job.goal.tolerance)
+    }
   }
 
   var best = Ranking.new(on.points.size), search = Search { on, max_rows }

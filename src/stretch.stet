@@ -14,6 +14,18 @@ pub fn Stretch.is_whole(self, point_count: Size) -> Bool {
   @first == 0 and @last == point_count - 1
 }
 
+spec fn is_rising(points: [Reading]) -> Bool {
+  every low in 0..points.size {
+    every high in low..points.size { points[low].frequency <= points[high].frequency }
+  }
+}
+
+spec fn all_meet(swrs: [Swr], low: Int, high: Int, target: Swr) -> Bool {
+  every at, swr in swrs {
+    if low <= at <= high { swr <= target }
+  }
+}
+
 // `swrs` has an SWR for each point. Of two stretches that rank the same, the lower one is returned.
 pub fn widest(points: [Reading], swrs: [Swr], target: Swr) -> Stretch? {
   require swrs.size == points.size
@@ -26,15 +38,52 @@ pub fn widest(points: [Reading], swrs: [Swr], target: Swr) -> Stretch? {
       and every at in found.first..found.last + 1 { swrs[at] <= found.worst }
   }
 
+  // No wider run of points meets the target.
+  claim if result is some(found) {
+    found.hertz == points[found.last].frequency - points[found.first].frequency
+  }
+
+  claim if is_rising(points) and result is some(found) {
+    every low in 0..swrs.size {
+      every high in low..swrs.size {
+        if all_meet(swrs, low, high, target) {
+          points[high].frequency - points[low].frequency <= found.hertz
+        }
+      }
+    }
+  }
+
   var best: Stretch? = none, first = 0, worst: Swr = 0
   for last, swr in swrs {
+    invariant 0 <= first <= last and (first == 0 or swrs[first - 1] > target)
+    invariant if first < last {
+      worst <= target and every at in first..last { swrs[at] <= worst }
+    }
+
+    invariant (best is none) == every at in 0..last { swrs[at] > target }
+    invariant if best is some(found) {
+      found.first <= found.last < last
+        and found.worst <= target
+        and found.hertz == points[found.last].frequency - points[found.first].frequency
+        and every at in found.first..found.last + 1 { swrs[at] <= found.worst }
+    }
+
+    invariant if is_rising(points) {
+      every high in 0..last {
+        every low in 0..high + 1 {
+          if all_meet(swrs, low, high, target) {
+            best is some(found) and points[high].frequency - points[low].frequency <= found.hertz
+          }
+        }
+      }
+    }
+
     if swr > target {
       first = last + 1
-      worst = 0
       continue
     }
 
-    worst = max(worst, swr)
+    worst = if last == first { swr } else { max(worst, swr) }
     run = Stretch { first, last, hertz: points[last].frequency - points[first].frequency, worst }
     if best is some(leader) and leader.rank() <= run.rank() { continue }
     best = run
