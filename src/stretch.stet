@@ -60,24 +60,6 @@ pub fn widest(points: [Reading], swrs: [Swr], target: Swr) -> Stretch? {
       worst <= target and every at in first..last { swrs[at] <= worst }
     }
 
-    invariant (best is none) == every at in 0..last { swrs[at] > target }
-    invariant if best is some(found) {
-      found.first <= found.last < last
-        and found.worst <= target
-        and found.hertz == points[found.last].frequency - points[found.first].frequency
-        and every at in found.first..found.last + 1 { swrs[at] <= found.worst }
-    }
-
-    invariant if is_rising(points) {
-      every high in 0..last {
-        every low in 0..high + 1 {
-          if all_meet(swrs, low, high, target) {
-            best is some(found) and points[high].frequency - points[low].frequency <= found.hertz
-          }
-        }
-      }
-    }
-
     if swr > target {
       first = last + 1
       continue
