@@ -1,0 +1,75 @@
+#!/usr/bin/env python3
+"""Follows the built program's printed advice, as she would, and checks what it promised.
+
+The SWR is worked out afresh from the text, at frequencies and miscuts that lie between the ones
+that the program tries. The last jobs are large: a 1,601-point sweep, and long cables on 70 cm.
+"""
+import cmath
+import math
+import os
+import re
+import subprocess
+
+# Each has a length in m, an impedance, a velocity factor and dB per 100 m at 10 MHz.
+CABLES = {"RG-213": (30, 50, 0.66, 2.0), "LMR-400": (30, 50, 0.85, 1.3),
+          "RG-6": (30, 75, 0.83, 2.0), "RG-62": (30, 93, 0.84, 2.8)}
+
+
+def tuned_antenna(low, high, count, ohms, q):
+    center = math.sqrt(low * high)
+    frequencies = [round(low + (high - low) * at / (count - 1), 6) for at in range(count)]
+    return [(f, complex(ohms, ohms * q * (f / center - center / f))) for f in frequencies]
+
+
+def impedance_at(readings, mhz):
+    for (low, z_low), (high, z_high) in zip(readings, readings[1:]):
+        if mhz <= high + 1e-9:
+            return z_low + (z_high - z_low) * (mhz - low) / (high - low)
+
+
+def admittance(cable, meters, mhz, reflection):
+    _, ohms, velocity_factor, db = cable
+    radians = 2 * math.pi * mhz * meters / (299.792458 * velocity_factor)
+    echo = reflection * 10 ** (-db * math.sqrt(mhz / 10) * meters / 1000) * cmath.exp(-2j * radians)
+    return (1 - echo) / (1 + echo) / ohms
+
+
+def check(readings, cables, tolerance_mm, target, expected_code):
+    job = [f"target {target}", f"tolerance {tolerance_mm} mm"]
+    job += [f"cable {name} {m} m {ohms} ohm {vf} vf {db} dB/100m at 10 MHz"
+            for name, (m, ohms, vf, db) in cables.items()]
+    job += [f"reading {mhz} MHz {z.real} {z.imag}" for mhz, z in readings]
+    run = subprocess.run([os.environ["PROGRAM"]], input="\n".join(job), text=True, capture_output=True)
+    text = run.stdout
+    assert run.returncode == expected_code, text + run.stderr
+
+    line_m, line_name = re.search(r"Run (\S+) m of (\S+) from the antenna", text).groups()
+    stub_m, stub_name = re.search(r"Cut a stub, (\S+) m of (\S+),", text).groups()
+    promised = float(re.search(r"SWR is at most (\d+\.\d\d)", text)[1])
+    span = r"Band: +(\S+) to (\S+) MHz" if expected_code == 0 else r"matched is (\S+) to (\S+) MHz"
+    low, high = map(float, re.search(span, text).groups())
+
+    for name, cable in cables.items():
+        pieces = [m for m, of in [(line_m, line_name), (stub_m, stub_name)] if of == name]
+        assert sum(round(float(m) * 1000) + tolerance_mm for m in pieces) <= cable[0] * 1000, text
+
+    line, stub = cables[line_name], cables[stub_name]
+    errors = [tolerance_mm / 1000 * step / 7 for step in range(-7, 8)]
+    worst = 1
+    for step in range(212):
+        mhz = low + (high - low) * step / 211
+        z = impedance_at(readings, mhz)
+        lines = [admittance(line, float(line_m) + e, mhz, (z - line[1]) / (z + line[1])) for e in errors]
+        stubs = [admittance(stub, float(stub_m) + e, mhz, 1 if "OPEN" in text else -1) for e in errors]
+        reflection = max(abs((1 - 50 * (a + b)) / (1 + 50 * (a + b))) for a in lines for b in stubs)
+        worst = max(worst, (1 + reflection) / (1 - reflection))
+
+    # The promise is rounded up to a hundredth, and a stretch's ends are rounded inward.
+    assert promised - 0.02 <= worst <= promised <= target, f"the worst SWR is {worst}\n{text}"
+
+
+check(tuned_antenna(14, 14.35, 4, 20, 8), {"RG-213": (2.5, 50, 0.66, 2.0)}, 20, 2, 0)
+check(tuned_antenna(1.8, 2, 5, 12, 20), CABLES, 50, 2, 1)
+check(tuned_antenna(144, 148, 5, 20, 8), CABLES, 5, 1.5, 0)
+check(tuned_antenna(7, 7.3, 1601, 25, 12), CABLES, 10, 2, 0)
+check(tuned_antenna(420, 450, 6, 25, 6), CABLES, 3, 2, 0)
