@@ -3,7 +3,8 @@
 ## Open questions about the spec
 - **May a match come from wasting power?** Ranked by SWR alone, a long run of lossy coax wins, since
   it acts as a dummy load. So no piece may be so long that its rated loss passes `loss-limit`, which
-  is 1 dB unless she sets it. Is that the right default?
+  is 1 dB unless she sets it. A bad mismatch can still lose much more than the rating. That's shown,
+  with a warning above 3 dB, but doesn't change the ranking. Should it?
 - **Should one bad computed value end the run?** It does. Skipping the designs that it touches could
   change the winner, and the spec says that it never shapes a recommendation.
 
@@ -14,4 +15,23 @@
 4. No value from the C library is used before it's checked.
 5. I'm told that my target is met only if it's met across the whole band. Otherwise I'm told that it
    isn't, and shown the widest stretch that can be matched.
-6. No design that I could have cut has a better worst match than the winner.
+6. No design that I could have cut, within my loss limit, has a better worst match than the winner.
+
+## Other rules that a user would notice
+- Between two readings, resistance and reactance are taken to change in a straight line.
+- The band is checked at every reading and at points between: at least 60 steps, and more if the
+  longest piece would turn by over 4 degrees in one. A stretch starts and ends on those points.
+- A rejected reading is treated as if it weren't in the file, so one at the edge narrows the band.
+- A resistance of exactly 0 is accepted. Two usable readings at one frequency are a mistake.
+- Rated loss is scaled by the square root of the frequency. The loss limit applies at the band's top.
+- The line and the stub are each one piece, with no splices. They may come from the same cable.
+- A piece is longer than the tolerance. A tee right at the antenna needs no line, so only the stub
+  can be miscut.
+- Her feed line isn't taken from the listed cables, and the SWR is the one at the tee.
+- An SWR is rounded up to a hundredth, and shown as 1000+ from there on. Designs that tie go to the
+  one with less cable, so a stub that's no better than the bare antenna is never advised.
+- If nothing covers the band, the widest stretch in hertz wins, and then the better worst match.
+- Up to two runners-up are listed. Each meets the target across the band, and differs from those above
+  it in its cables or its end. None is listed below the bare antenna.
+- Frequencies run from 1 kHz to 100 GHz, a cable up to 10 km, the tolerance up to 1 m, and the target
+  from 1 to 100. A number outside its range is refused, with the range and the line.
