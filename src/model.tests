@@ -15,8 +15,8 @@ fn divide(top: (F64, F64), bottom: (F64, F64)) -> (F64, F64) {
 }
 
 // The admittance of a cable with the given reflection at its far end.
-fn admittance(coax: Cable, hertz: Int, mm: Int, reflection: (F64, F64)) -> (F64, F64) {
-  meters = F64(mm) / 1000.0
+fn admittance(coax: Cable, hertz: Int, mm: F64, reflection: (F64, F64)) -> (F64, F64) {
+  meters = mm / 1000.0
   db = coax.loss_db_per_100m * (F64(hertz) / F64(coax.rated_at)).sqrt() * meters / 100.0
   wavelength = 299_792_458.0 * coax.velocity_factor / F64(hertz)
   size = reflection.0.hypot(reflection.1) * 10.0.pow(-2.0 * db / 20.0)
@@ -26,13 +26,18 @@ fn admittance(coax: Cable, hertz: Int, mm: Int, reflection: (F64, F64)) -> (F64,
 }
 
 // The SWR at one point, with the line and the stub off by these many millimeters.
-pub fn swr(job: Job, design: Design, point: Reading, errors: (Int, Int)) -> F64 {
+pub fn swr(job: Job, design: Design, point: Reading, errors: (F64, F64)) -> F64 {
   line = job.cables[design.line.cable]
   (r, x) = (point.impedance.real, point.impedance.imaginary)
   antenna = divide((r - line.ohms, x), (r + line.ohms, x))
   end = (if design.end == :open { 1.0 } else { -1.0 }, 0.0)
-  a = admittance(line, point.frequency, design.line.length + errors.0, antenna)
-  b = admittance(job.cables[design.stub.cable], point.frequency, design.stub.length + errors.1, end)
+  a = admittance(line, point.frequency, F64(design.line.length) + errors.0, antenna)
+  b = admittance(
+    job.cables[design.stub.cable],
+    point.frequency,
+    F64(design.stub.length) + errors.1,
+    end,
+  )
   (g, s) = ((a.0 + b.0) * job.goal.radio_ohms, (a.1 + b.1) * job.goal.radio_ohms)
   reflection = (1.0 - g).hypot(s) / (1.0 + g).hypot(s)
   if reflection < 1.0 { (1.0 + reflection) / (1.0 - reflection) } else { F64.infinity() }
@@ -45,9 +50,67 @@ pub fn worst_hundredths(job: Job, design: Design, point: Reading) -> Int {
   var worst = 1.0
   for line_error in -line_slack..=line_slack {
     for stub_error in -stub_slack..=stub_slack {
-      worst = max(worst, swr(job, design, point, (line_error, stub_error)))
+      worst = max(worst, swr(job, design, point, (F64(line_error), F64(stub_error))))
     }
   }
 
-  (worst * 100.0 - 1e-7).ceil().to_int_clamped(100, 100_000)
+  hundredths(worst)
+}
+
+pub fn hundredths(swr: F64) -> Int { (swr * 100.0 - 1e-7).ceil().to_int_clamped(100, 100_000) }
+
+// The antenna at any frequency in the band, straight from her readings.
+pub fn point_at(job: Job, hertz: Int) -> Reading {
+  readings = job.antenna.readings
+  above = readings.find_where(reading => reading.frequency >= hertz) else panic("it's in the band")
+  if above == 0 { return readings[0] }
+  (low, high) = (readings[above - 1], readings[above])
+  share = F64(hertz - low.frequency) / F64(high.frequency - low.frequency)
+  Reading { frequency: hertz, impedance: low.impedance + (high.impedance - low.impedance) * share }
+}
+
+// The highest SWR that's found from `low` to `high` hertz, with any miscut in micrometers. It
+// climbs from each point of a grid, so it could miss a very narrow peak.
+pub fn peak(job: Job, design: Design, low: Int, high: Int) -> F64 {
+  line_slack = if design.line.length > 0 { job.goal.tolerance * 1000 } else { 0 }
+  stub_slack = if design.stub.length > 0 { job.goal.tolerance * 1000 } else { 0 }
+  limits = [(low, high), (-line_slack, line_slack), (-stub_slack, stub_slack)]
+  var highest = 1.0
+  for eighth in 0..=8 {
+    for line_error in Set.of([-line_slack, line_slack]) {
+      for stub_error in Set.of([-stub_slack, stub_slack]) {
+        start = [low + (high - low) * eighth / 8, line_error, stub_error]
+        highest = max(highest, climb(job, design, start, limits))
+      }
+    }
+  }
+
+  highest
+}
+
+// A place is a frequency, and the line's and the stub's errors in micrometers.
+fn swr_at(job: Job, design: Design, place: [Int; 3]) -> F64 {
+  swr(job, design, point_at(job, place[0]), (F64(place[1]) / 1000.0, F64(place[2]) / 1000.0))
+}
+
+// Goes uphill in ever smaller steps, and returns the SWR at the top.
+fn climb(job: Job, design: Design, start: [Int; 3], limits: [(Int, Int); 3]) -> F64 {
+  var place = start, height = swr_at(job, design, start), divisor = 4
+  while divisor < 1 << 30 {
+    before = place
+    for axis, (low, high) in limits {
+      step = (high - low).ceil_div(divisor)
+      for to in [place[axis] - step, place[axis] + step] {
+        var next = place
+        next[axis] = to.clamp(low, high)
+        if next == place { continue }
+        found = swr_at(job, design, next)
+        if found > height { (place, height) = (next, found) }
+      }
+    }
+
+    if place == before { divisor *= 4 }
+  }
+
+  height
 }
