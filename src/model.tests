@@ -76,11 +76,10 @@ pub fn peak(job: Job, design: Design, low: Int, high: Int) -> F64 {
   stub_slack = if design.stub.length > 0 { job.goal.tolerance * 1000 } else { 0 }
   limits = [(low, high), (-line_slack, line_slack), (-stub_slack, stub_slack)]
   var highest = 1.0
-  for eighth in 0..=8 {
+  for hertz in Set.of(List.filled_by(9, eighth => low + (high - low) * eighth / 8)) {
     for line_error in Set.of([-line_slack, line_slack]) {
       for stub_error in Set.of([-stub_slack, stub_slack]) {
-        start = [low + (high - low) * eighth / 8, line_error, stub_error]
-        highest = max(highest, climb(job, design, start, limits))
+        highest = max(highest, climb(job, design, [hertz, line_error, stub_error], limits))
       }
     }
   }

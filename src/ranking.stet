@@ -1,6 +1,7 @@
 // Judges designs, and keeps the best few in order.
 
 import ./bench { Bench }
+import ./ceiling { Trial }
 import ./design { Design, End, bare_antenna }
 import ./line { Swr }
 import ./stretch { Stretch }
@@ -16,8 +17,24 @@ pub fn judge(on: Bench, candidate: Design) -> Match? {
 
   goal = on.job.goal
   if not candidate.fits(on.job.cables, goal.tolerance) { return none }
-  swrs = on.worst_swrs(candidate, goal.tolerance)
-  Match { design: candidate, stretch: try stretch.widest(on.points, swrs, goal.target) }
+
+  // Only what meets the target at the points, in whole millimeters, needs a closer look.
+  sampled = on.worst_swrs(candidate, goal.tolerance)
+  swrs = List.filled_by(sampled.size, at => {
+    if sampled[at] > goal.target { return sampled[at] }
+    max(sampled[at], highest_swr(on, candidate, at, at))
+  })
+
+  between = List.filled_by(swrs.size, at => {
+    if at == 0 or swrs[at - 1] > goal.target or swrs[at] > goal.target { return line.off_scale }
+    highest_swr(on, candidate, at - 1, at)
+  })
+
+  Match { design: candidate, stretch: try stretch.widest(on.points, swrs, between, goal.target) }
+}
+
+fn highest_swr(on: Bench, cut: Design, from: Size, to: Size) -> Swr {
+  Trial { job: on.job, design: cut, from: on.points[from], to: on.points[to] }.highest_swr()
 }
 
 // Lower is better. If the matches are as good, the design that uses less cable wins.

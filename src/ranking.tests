@@ -43,3 +43,14 @@ test "a design is judged with its miscuts, and only if she has the cable" {
   too_short = job_of([reading, "cable ideal 0.259 m 50 ohm 1 vf 0 dB/100m at 10 MHz"])
   expect judge(Bench.new(too_short), shorted) is none
 }
+
+test "a design is judged with the miscuts between whole millimeters" {
+  // Half a wave is 1 mm, so only a fraction of a millimeter turns this stub into a short.
+  asked = job_of([
+    "tolerance 1 mm",
+    "cable slow 1 m 50 ohm 0.5 vf 0 dB/100m at 10 MHz",
+    "reading 74948.1145 MHz 50 0",
+  ])
+
+  expect judge(Bench.new(asked), stub(0, 5, 1).design) is none
+}

@@ -109,7 +109,8 @@ fn Search.consider(edit self, from_line: Span, from_stub: Span, end: End, best: 
     line.swr_of_reflection(reflection)
   })
 
-  widest = stretch.widest(@on.points, least_swrs, goal.target) else return
+  // The way to a point includes that point, so it can't be any better.
+  widest = stretch.widest(@on.points, least_swrs, least_swrs, goal.target) else return
   promise = Match { design: shortest, stretch: widest }
   if best.has_room_for(promise) {
     @regions.push(Region { line: from_line, stub: from_stub, promise }, is_before)

@@ -4,17 +4,44 @@ import ./model { job_of }
 // Minus the width of the widest matched stretch, its worst SWR in hundredths, and the cable used.
 type Score = (Int, Int, Int)
 
-fn plain_score(on: Bench, candidate: Design) -> Score? {
-  swrs = on.points.map(point => model.worst_hundredths(on.job, candidate, point))
+fn best_run(on: Bench, candidate: Design, swrs: [Int], between: [Int]) -> Score? {
   var scores = List<Score>()
   for first in 0..swrs.size {
     var worst = 0
     for last in first..swrs.size {
-      worst = max(worst, swrs[last])
+      worst = max(worst, if last == first { swrs[last] } else { between[last] })
       if worst > on.job.goal.target.units { break }
       width = on.points[last].frequency - on.points[first].frequency
       scores.push((-width, worst, candidate.line.length + candidate.stub.length))
     }
+  }
+
+  scores.min()
+}
+
+// The score from only the points and whole millimeters. It's quick, and the full one is no better.
+fn rough_score(on: Bench, candidate: Design) -> Score? {
+  swrs = on.points.map(point => model.worst_hundredths(on.job, candidate, point))
+  best_run(on, candidate, swrs, swrs)
+}
+
+fn plain_score(on: Bench, candidate: Design) -> Score? {
+  hertz = on.points.map(point => point.frequency)
+  swrs = hertz.map(at => model.hundredths(model.peak(on.job, candidate, at, at)))
+  between = List.filled_by(hertz.size, at => {
+    model.hundredths(model.peak(on.job, candidate, hertz[max(at - 1, 0)], hertz[at]))
+  })
+
+  best_run(on, candidate, swrs, between)
+}
+
+// The best score of these designs.
+fn best_score(on: Bench, designs: [Design]) -> Score? {
+  hopes = designs.filter_map(one => rough_score(on, one).map(score => (score, one)))
+  var scores = List<Score>()
+  for (hope, candidate) in hopes.sorted_by(pair => pair.0) {
+    if scores.any(score => score <= hope) { break }
+    if plain_score(on, candidate) is some(score) { scores.push(score) }
   }
 
   scores.min()
@@ -54,7 +81,7 @@ fn expect_best_of_all(small: Job) {
   }
 
   expect found.first().map(winner => plain_score(on, winner.design) else panic("it was judged"))
-    == designs.filter_map(candidate => plain_score(on, candidate)).min()
+    == best_score(on, designs)
 }
 
 type Few = Int where 0 <= it <= 2
@@ -119,4 +146,39 @@ test "forgetting discs doesn't change the answer" {
 
   on = Bench.new(small)
   expect best_matches(on, max_rows: 500) == best_matches(on)
+}
+
+test "the promise holds between the points" {
+  // With 17.530 m of line and an 8.115 m stub, it's at most 2.39 at each point, but peaks at
+  // 2.3905.
+  dipole = job_of([
+    "target 2.39",
+    "tolerance 50 mm",
+    "cable a 34.256 m 50 ohm 0.66 vf 4 dB/100m at 10 MHz",
+    "reading 3.5 MHz 86.8 -226.9",
+    "reading 3.75 MHz 84.4 19.8",
+    "reading 4 MHz 70.7 196.7",
+  ])
+
+  winner = best_matches(Bench.new(dipole))[0]
+  expect winner.stretch.hertz == 500_000 and winner.stretch.worst == 2.39
+  expect model.peak(dipole, winner.design, 3_500_000, 4_000_000) <= 2.39
+}
+
+test "a target that's met only at the points isn't met" {
+  // One design is at most 20.88 at each point, but peaks at 20.905.
+  doublet = job_of([
+    "target 20.88",
+    "tolerance 0 mm",
+    "cable a 7.163 m 450 ohm 0.66 vf 2 dB/100m at 10 MHz",
+    "cable b 5.156 m 300 ohm 0.8 vf 0 dB/100m at 10 MHz",
+    "reading 7 MHz 81.4 -751.3",
+    "reading 10.5 MHz 87 -190",
+    "reading 14 MHz 76.6 195.5",
+    "reading 17.5 MHz 66.3 467.1",
+    "reading 21 MHz 83.6 762.7",
+  ])
+
+  on = Bench.new(doublet)
+  expect not best_matches(on)[0].stretch.is_whole(on.points.size)
 }

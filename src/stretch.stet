@@ -20,22 +20,28 @@ spec fn is_rising(points: [Reading]) -> Bool {
   }
 }
 
-spec fn all_meet(swrs: [Swr], low: Int, high: Int, target: Swr) -> Bool {
-  every at, swr in swrs {
+spec fn all_meet(swrs: [Swr], between: [Swr], low: Int, high: Int, target: Swr) -> Bool {
+  (every at, swr in swrs {
     if low <= at <= high { swr <= target }
-  }
+  })
+    and every at, swr in between {
+      if low < at <= high { swr <= target }
+    }
 }
 
-// `swrs` has an SWR for each point. Of two stretches that rank the same, the lower one is returned.
-pub fn widest(points: [Reading], swrs: [Swr], target: Swr) -> Stretch? {
-  require swrs.size == points.size
+// `swrs` has the SWR at each point, and `between` the highest on the way to it from the point
+// before, which means nothing for the first. Of two stretches that rank the same, the lower one is
+// returned.
+pub fn widest(points: [Reading], swrs: [Swr], between: [Swr], target: Swr) -> Stretch? {
+  require swrs.size == points.size, between.size == points.size
 
-  // The stretch meets the target at each of its points, and is missing only if no point does.
+  // The stretch meets the target at and between its points, and is missing only if no point does.
   claim (result is none) == every swr in swrs { swr > target }
   claim if result is some(found) {
     found.first <= found.last < swrs.size
       and found.worst <= target
-      and every at in found.first..found.last + 1 { swrs[at] <= found.worst }
+      and (every at in found.first..found.last + 1 { swrs[at] <= found.worst })
+      and every at in found.first + 1..found.last + 1 { between[at] <= found.worst }
   }
 
   // No wider run of points meets the target.
@@ -46,7 +52,7 @@ pub fn widest(points: [Reading], swrs: [Swr], target: Swr) -> Stretch? {
   claim if is_rising(points) and result is some(found) {
     every low in 0..swrs.size {
       every high in low..swrs.size {
-        if all_meet(swrs, low, high, target) {
+        if all_meet(swrs, between, low, high, target) {
           points[high].frequency - points[low].frequency <= found.hertz
         }
       }
@@ -55,9 +61,12 @@ pub fn widest(points: [Reading], swrs: [Swr], target: Swr) -> Stretch? {
 
   var best: Stretch? = none, first = 0, worst: Swr = 0
   for last, swr in swrs {
-    invariant 0 <= first <= last and (first == 0 or swrs[first - 1] > target)
+    invariant 0 <= first <= last
+    invariant first == 0 or swrs[first - 1] > target or (first < last and between[first] > target)
     invariant if first < last {
-      worst <= target and every at in first..last { swrs[at] <= worst }
+      worst <= target
+        and (every at in first..last { swrs[at] <= worst })
+        and every at in first + 1..last { between[at] <= worst }
     }
 
     if swr > target {
@@ -65,7 +74,8 @@ pub fn widest(points: [Reading], swrs: [Swr], target: Swr) -> Stretch? {
       continue
     }
 
-    worst = if last == first { swr } else { max(worst, swr) }
+    if between[last] > target { first = last }
+    worst = if last == first { swr } else { max(worst, max(between[last], swr)) }
     run = Stretch { first, last, hertz: points[last].frequency - points[first].frequency, worst }
     if best is some(leader) and leader.rank() <= run.rank() { continue }
     best = run
