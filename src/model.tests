@@ -14,10 +14,14 @@ fn divide(top: (F64, F64), bottom: (F64, F64)) -> (F64, F64) {
   ((top.0 * bottom.0 + top.1 * bottom.1) / size, (top.1 * bottom.0 - top.0 * bottom.1) / size)
 }
 
+pub fn rated_db(coax: Cable, hertz: Int, mm: F64) -> F64 {
+  coax.loss_db_per_100m * (F64(hertz) / F64(coax.rated_at)).sqrt() * mm / 100_000.0
+}
+
 // The admittance of a cable with the given reflection at its far end.
 fn admittance(coax: Cable, hertz: Int, mm: F64, reflection: (F64, F64)) -> (F64, F64) {
   meters = mm / 1000.0
-  db = coax.loss_db_per_100m * (F64(hertz) / F64(coax.rated_at)).sqrt() * meters / 100.0
+  db = rated_db(coax, hertz, mm)
   wavelength = 299_792_458.0 * coax.velocity_factor / F64(hertz)
   size = reflection.0.hypot(reflection.1) * 10.0.pow(-2.0 * db / 20.0)
   angle = reflection.1.atan2(reflection.0) - 4.0 * pi * meters / wavelength
@@ -41,6 +45,16 @@ pub fn swr(job: Job, design: Design, point: Reading, errors: (F64, F64)) -> F64 
   (g, s) = ((a.0 + b.0) * job.goal.radio_ohms, (a.1 + b.1) * job.goal.radio_ohms)
   reflection = (1.0 - g).hypot(s) / (1.0 + g).hypot(s)
   if reflection < 1.0 { (1.0 + reflection) / (1.0 - reflection) } else { F64.infinity() }
+}
+
+// The impedance that a design matches perfectly, found by going back down the line from the tee.
+pub fn antenna_matched_by(job: Job, design: Design, hertz: Int) -> (F64, F64) {
+  line = job.cables[design.line.cable]
+  end = (if design.end == :open { 1.0 } else { -1.0 }, 0.0)
+  stub = admittance(job.cables[design.stub.cable], hertz, F64(design.stub.length), end)
+  (g, s) = ((1.0 / job.goal.radio_ohms - stub.0) * line.ohms, -stub.1 * line.ohms)
+  at_tee = divide((1.0 - g, -s), (1.0 + g, s))
+  divide((1.0, 0.0), admittance(line, hertz, -F64(design.line.length), at_tee))
 }
 
 // The worst SWR at one point over all miscuts, in hundredths, rounded up and at most 1000.00.

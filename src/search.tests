@@ -47,12 +47,16 @@ fn best_score(on: Bench, designs: [Design]) -> Score? {
   scores.min()
 }
 
-// Everything that she could cut, in a job whose loss limit rules nothing out.
+// Everything that she could cut within her loss limit.
 fn every_design(small: Job) -> List<Design> {
   tolerance = small.goal.tolerance
   var pieces = List<Piece>(), designs: List<Design> = [bare_antenna]
   for cable, coax in small.cables {
-    for length in tolerance + 1..=coax.length - tolerance { pieces.push(Piece { cable, length }) }
+    for length in tolerance + 1..=coax.length - tolerance {
+      if model.rated_db(coax, small.antenna.highest(), F64(length)) <= small.goal.loss_limit_db {
+        pieces.push(Piece { cable, length })
+      }
+    }
   }
 
   for stub in pieces {
@@ -70,7 +74,33 @@ fn every_design(small: Job) -> List<Design> {
   designs
 }
 
-fn expect_best_of_all(small: Job) {
+// The cables and the end, with -1 for a piece that isn't there.
+fn plain_layout(of: Design) -> (Int, Int, End) {
+  (
+    if of.line.length == 0 { -1 } else { of.line.cable },
+    if of.stub.length == 0 { -1 } else { of.stub.cable },
+    of.end,
+  )
+}
+
+// The scores that NOTES.md says are listed: the best of all, and then the best of up to two other
+// layouts that cover the band, with nothing below the bare antenna.
+fn plain_ranking(on: Bench, designs: [Design]) -> List<Score> {
+  layouts = Set.of(designs.map(one => plain_layout(one)))
+  bests =
+    layouts.filter_map(kind => best_score(on, designs.filter(one => plain_layout(one) == kind)))
+  band = on.job.antenna.highest() - on.job.antenna.lowest()
+  var listed = List<Score>()
+  for score in bests.sorted().first_items(3) {
+    if listed.is_empty() or score.0 == -band { listed.push(score) }
+    if score.2 == 0 { break }
+  }
+
+  listed
+}
+
+// Returns how many designs were listed.
+fn expect_best_of_all(small: Job) -> ignorable Size {
   on = Bench.new(small)
   designs = every_design(small)
   found = best_matches(on)
@@ -80,8 +110,10 @@ fn expect_best_of_all(small: Job) {
     expect plain_score(on, each_match.design) == (width, worst.units, length)
   }
 
-  expect found.first().map(winner => plain_score(on, winner.design) else panic("it was judged"))
-    == best_score(on, designs)
+  expect Set.of(found.map(each_match => plain_layout(each_match.design))).size == found.size
+  expect found.map(each_match => plain_score(on, each_match.design) else panic("it was judged"))
+    == plain_ranking(on, designs)
+  found.size
 }
 
 type Few = Int where 0 <= it <= 2
@@ -89,18 +121,19 @@ type Short = Int where 0 <= it <= 40
 
 // At 3.4 GHz half a wave is about 30 mm, so there are few enough designs to try them all. Readings
 // that are a few hertz apart make a band of only a few points.
-test "the winner is the best of every design that she could cut" (
+test "the winner and the runners-up are the best of every design that she could cut" (
   low: (u8, i8),
   high: (u8, i8),
   lengths: (Short, Short),
   tolerance: Few,
   loss: Few,
   target: Few,
+  loss_limit: Few,
 ) {
   expect_best_of_all(job_of([
     "target {[1.3, 2.0, 4.0][target]}",
     "tolerance {tolerance} mm",
-    "loss-limit 100 dB",
+    "loss-limit {[100.0, 100.0, 0.2][loss_limit]} dB",
     "cable a {lengths.0}e-3 m 50 ohm 0.66 vf {loss * 900} dB/100m at 3400 MHz",
     "cable b {lengths.1}e-3 m 93 ohm 0.84 vf 0 dB/100m at 3400 MHz",
     "reading 3400 MHz {low.0} {low.1}",
@@ -126,6 +159,56 @@ test "the winner is the best of every design when a miscut can pass a resonance"
     "cable a 0.085 m 50 ohm 0.66 vf 900 dB/100m at 3400 MHz",
     "reading 3400 MHz 4 30",
   ]))
+}
+
+test "the runners-up are the best of their layouts, down to the bare antenna" {
+  (target, resistance, listed) = each((2.0, 20, 3), (1.5, 20, 1), (2.0, 48, 3), (2.0, 50, 3))
+  expect listed == expect_best_of_all(job_of([
+    "target {target}",
+    "tolerance 1 mm",
+    "cable a 0.024 m 50 ohm 0.66 vf 200 dB/100m at 3400 MHz",
+    "cable b 0.022 m 75 ohm 0.84 vf 90 dB/100m at 3400 MHz",
+    "reading 3390 MHz {resistance} -6",
+    "reading 3410 MHz {resistance} -3",
+  ]))
+}
+
+// How long a piece is, in hundredths of the most that she has.
+type Percent = Int where 10 <= it <= 100
+
+// Long cables have too many designs to try. So this starts from a design, and works out the antenna
+// that it matches. Each cable is under a quarter wave, so that no shorter piece can do the same
+// job.
+fn expect_planted_design_is_matched(meters: Int, percents: (Percent, Percent), end: End) {
+  hertz = 40_000_000 / meters
+  cables = [
+    "tolerance 2 mm",
+    "loss-limit 100 dB",
+    "cable a {meters} m 75 ohm 0.66 vf 0.1 dB/100m at 10 MHz",
+    "cable b {meters} m 50 ohm 0.8 vf 0.1 dB/100m at 10 MHz",
+  ].join("\n")
+
+  planted = Design {
+    line: Piece { cable: 0, length: meters * 10 * percents.0 - 2 },
+    stub: Piece { cable: 1, length: meters * 10 * percents.1 - 2 },
+    end,
+  }
+
+  (r, x) = model.antenna_matched_by(job_of([cables, "reading {hertz}e-6 MHz 50 0"]), planted, hertz)
+  asked = job_of([cables, "reading {hertz}e-6 MHz {r} {x}"])
+  on = Bench.new(asked)
+  winner = best_matches(on)[0].design
+  expect plain_score(on, winner) is some(found)
+    and plain_score(on, planted) is some(known)
+    and found <= known
+}
+
+test "the winner is no worse than a planted design, on cables of any length" {
+  expect_planted_design_is_matched(
+    each(1, 30, 300, 10_000),
+    each((100, 100), (15, 90), (85, 40)),
+    each(End.all),
+  )
 }
 
 test "a reel of lossy cable isn't used as a dummy load" {
