@@ -47,6 +47,20 @@ pub fn swr(job: Job, design: Design, point: Reading, errors: (F64, F64)) -> F64 
   if reflection < 1.0 { (1.0 + reflection) / (1.0 - reflection) } else { F64.infinity() }
 }
 
+// The decibels that are lost between the tee and the antenna, if both cuts are exact.
+pub fn loss_db(job: Job, design: Design, point: Reading) -> F64 {
+  line = job.cables[design.line.cable]
+  (r, x) = (point.impedance.real, point.impedance.imaginary)
+  antenna = divide((r - line.ohms, x), (r + line.ohms, x))
+  end = (if design.end == :open { 1.0 } else { -1.0 }, 0.0)
+  a = admittance(line, point.frequency, F64(design.line.length), antenna)
+  b = admittance(job.cables[design.stub.cable], point.frequency, F64(design.stub.length), end)
+  one_way = 10.0.pow(-rated_db(line, point.frequency, F64(design.line.length)) / 10.0)
+  reflected = antenna.0 * antenna.0 + antenna.1 * antenna.1
+  through_line = one_way * (1.0 - reflected) / (1.0 - one_way * one_way * reflected)
+  -10.0 * (through_line * a.0 / (a.0 + b.0)).log10()
+}
+
 // The impedance that a design matches perfectly, found by going back down the line from the tee.
 pub fn antenna_matched_by(job: Job, design: Design, hertz: Int) -> (F64, F64) {
   line = job.cables[design.line.cable]
