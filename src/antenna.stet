@@ -17,9 +17,16 @@ pub fn Reading.is_possible(self) -> Bool { @impedance.real >= 0.0 }
 
 pub type Unusable = no_readings | repeated(Hertz)
 
+pub spec fn is_rising(points: [Reading]) -> Bool {
+  every low in 0..points.size {
+    every high in low..points.size { points[low].frequency <= points[high].frequency }
+  }
+}
+
 // The readings that passed screening, from the lowest frequency to the highest. They set the band.
 pub type Antenna { pub readonly readings: List<Reading> }
   claim @readings.size > 0
+  claim is_rising(@readings)
   claim every reading in @readings { reading.impedance.real >= 0.0 }
 
 pub fn Antenna.screened(measured: [Reading]) -> Antenna {
@@ -50,13 +57,25 @@ pub fn Antenna.highest(self) -> Hertz { @readings[@readings.size - 1].frequency 
 pub fn Antenna.sweep(self, max_step: Int) -> List<Reading> {
   require max_step >= 1
 
+  // The points run in order from one end of the band to the other.
+  claim result.size > 0 and is_rising(result)
+  claim result[0].frequency == @lowest() and result[result.size - 1].frequency == @highest()
+
   var points: List<Reading> = [@readings[0]]
   for at in 1..@readings.size {
+    invariant points.size > 0 and is_rising(points) and points[0].frequency == @lowest()
+    invariant points[points.size - 1].frequency == @readings[at - 1].frequency
+
     low = @readings[at - 1]
     high = @readings[at]
     gap = high.frequency - low.frequency
     steps = gap.ceil_div(max_step)
-    for step in 1..=steps {
+    for step in 1..steps + 1 {
+      invariant points.size > 0 and is_rising(points) and points[0].frequency == @lowest()
+      invariant steps == 0
+        or points[points.size - 1].frequency == low.frequency + gap * (step - 1) / steps
+      invariant steps > 0 or points[points.size - 1].frequency == low.frequency
+
       offset = gap.mul_div(step, steps, :down) else panic("it's no more than the gap")
       share = F64(offset) / F64(gap)
       impedance = low.impedance * (1.0 - share) + high.impedance * share

@@ -1,6 +1,6 @@
 // Works out how a design behaves across the band, both as planned and when it's miscut.
 
-import ./antenna { Reading }
+import ./antenna { Reading, is_rising }
 import ./cable { Millimeters }
 import ./design { Design, End }
 import ./hyperbolic
@@ -21,6 +21,10 @@ pub type Bench {
   pub readonly job: read Job,
   pub readonly points: List<Reading>,  // where the band is checked
 }
+  // The points run in order from one end of the band to the other.
+  claim @points.size > 0 and is_rising(@points)
+  claim @points[0].frequency == @job.antenna.lowest()
+  claim @points[@points.size - 1].frequency == @job.antenna.highest()
 
 // The longest piece of a cable that's worth trying.
 pub fn longest_piece(job: Job, cable: Size) -> Millimeters {

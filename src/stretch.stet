@@ -1,6 +1,6 @@
 // Finds the widest part of the band that meets the target.
 
-import ./antenna { Reading }
+import ./antenna { Reading, is_rising }
 import ./line { Swr }
 
 // The points from `first` to `last`, both included.
@@ -12,12 +12,6 @@ pub fn Stretch.rank(self) -> (Int, Swr) { (-@hertz, @worst) }
 
 pub fn Stretch.is_whole(self, point_count: Size) -> Bool {
   @first == 0 and @last == point_count - 1
-}
-
-spec fn is_rising(points: [Reading]) -> Bool {
-  every low in 0..points.size {
-    every high in low..points.size { points[low].frequency <= points[high].frequency }
-  }
 }
 
 spec fn all_meet(swrs: [Swr], between: [Swr], low: Int, high: Int, target: Swr) -> Bool {
