@@ -7,7 +7,7 @@
 import ./antenna { Reading }
 import ./cable { Cable }
 import ./complex { Complex, one }
-import ./design { Design, Piece }
+import ./design { Design, Piece, may_be_cut }
 import ./estimate { Estimate }
 import ./job { Job, Tolerance }
 import ./line { Swr }
@@ -31,6 +31,15 @@ fn Range.of_miscuts(piece: Piece, tolerance: Tolerance) -> Range {
 
 // A box of frequencies, line lengths and stub lengths.
 data Cell { hertz: Range, line: Range, stub: Range }
+
+// One frequency, with the lengths that the pieces were really cut to, in micrometers.
+pub spec data Outcome { hertz: Int, line: Int, stub: Int }
+
+spec fn Cell.has(self, outcome: Outcome) -> Bool {
+  @hertz.low <= outcome.hertz <= @hertz.high
+    and @line.low <= outcome.line <= @line.high
+    and @stub.low <= outcome.stub <= @stub.high
+}
 
 fn Cell.middle(self) -> Cell {
   Cell {
@@ -105,6 +114,10 @@ fn Trial.doubt(self, range: Range, slice: Cell) -> F64 {
 }
 
 fn Trial.halves(self, cell: Cell) -> [Cell; 2] {
+  claim every outcome: Outcome {
+    if cell.has(outcome) { result[0].has(outcome) or result[1].has(outcome) }
+  }
+
   middle = cell.middle()
   in_hertz = @doubt(cell.hertz, Cell { ..middle, hertz: cell.hertz })
   in_line = @doubt(cell.line, Cell { ..middle, line: cell.line })
@@ -121,11 +134,60 @@ fn Trial.halves(self, cell: Cell) -> [Cell; 2] {
   }
 }
 
+fn Trial.ceiling_swr(self, cell: Cell) -> Swr { line.swr_of_reflection(@bounded(cell).ceiling) }
+
+// The outcome lies in a cell whose ceiling is within the limit.
+pub spec fn Trial.is_within(self, outcome: Outcome, limit: Swr) -> Bool {
+  opaque
+  any cell: Cell {
+    cell.has(outcome) and @ceiling_swr(cell) returns _ and @ceiling_swr(cell) <= limit
+  }
+}
+
+// That holds at each whole hertz from one point to the other, however both pieces are miscut.
+pub spec fn Trial.stays_within(self, limit: Swr) -> Bool {
+  opaque
+  every outcome: Outcome {
+    if @from.frequency <= outcome.hertz <= @to.frequency
+        and may_be_cut(@design.line, @job.goal.tolerance, outcome.line)
+        and may_be_cut(@design.stub, @job.goal.tolerance, outcome.stub) {
+      @is_within(outcome, limit)
+    }
+  }
+}
+
+fn Trial.highest_ceiling(self, top: Bounded, others: [Bounded]) -> Swr {
+  claim every outcome: Outcome {
+    every limit: Swr {
+      if result <= limit
+          and (top.cell.has(outcome) or any other in others { other.cell.has(outcome) }) {
+        @is_within(outcome, limit)
+      }
+    }
+  }
+
+  var highest = @ceiling_swr(top.cell)
+  for at, other in others {
+    invariant @ceiling_swr(top.cell) returns _ and @ceiling_swr(top.cell) <= highest
+    invariant every done in others[..at] {
+      @ceiling_swr(done.cell) returns _ and @ceiling_swr(done.cell) <= highest
+    }
+
+    highest = max(highest, @ceiling_swr(other.cell))
+  }
+
+  highest
+}
+
 // Returns an SWR that isn't passed at any whole hertz, with any miscut in whole micrometers.
 //
 // It's the highest one that occurs, unless that misses the target, or it takes over `max_splits`
 // to tell which hundredth a very flat peak is under. Then it may be higher.
 pub fn Trial.highest_swr(self, max_splits: Size = 100_000) -> Swr {
+  claim every limit: Swr {
+    if result <= limit { @stays_within(limit) }
+  }
+
   whole = Cell {
     hertz: Range { low: @from.frequency, high: @to.frequency },
     line: Range.of_miscuts(@design.line, @job.goal.tolerance),
@@ -134,6 +196,12 @@ pub fn Trial.highest_swr(self, max_splits: Size = 100_000) -> Swr {
 
   var top = @bounded(whole), others = Heap<Bounded>(), floor = 0.0
   for _ in 0..max_splits {
+    invariant every outcome: Outcome {
+      if whole.has(outcome) {
+        top.cell.has(outcome) or any other in others.items() { other.cell.has(outcome) }
+      }
+    }
+
     floor = max(floor, max(top.floor, @bounded(top.cell.middle()).floor))
     seen = line.swr_of_reflection(floor)
     if line.swr_of_reflection(top.ceiling) <= seen or seen > @job.goal.target { break }
@@ -143,5 +211,6 @@ pub fn Trial.highest_swr(self, max_splits: Size = 100_000) -> Swr {
     top = others.pop(is_higher) else panic("two were just added")
   }
 
-  line.swr_of_reflection(top.ceiling)
+  // The cells that are left make up the whole.
+  @highest_ceiling(top, others.unordered())
 }

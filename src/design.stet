@@ -23,6 +23,15 @@ pub fn Piece.slack(self, tolerance: Tolerance) -> Tolerance {
   if @length == 0 { 0 } else { tolerance }
 }
 
+// Whether she might end up with this length, in micrometers, when she cuts the piece.
+pub spec fn may_be_cut(piece: Piece, tolerance: Int, micrometers: Int) -> Bool {
+  if piece.length == 0 {
+    micrometers == 0
+  } else {
+    (micrometers - piece.length * 1000).abs() <= tolerance * 1000
+  }
+}
+
 // Every whole length that she might end up with.
 pub fn Piece.miscuts(self, tolerance: Tolerance) -> List<Int> {
   claim if @length == 0 {

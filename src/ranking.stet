@@ -9,11 +9,23 @@ import ./stretch { Stretch }
 // A design and the widest stretch over which it meets the target, however it's miscut.
 pub data Match { design: Design, stretch: Stretch }
 
+// At each point of the stretch, and all the way from each to the next, no miscut takes the design's
+// SWR above the stretch's worst, which meets the target.
+pub spec fn keeps_promise(on: Bench, found: Match) -> Bool {
+  (first, last, worst) = (found.stretch.first, found.stretch.last, found.stretch.worst)
+  first <= last < on.points.size
+    and worst <= on.job.goal.target
+    and (every at in first..last + 1 { trial(on, found.design, at, at).stays_within(worst) })
+    and every at in first + 1..last + 1 { trial(on, found.design, at - 1, at).stays_within(worst) }
+}
+
 // Returns none if she can't cut the design, or if it meets the target nowhere.
 pub fn judge(on: Bench, candidate: Design) -> Match? {
   claim if succeeds and result is some(found) {
     found.design == candidate and candidate.fits(on.job.cables, on.job.goal.tolerance)
   }
+
+  claim if succeeds and result is some(found) { keeps_promise(on, found) }
 
   goal = on.job.goal
   if not candidate.fits(on.job.cables, goal.tolerance) { return none }
@@ -22,19 +34,19 @@ pub fn judge(on: Bench, candidate: Design) -> Match? {
   sampled = on.worst_swrs(candidate, goal.tolerance)
   swrs = List.filled_by(sampled.size, at => {
     if sampled[at] > goal.target { return sampled[at] }
-    max(sampled[at], highest_swr(on, candidate, at, at))
+    max(sampled[at], trial(on, candidate, at, at).highest_swr())
   })
 
   between = List.filled_by(swrs.size, at => {
     if at == 0 or swrs[at - 1] > goal.target or swrs[at] > goal.target { return line.off_scale }
-    highest_swr(on, candidate, at - 1, at)
+    trial(on, candidate, at - 1, at).highest_swr()
   })
 
   Match { design: candidate, stretch: try stretch.widest(on.points, swrs, between, goal.target) }
 }
 
-fn highest_swr(on: Bench, cut: Design, from: Size, to: Size) -> Swr {
-  Trial { job: on.job, design: cut, from: on.points[from], to: on.points[to] }.highest_swr()
+pub fn trial(on: Bench, cut: Design, from: Size, to: Size) -> Trial {
+  Trial { job: on.job, design: cut, from: on.points[from], to: on.points[to] }
 }
 
 // Lower is better. If the matches are as good, the design that uses less cable wins.

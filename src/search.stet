@@ -149,6 +149,11 @@ pub fn best_matches(on: Bench, max_rows: Size = 10_000_000) -> List<Match> {
     }
   }
 
+  // Each one keeps its promise, however it's miscut.
+  claim if succeeds {
+    every found in result { ranking.keeps_promise(on, found) }
+  }
+
   var best = Ranking.new(on.points.size), search = Search { on, max_rows }
   if ranking.judge(on, bare_antenna) is some(bare) { best.offer(bare) }
   for from_line in [no_line] + whole_spans(on, :line) {
