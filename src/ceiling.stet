@@ -144,13 +144,18 @@ pub spec fn Trial.is_within(self, outcome: Outcome, limit: Swr) -> Bool {
   }
 }
 
-// That holds at each whole hertz from one point to the other, however both pieces are miscut.
+// The outcome is from `low` to `high` hertz, and neither piece is off by more than the tolerance.
+pub spec fn Outcome.may_occur(self, asked: Job, cut: Design, low: Int, high: Int) -> Bool {
+  low <= @hertz <= high
+    and may_be_cut(cut.line, asked.goal.tolerance, @line)
+    and may_be_cut(cut.stub, asked.goal.tolerance, @stub)
+}
+
+// The limit holds at each whole hertz from one point to the other, however both pieces are miscut.
 pub spec fn Trial.stays_within(self, limit: Swr) -> Bool {
   opaque
   every outcome: Outcome {
-    if @from.frequency <= outcome.hertz <= @to.frequency
-        and may_be_cut(@design.line, @job.goal.tolerance, outcome.line)
-        and may_be_cut(@design.stub, @job.goal.tolerance, outcome.stub) {
+    if outcome.may_occur(@job, @design, @from.frequency, @to.frequency) {
       @is_within(outcome, limit)
     }
   }

@@ -46,6 +46,9 @@ fn print(text: Str) {
 }
 
 fn run(options: Options) -> Exit {
+  claim if succeeds and result == :target_met { report.is_target_met returned true }
+  claim if succeeds and result != :target_met { report.is_target_met returned false }
+
   job_file = read_job_file(options.file)
   for reading in job_file.rejected() { print(report.rejection(reading)) }
   screened = job_file.screened()

@@ -1,7 +1,7 @@
 // Judges designs, and keeps the best few in order.
 
 import ./bench { Bench }
-import ./ceiling { Trial }
+import ./ceiling { Outcome, Trial }
 import ./design { Design, End, bare_antenna }
 import ./line { Swr }
 import ./stretch { Stretch }
@@ -17,6 +17,39 @@ pub spec fn keeps_promise(on: Bench, found: Match) -> Bool {
     and worst <= on.job.goal.target
     and (every at in first..last + 1 { trial(on, found.design, at, at).stays_within(worst) })
     and every at in first + 1..last + 1 { trial(on, found.design, at - 1, at).stays_within(worst) }
+}
+
+// Between the two points that the outcome lies between, it has a ceiling within the limit.
+spec fn is_within(on: Bench, cut: Design, outcome: Outcome, limit: Swr) -> Bool {
+  any to in 0..on.points.size {
+    any from in max(to - 1, 0)..to + 1 {
+      on.points[from].frequency <= outcome.hertz <= on.points[to].frequency
+        and trial(on, cut, from, to).is_within(outcome, limit)
+    }
+  }
+}
+
+// The limit holds at every whole hertz from `low` to `high`, however both pieces are miscut.
+pub spec fn holds_across(on: Bench, cut: Design, low: Int, high: Int, limit: Swr) -> Bool {
+  opaque
+  every outcome: Outcome {
+    if outcome.may_occur(on.job, cut, low, high) { is_within(on, cut, outcome, limit) }
+  }
+}
+
+// The steps from point to point leave out no frequency.
+pub proof fn promise_has_no_gaps(on: Bench, found: Match, last: Size) {
+  require keeps_promise(on, found), found.stretch.first <= last <= found.stretch.last
+  claim holds_across(
+    on,
+    found.design,
+    on.points[found.stretch.first].frequency,
+    on.points[last].frequency,
+    found.stretch.worst,
+  )
+  decreases last
+
+  if last > found.stretch.first { promise_has_no_gaps(on, found, last - 1) }
 }
 
 // Returns none if she can't cut the design, or if it meets the target nowhere.

@@ -8,7 +8,7 @@ import ./chart
 import ./design { Design, Piece, bare_antenna }
 import ./job { Job }
 import ./line { Swr }
-import ./ranking { Match }
+import ./ranking { Match, holds_across, keeps_promise }
 import ./stretch { Stretch }
 
 pub fn rejection(reading: Reading) -> Text {
@@ -45,18 +45,60 @@ fn ratio(swr: Swr) -> Text {
 fn worst(swrs: [Swr]) -> Swr { swrs.max() else panic("a band has a point") }
 
 // The ends are rounded inward, so that no unmatched frequency is included.
-fn stretch_span(on: Bench, matched: Stretch) -> Text {
-  low = on.points[matched.first].frequency
-  high = on.points[matched.last].frequency
+fn rounded_inward(low: Hertz, high: Hertz) -> (Hertz, Hertz) {
+  claim if low <= high { low <= result.0 <= result.1 <= high }
+  claim result.0 - low < 1000 and high - result.1 < 1000
+
   unit = if high - low >= 10_000 { 1000 } else { 1 }
-  span(low.round_up(unit), high / unit * unit)
+  (low.round_up(unit), high / unit * unit)
+}
+
+fn stretch_span(on: Bench, matched: Stretch) -> Text {
+  (low, high) =
+    rounded_inward(on.points[matched.first].frequency, on.points[matched.last].frequency)
+  span(low, high)
 }
 
 pub fn is_target_met(on: Bench, matches: [Match]) -> Bool {
+  proved require every found in matches { keeps_promise(on, found) }
+
+  // It's met only if the winner is within the target from her lowest reading to her highest.
+  claim if result {
+    matches.first() is some(winner)
+      and winner.stretch.worst <= on.job.goal.target
+      and holds_across(
+        on,
+        winner.design,
+        on.job.antenna.lowest(),
+        on.job.antenna.highest(),
+        winner.stretch.worst,
+      )
+  }
+
+  // And a winner whose stretch has every point is never said to miss it.
+  claim if matches.first() is some(winner)
+      and winner.stretch.first == 0
+      and winner.stretch.last + 1 == on.points.size {
+    result
+  }
+
+  proof if matches.size > 0 {
+    ranking.promise_has_no_gaps(on, matches[0], matches[0].stretch.last)
+  }
+
   matches.first() is some(winner) and winner.stretch.is_whole(on.points.size)
 }
 
 fn verdict(on: Bench, matches: [Match]) -> Text {
+  proved require every found in matches { keeps_promise(on, found) }
+  claim if succeeds {
+    if is_target_met(on, matches) {
+      result.starts_with("TARGET MET. The SWR is at most {matches[0].stretch.worst}")
+    } else {
+      result.starts_with("TARGET NOT MET.")
+    }
+  }
+
   before = worst(on.exact_swrs(bare_antenna))
   not_met = "TARGET NOT MET. No design from these cables covers the whole band.\n"
   winner = matches.first()
@@ -166,6 +208,12 @@ fn readings_table(on: Bench, chosen: Design) -> Text {
 
 // `matches` has the winner first.
 pub fn advice(on: Bench, matches: [Match]) -> Text {
+  // She's only ever shown designs that she has the cable for, and that keep their promise.
+  proved require every found in matches {
+    design.has_enough(on.job.cables, found.design, on.job.goal.tolerance)
+      and keeps_promise(on, found)
+  }
+
   var sections: List<Text> = [heading(on.job), verdict(on, matches)]
   if matches.first() is some(winner) { sections.push(instructions(on, winner)) }
   if matches.size > 1 { sections.push(ranking_table(on, matches)) }
