@@ -1,7 +1,8 @@
 // Works out how a design behaves across the band, both as planned and when it's miscut.
 
 import ./antenna { Reading, is_rising }
-import ./cable { Millimeters }
+import ./cable { Cable, Millimeters }
+import ./complex { Complex }
 import ./design { Design, End }
 import ./hyperbolic
 import ./job { Job, Tolerance }
@@ -53,13 +54,56 @@ fn Role.load_at(self, point: Reading) -> Load {
   }
 }
 
-// What the junction sees of one cable: a row for each point, with a column for each length.
-pub fn Bench.admittances(self, role: Role, cable: Size, lengths: [Int]) -> List<List<Admittance>> {
-  coax = @job.cables[cable]
-  tanhs = hyperbolic.tanh_each(@points.flat_map(point => {
+spec fn tanh_argument(coax: Cable, point: Reading, length: Int) -> Complex {
+  coax.propagation(point.frequency) * F64(length)
+}
+
+// A row for each point, with a column for each length, laid end to end.
+fn tanh_arguments(coax: Cable, points: [Reading], lengths: [Int]) -> List<Complex> {
+  claim result.size == points.size * lengths.size
+  claim every at, point in points {
+    every column, length in lengths {
+      identical(result[at * lengths.size + column], tanh_argument(coax, point, length))
+    }
+  }
+
+  points.flat_map(point => {
     propagation = coax.propagation(point.frequency)
     lengths.map(length => propagation * F64(length))
-  }))
+  })
+}
+
+// The line equations give this admittance for the piece at that point, from a tanh that was
+// checked.
+spec fn Bench.gives(
+  self,
+  role: Role,
+  cable: Size,
+  length: Int,
+  at: Size,
+  seen: Admittance,
+) -> Bool {
+  opaque
+  coax = @job.cables.get(cable) else return false
+  point = @points.get(at) else return false
+  any tanh: Complex {
+    hyperbolic.passes_checks(tanh_argument(coax, point, length), tanh)
+      and role.load_at(point).admittance_through(coax.ohms, tanh) returns through
+      and identical(through, seen)
+  }
+}
+
+// What the junction sees of one cable: a row for each point, with a column for each length.
+pub fn Bench.admittances(self, role: Role, cable: Size, lengths: [Int]) -> List<List<Admittance>> {
+  claim if succeeds {
+    result.size == @points.size and every at, row in result {
+      row.size == lengths.size
+        and every column, seen in row { @gives(role, cable, lengths[column], at, seen) }
+    }
+  }
+
+  coax = @job.cables[cable]
+  tanhs = hyperbolic.tanh_each(tanh_arguments(coax, @points, lengths))
 
   List.filled_by(@points.size, at => {
     load = role.load_at(@points[at])
@@ -88,9 +132,43 @@ fn worst_pairing(lines: [Admittance], stubs: [Admittance], radio_ohms: F64) -> S
   worst
 }
 
+// The line equations give an SWR within the limit at that point, when the pieces have these
+// lengths.
+spec fn Bench.is_within(self, cut: Design, at: Size, lengths: (Int, Int), limit: Swr) -> Bool {
+  any from_line: Admittance {
+    any from_stub: Admittance {
+      @gives(:line, cut.line.cable, lengths.0, at, from_line)
+        and @gives(:stub(cut.end), cut.stub.cable, lengths.1, at, from_stub)
+        and joined_swr(from_line, from_stub, @job.goal.radio_ohms) <= limit
+    }
+  }
+}
+
+// That's so for every pair of miscuts in whole millimeters.
+pub spec fn Bench.stays_within(
+  self,
+  cut: Design,
+  tolerance: Tolerance,
+  at: Size,
+  limit: Swr,
+) -> Bool {
+  opaque
+  every line_mm in cut.line.miscuts(tolerance) {
+    every stub_mm in cut.stub.miscuts(tolerance) { @is_within(cut, at, (line_mm, stub_mm), limit) }
+  }
+}
+
 // The worst SWR at each point, over every way to miscut both pieces. Trying only the longest and
 // shortest cuts would miss a resonance that lies between them.
 pub fn Bench.worst_swrs(self, design: Design, tolerance: Tolerance) -> List<Swr> {
+  claim if succeeds {
+    result.size == @points.size and every at, worst in result {
+      every limit: Swr {
+        if worst <= limit { @stays_within(design, tolerance, at, limit) }
+      }
+    }
+  }
+
   lines = @admittances(:line, design.line.cable, design.line.miscuts(tolerance))
   stubs = @admittances(:stub(design.end), design.stub.cable, design.stub.miscuts(tolerance))
   List.filled_by(@points.size, at => worst_pairing(lines[at], stubs[at], @job.goal.radio_ohms))

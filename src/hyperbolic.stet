@@ -47,12 +47,15 @@ fn flaw_in(argument: Complex, value: Complex) -> Flaw? {
   none
 }
 
+pub spec fn passes_checks(argument: Complex, value: Complex) -> Bool {
+  value.is_finite() and value.real >= 0.0 and fits_definition(argument, value)
+}
+
 // Each argument is a length of cable's loss in nepers, plus j times its phase in radians.
 pub fn tanh_each(arguments: [Complex]) -> List<Complex> {
   claim if succeeds {
-    result.size == arguments.size and every at, value in result {
-      value.is_finite() and value.real >= 0.0 and fits_definition(arguments[at], value)
-    }
+    result.size == arguments.size
+      and every at, value in result { passes_checks(arguments[at], value) }
   }
 
   values = Libm.ctanh(arguments)

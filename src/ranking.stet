@@ -12,9 +12,13 @@ pub data Match { design: Design, stretch: Stretch }
 // At each point of the stretch, and all the way from each to the next, no miscut takes the design's
 // SWR above the stretch's worst, which meets the target.
 pub spec fn keeps_promise(on: Bench, found: Match) -> Bool {
+  opaque
   (first, last, worst) = (found.stretch.first, found.stretch.last, found.stretch.worst)
   first <= last < on.points.size
     and worst <= on.job.goal.target
+    and (every at in first..last + 1 {
+      on.stays_within(found.design, on.job.goal.tolerance, at, worst)
+    })
     and (every at in first..last + 1 { trial(on, found.design, at, at).stays_within(worst) })
     and every at in first + 1..last + 1 { trial(on, found.design, at - 1, at).stays_within(worst) }
 }
