@@ -47,6 +47,8 @@ pub fn Piece.miscuts(self, tolerance: Tolerance) -> List<Int> {
 
 // The most that the design takes from one cable, which is when every cut runs long.
 pub fn Design.most_taken(self, cable: Size, tolerance: Tolerance) -> Int {
+  claim result == taken(@line, cable, tolerance) + taken(@stub, cable, tolerance)
+
   var total = 0
   if @line.cable == cable { total += @line.length + @line.slack(tolerance) }
   if @stub.cable == cable { total += @stub.length + @stub.slack(tolerance) }

@@ -121,6 +121,9 @@ pub fn JobFile.read(text: Str) -> JobFile {
 }
 
 pub fn JobFile.rejected(self) -> List<Reading> {
+  // She's told of each reading that screening leaves out, and no other.
+  claim identical(result, @measured.filter(reading => not (reading.impedance.real >= 0.0)))
+
   @measured.filter(reading => not reading.is_possible())
 }
 

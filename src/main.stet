@@ -11,6 +11,9 @@ import ./line { ImpossibleAdmittance }
 import ./report
 import ./search
 
+// Nothing gets a value from C except through the function that checks it.
+claim never uses hyperbolic.Libm except [hyperbolic.tanh_each]
+
 // Finds a coax stub that matches an antenna across a band. The file has lines such as
 //
 //   target 2.0

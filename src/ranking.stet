@@ -126,9 +126,23 @@ pub fn Ranking.has_room_for(self, entry: Match) -> Bool {
 pub fn Ranking.offer(edit self, entry: Match) {
   claim every placed in @matches { placed == entry or (old @matches).has(placed) }
 
+  // The winner is the best that has ever been offered.
+  claim @matches.first() is some(winner)
+    and winner.rank() <= entry.rank()
+    and every earlier in old @matches { winner.rank() <= earlier.rank() }
+
   entries = (@matches + [entry]).sorted_by(each_entry => each_entry.rank())
+  prove every listed in entries { entries[0].rank() <= listed.rank() }
+  prove entries[0].rank() <= entry.rank()
+  prove every earlier in @matches { entries[0].rank() <= earlier.rank() }
   @matches.clear()
-  for each_entry in entries {
+  for at, each_entry in entries {
+    invariant if at == 0 {
+      @matches.is_empty()
+    } else {
+      @matches.size > 0 and @matches[0] == entries[0]
+    }
+
     if @has_room_for(each_entry) { @matches.push(each_entry) }
   }
 }

@@ -24,13 +24,29 @@ fn Span.is_single(self) -> Bool { @shortest == @longest }
 
 fn Span.middle(self) -> Millimeters { (@shortest + @longest) / 2 }
 
+spec fn Span.has(self, role: Role, cable: Int, length: Int) -> Bool {
+  @role == role and @cable == cable and @shortest <= length <= @longest
+}
+
 fn Span.halves(self) -> [Span; 2] {
+  // No length is lost.
+  claim every length in @shortest..@longest + 1 {
+    any half in result { half.has(@role, @cable, length) }
+  }
+
   [Span { ..self, longest: @middle() }, Span { ..self, shortest: @middle() + 1 }]
 }
 
 // One span for each cable that can give a piece. A piece is longer than the tolerance, so that
 // something is left of it when it's cut short.
 fn whole_spans(on: Bench, role: Role) -> List<Span> {
+  // Every piece within her loss limit is tried, however long it is.
+  claim every cable in 0..on.job.cables.size {
+    every length in on.job.goal.tolerance + 1..bench.longest_piece(on.job, cable) + 1 {
+      any span in result { span.has(role, cable, length) }
+    }
+  }
+
   var spans = List<Span>()
   for cable, _ in on.job.cables {
     shortest = on.job.goal.tolerance + 1
