@@ -37,6 +37,15 @@ test "long cable makes the points closer" {
   // Across 12 MHz, 100 m turns by 1,441 degrees.
   long = job_of([ideal.replace("1 m", "100 m"), readings[0], readings[1]])
   expect Bench.new(long).points.size == 362
+
+  // The longest cable counts, wherever it's listed.
+  both = job_of([ideal.replace("ideal 1 m", "long 100 m"), ideal, readings[0], readings[1]])
+  expect Bench.new(both).points.size == 362
+}
+
+test "the loss limit applies at the top of the band" {
+  thin = "cable thin 90 m 50 ohm 1 vf 3 dB/100m at 10 MHz"
+  expect longest_piece(job_of([thin, "reading 10 MHz 50 0", "reading 40 MHz 50 0"]), 0) == 16_666
 }
 
 test "power is lost in the line and in the stub" {

@@ -121,3 +121,13 @@ test "the higher of two peaks is found" {
   asked = two_cables((48, -118), (17, 20), 0)
   expect across_band(asked, cut(10, 2941, :shorted)).highest_swr() == 3.92
 }
+
+test "a cable's loss stays within its estimate across a wide band" {
+  coax = two_cables((50, 0), (50, 0), 0).cables[0]
+  found = propagations(coax, Range { low: 1_000_000, high: 21_000_000 })
+  for tenths in -10..=10 {
+    on_chord = found.center + found.slopes[hertz_input] * (F64(tenths) / 10.0)
+    real = coax.propagation(11_000_000 + tenths * 1_000_000)
+    expect (real - on_chord).magnitude() <= found.error
+  }
+}

@@ -49,6 +49,17 @@ test "she's warned when a good SWR comes from heating the coax" {
   expect not advice_for([coax, "reading 14 MHz 20 -10"]).contains("WARNING")
 }
 
+test "the warning starts where half of her power is lost" {
+  expect loss_lines(0.5) == "  Power lost in the match: up to 3.01 dB.\n"
+  expect loss_lines(0.49).contains("WARNING: as little as 49.0% of your power reaches the antenna.")
+}
+
+test "her radio's impedance is used, and the bare antenna's worst is at either end" {
+  text = advice_for([coax, "radio 75 ohm", "reading 14 MHz 30 0", "reading 14.35 MHz 25 0"])
+  expect text.contains("With no stub it reaches 3.00.\n")
+  expect text.contains("on 75 ohm,") and text.contains("Run your 75 ohm feed line")
+}
+
 // The tests below read the advice back as she would, and check it against the plain model.
 
 const vertical: Str = embed "../samples/vertical-20m.txt"

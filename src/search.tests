@@ -265,3 +265,13 @@ test "a target that's met only at the points isn't met" {
   on = Bench.new(doublet)
   expect not best_matches(on)[0].stretch.is_whole(on.points.size)
 }
+
+test "the best cable is found wherever it's listed" {
+  var cables =
+    List.filled_by(5, at => "cable scrap{at} 0.05 m 50 ohm 0.66 vf 2.0 dB/100m at 10 MHz")
+  at = each(0..=5)
+  cables.insert(at, "cable long 8 m 50 ohm 0.66 vf 2.0 dB/100m at 10 MHz")
+  asked = job_of([cables.join("\n"), "reading 14 MHz 19 -12", "reading 14.35 MHz 21 4"])
+  winner = best_matches(Bench.new(asked))[0].design
+  expect winner.line.cable == at and winner.stub.cable == at
+}

@@ -70,6 +70,8 @@ def check(readings, cables, tolerance_mm, target, expected_code):
 
 check(tuned_antenna(14, 14.35, 4, 20, 8), {"RG-213": (2.5, 50, 0.66, 2.0)}, 20, 2, 0)
 check(tuned_antenna(1.8, 2, 5, 12, 20), CABLES, 50, 2, 1)
+# This one's SWR peaks between two of the points that the search tries.
+check([(3.5, 86.8 - 226.9j), (3.75, 84.4 + 19.8j), (4, 70.7 + 196.7j)], {"RG-58": (34, 50, 0.66, 4)}, 50, 2.39, 0)
 check(tuned_antenna(144, 148, 5, 20, 8), CABLES, 5, 1.5, 0)
 check(tuned_antenna(7, 7.3, 1601, 25, 12), CABLES, 10, 2, 0)
 check(tuned_antenna(420, 450, 6, 25, 6), CABLES, 3, 2, 0)

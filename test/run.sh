@@ -26,6 +26,11 @@ END
 expect_exit 0 "$PROGRAM" job
 expect_text out '14.000 to 14.350 MHz'
 
+if [ -w /dev/full ]; then
+  expect_exit 4 sh -c '"$PROGRAM" job > /dev/full'
+  expect_text err 'the output is incomplete'
+fi
+
 expect_exit 2 "$PROGRAM" missing
 expect_text err 'no such file or folder'
 
