@@ -71,10 +71,8 @@ pub fn Antenna.sweep(self, max_step: Int) -> List<Reading> {
     gap = high.frequency - low.frequency
     steps = gap.ceil_div(max_step)
     for step in 1..steps + 1 {
-      invariant points.size > 0 and is_rising(points) and points[0].frequency == @lowest()
       invariant steps == 0
         or points[points.size - 1].frequency == low.frequency + gap * (step - 1) / steps
-      invariant steps > 0 or points[points.size - 1].frequency == low.frequency
 
       offset = gap.mul_div(step, steps, :down) else panic("it's no more than the gap")
       share = F64(offset) / F64(gap)

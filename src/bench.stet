@@ -119,7 +119,10 @@ fn joined_swr(from_line: Admittance, from_stub: Admittance, radio_ohms: F64) -> 
 
 fn worst_pairing(lines: [Admittance], stubs: [Admittance], radio_ohms: F64) -> Swr {
   claim every from_line in lines {
-    every from_stub in stubs { joined_swr(from_line, from_stub, radio_ohms) <= result }
+    every from_stub in stubs {
+      joined_swr(from_line, from_stub, radio_ohms) returns _
+        and joined_swr(from_line, from_stub, radio_ohms) <= result
+    }
   }
 
   var worst: Swr = 1
@@ -139,6 +142,7 @@ spec fn Bench.is_within(self, cut: Design, at: Size, lengths: (Int, Int), limit:
     any from_stub: Admittance {
       @gives(:line, cut.line.cable, lengths.0, at, from_line)
         and @gives(:stub(cut.end), cut.stub.cable, lengths.1, at, from_stub)
+        and joined_swr(from_line, from_stub, @job.goal.radio_ohms) returns _
         and joined_swr(from_line, from_stub, @job.goal.radio_ohms) <= limit
     }
   }

@@ -172,15 +172,7 @@ fn Trial.highest_ceiling(self, top: Bounded, others: [Bounded]) -> Swr {
   }
 
   var highest = @ceiling_swr(top.cell)
-  for at, other in others {
-    invariant @ceiling_swr(top.cell) returns _ and @ceiling_swr(top.cell) <= highest
-    invariant every done in others[..at] {
-      @ceiling_swr(done.cell) returns _ and @ceiling_swr(done.cell) <= highest
-    }
-
-    highest = max(highest, @ceiling_swr(other.cell))
-  }
-
+  for other in others { highest = max(highest, @ceiling_swr(other.cell)) }
   highest
 }
 
@@ -201,6 +193,7 @@ pub fn Trial.highest_swr(self, max_splits: Size = 100_000) -> Swr {
 
   var top = @bounded(whole), others = Heap<Bounded>(), floor = 0.0
   for _ in 0..max_splits {
+    // Halving a cell loses none of its outcomes.
     invariant every outcome: Outcome {
       if whole.has(outcome) {
         top.cell.has(outcome) or any other in others.items() { other.cell.has(outcome) }
@@ -213,6 +206,12 @@ pub fn Trial.highest_swr(self, max_splits: Size = 100_000) -> Swr {
     [low, high] = @halves(top.cell)
     others.push(@bounded(low), is_higher)
     others.push(@bounded(high), is_higher)
+    prove every outcome: Outcome {
+      if whole.has(outcome) {
+        any other in others.items() { other.cell.has(outcome) }
+      }
+    }
+
     top = others.pop(is_higher) else panic("two were just added")
   }
 

@@ -132,7 +132,6 @@ pub fn Ranking.offer(edit self, entry: Match) {
     and every earlier in old @matches { winner.rank() <= earlier.rank() }
 
   entries = (@matches + [entry]).sorted_by(each_entry => each_entry.rank())
-  prove every listed in entries { entries[0].rank() <= listed.rank() }
   prove entries[0].rank() <= entry.rank()
   prove every earlier in @matches { entries[0].rank() <= earlier.rank() }
   @matches.clear()

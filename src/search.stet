@@ -181,6 +181,9 @@ pub fn best_matches(on: Bench, max_rows: Size = 10_000_000) -> List<Match> {
   }
 
   while search.regions.pop(is_before) is some(region) {
+    // Only a design that has been judged gets into the ranking.
+    invariant every placed in best.matches { ranking.keeps_promise(on, placed) }
+
     if not best.has_room_for(region.promise) { continue }
     if not (region.line.is_single() and region.stub.is_single()) {
       search.split(region, best)

@@ -55,7 +55,6 @@ pub fn widest(points: [Reading], swrs: [Swr], between: [Swr], target: Swr) -> St
 
   var best: Stretch? = none, first = 0, worst: Swr = 0
   for last, swr in swrs {
-    invariant 0 <= first <= last
     invariant first == 0 or swrs[first - 1] > target or (first < last and between[first] > target)
     invariant if first < last {
       worst <= target
