@@ -19,8 +19,13 @@
 
 ## Other rules that a user would notice
 - Between two readings, resistance and reactance are taken to change in a straight line.
-- The band is checked at every reading and at points between: at least 60 steps, and more if the
-  longest piece would turn by over 4 degrees in one. A stretch starts and ends on those points.
+- The promised SWR covers every whole hertz of the band or the stretch, and every miscut in whole
+  micrometers. If a peak is too flat to place within a hundredth, the promise errs on the high side.
+- A stretch starts and ends on a point: a reading, or one of the steps between. There are at least 60
+  steps, and more if the longest piece would turn by over 4 degrees in one. So up to a step more at
+  each end may really be matched. Ends are printed inward to a kHz, unless it's under 10 kHz wide.
+- The chart and the table show those points, with miscuts in whole millimeters, so the promise can be
+  above all that they show. The power lost is the most at any point of the stretch, with exact cuts.
 - A rejected reading is treated as if it weren't in the file, so one at the edge narrows the band.
 - A resistance of exactly 0 is accepted. Two usable readings at one frequency are a mistake.
 - Rated loss is scaled by the square root of the frequency. The loss limit applies at the band's top.
