@@ -4,7 +4,6 @@
 // Following the slopes exactly leaves an error that shrinks as the square of the inputs' ranges. A
 // plain disc shrinks too slowly to place a flat peak within a hundredth of SWR.
 
-import arrays
 import ./complex { Complex, one }
 
 const zero = Complex { real: 0.0 }
@@ -25,7 +24,11 @@ fn Estimate.reach(self) -> F64 { @slopes.sum(slope => slope.magnitude()) + @erro
 pub fn Estimate.added_to(self, other: Estimate) -> Estimate {
   Estimate {
     center: @center + other.center,
-    slopes: arrays.map([0, 1, 2], at => @slopes[at] + other.slopes[at]),
+    slopes: [
+      @slopes[0] + other.slopes[0],
+      @slopes[1] + other.slopes[1],
+      @slopes[2] + other.slopes[2],
+    ],
     error: @error + other.error,
   }
 }
@@ -44,7 +47,7 @@ pub fn Estimate.multiplied_by(self, other: Estimate) -> Estimate {
 fn Estimate.mapped(self, value: Complex, derivative: Complex, strays: F64) -> Estimate {
   Estimate {
     center: value,
-    slopes: arrays.map(@slopes, slope => slope * derivative),
+    slopes: [@slopes[0] * derivative, @slopes[1] * derivative, @slopes[2] * derivative],
     error: @error * derivative.magnitude() + strays,
   }
 }

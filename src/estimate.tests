@@ -1,5 +1,3 @@
-import arrays
-
 type Pair = (i8, i8)
 
 // An estimate, and a choice of the error that it leaves open.
@@ -12,7 +10,7 @@ fn complex(pair: Pair, scale: F64) -> Complex {
 fn Drawn.estimate(self) -> Estimate {
   Estimate {
     center: complex(@center, 64.0),
-    slopes: arrays.map(@slopes, slope => complex(slope, 512.0)),
+    slopes: [complex(@slopes[0], 512.0), complex(@slopes[1], 512.0), complex(@slopes[2], 512.0)],
     error: complex(@error, 2048.0).magnitude(),
   }
 }
