@@ -80,12 +80,11 @@ spec fn Bench.gives(
   role: Role,
   cable: Size,
   length: Int,
-  at: Size,
+  point: Reading,
   seen: Admittance,
 ) -> Bool {
   opaque
   coax = @job.cables.get(cable) else return false
-  point = @points.get(at) else return false
   any tanh: Complex {
     hyperbolic.passes_checks(tanh_argument(coax, point, length), tanh)
       and role.load_at(point).admittance_through(coax.ohms, tanh) returns through
@@ -94,19 +93,25 @@ spec fn Bench.gives(
 }
 
 // What the junction sees of one cable: a row for each point, with a column for each length.
-pub fn Bench.admittances(self, role: Role, cable: Size, lengths: [Int]) -> List<List<Admittance>> {
+pub fn Bench.admittances(
+  self,
+  role: Role,
+  cable: Size,
+  lengths: [Int],
+  points: [Reading],
+) -> List<List<Admittance>> {
   claim if succeeds {
-    result.size == @points.size and every at, row in result {
+    result.size == points.size and every at, row in result {
       row.size == lengths.size
-        and every column, seen in row { @gives(role, cable, lengths[column], at, seen) }
+        and every column, seen in row { @gives(role, cable, lengths[column], points[at], seen) }
     }
   }
 
   coax = @job.cables[cable]
-  tanhs = hyperbolic.tanh_each(tanh_arguments(coax, @points, lengths))
+  tanhs = hyperbolic.tanh_each(tanh_arguments(coax, points, lengths))
 
-  List.filled_by(@points.size, at => {
-    load = role.load_at(@points[at])
+  List.filled_by(points.size, at => {
+    load = role.load_at(points[at])
     tanhs[at * lengths.size..(at + 1) * lengths.size].map(
       tanh => load.admittance_through(coax.ohms, tanh)
     )
@@ -138,10 +143,11 @@ fn worst_pairing(lines: [Admittance], stubs: [Admittance], radio_ohms: F64) -> S
 // The line equations give an SWR within the limit at that point, when the pieces have these
 // lengths.
 spec fn Bench.is_within(self, cut: Design, at: Size, lengths: (Int, Int), limit: Swr) -> Bool {
+  point = @points.get(at) else return false
   any from_line: Admittance {
     any from_stub: Admittance {
-      @gives(:line, cut.line.cable, lengths.0, at, from_line)
-        and @gives(:stub(cut.end), cut.stub.cable, lengths.1, at, from_stub)
+      @gives(:line, cut.line.cable, lengths.0, point, from_line)
+        and @gives(:stub(cut.end), cut.stub.cable, lengths.1, point, from_stub)
         and joined_swr(from_line, from_stub, @job.goal.radio_ohms) returns _
         and joined_swr(from_line, from_stub, @job.goal.radio_ohms) <= limit
     }
@@ -173,8 +179,9 @@ pub fn Bench.worst_swrs(self, design: Design, tolerance: Tolerance) -> List<Swr>
     }
   }
 
-  lines = @admittances(:line, design.line.cable, design.line.miscuts(tolerance))
-  stubs = @admittances(:stub(design.end), design.stub.cable, design.stub.miscuts(tolerance))
+  lines = @admittances(:line, design.line.cable, design.line.miscuts(tolerance), @points)
+  stubs =
+    @admittances(:stub(design.end), design.stub.cable, design.stub.miscuts(tolerance), @points)
   List.filled_by(@points.size, at => worst_pairing(lines[at], stubs[at], @job.goal.radio_ohms))
 }
 
@@ -184,8 +191,8 @@ pub fn Bench.exact_swrs(self, design: Design) -> List<Swr> { @worst_swrs(design,
 // The share of the power arriving at the junction that gets to the antenna, at each point.
 pub fn Bench.efficiencies(self, design: Design) -> List<F64> {
   coax = @job.cables[design.line.cable]
-  lines = @admittances(:line, design.line.cable, [design.line.length])
-  stubs = @admittances(:stub(design.end), design.stub.cable, [design.stub.length])
+  lines = @admittances(:line, design.line.cable, [design.line.length], @points)
+  stubs = @admittances(:stub(design.end), design.stub.cable, [design.stub.length], @points)
   tanhs = hyperbolic.tanh_each(
     @points.map(point => coax.propagation(point.frequency) * F64(design.line.length))
   )

@@ -1,3 +1,4 @@
+import ./design { Design, End, Piece }
 import ./job { Job }
 import ./model { job_of }
 
