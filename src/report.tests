@@ -224,6 +224,23 @@ test "both ends of a stretch are rounded inward" {
     == "7.100066 to 7.105065 MHz"
 }
 
+test "a stretch that lies between two points is found" {
+  // With no stub at all, this loop is within 2:1 for 3.7 kHz each side of 3.754167 MHz.
+  text =
+    advice_for([coax.replace("8 m", "0.02 m"), "reading 3.5 MHz 50 -2440", "reading 4 MHz 50 2360"])
+
+  expect text.contains("The widest stretch")
+  (low, high) = read_span(text)
+  expect 3_750_484 <= low <= 3_750_610 and 3_757_724 <= high <= 3_757_849
+}
+
+test "a stretch doesn't stop at the last point that's matched" {
+  // The bare antenna is within 2:1 until its resistance is 100 ohms, at 14.2586 MHz.
+  text =
+    advice_for([coax.replace("8 m", "0.02 m"), "reading 14 MHz 50 0", "reading 14.6 MHz 166 0"])
+  expect read_span(text) == (14_000_000, 14_258_000)
+}
+
 const readme: Str = embed "../README.md"
 
 test "the README shows what's really printed" {
