@@ -102,7 +102,7 @@ fn read_instructions(asked: Job, text: Str) -> Design {
   Design {
     line: read_piece(asked, inside(text, "1. Run ", " from the antenna")),
     stub: read_piece(asked, inside(text, "2. Cut a stub, ", ",")),
-    end: if text.contains("far end OPEN") { :open } else { :shorted },
+    end: if text.contains("far end SHORTED") { :shorted } else { :open },
   }
 }
 
@@ -239,6 +239,53 @@ test "a stretch doesn't stop at the last point that's matched" {
   text =
     advice_for([coax.replace("8 m", "0.02 m"), "reading 14 MHz 50 0", "reading 14.6 MHz 166 0"])
   expect read_span(text) == (14_000_000, 14_258_000)
+}
+
+// How far the design stays matched from this frequency, by the plain model, going in these steps.
+fn matched_hertz(asked: Job, cut: Design, from: Int, step: Int) -> Int {
+  var reached = from
+  while asked.antenna.lowest() <= reached + step <= asked.antenna.highest()
+      and model.peak(asked, cut, reached + step, reached + step) <= F64(asked.goal.target) {
+    reached += step
+  }
+
+  (reached - from).abs()
+}
+
+type Planted = Int where 100 <= it <= 3900
+type Sharpness = Int where 0 <= it <= 3
+
+// Starts from a design, and makes up a sharp antenna that it matches at any one frequency. It knows
+// nothing of where the search looks.
+test "the stretch is as wide as a planted design's, wherever that lies" (
+  lengths: (Planted, Planted),
+  place: u16,
+  sharpness: Sharpness,
+) {
+  set_time_limit(120s)
+  settings = "{coax}\ntolerance 2 mm"
+  planted = Design {
+    line: Piece { cable: 0, length: lengths.0 },
+    stub: Piece { cable: 0, length: lengths.1 },
+    end: :open,
+  }
+
+  center = 3_500_000 + Int(place) * 7
+  (r, x) = model.antenna_matched_by(job_of([settings, "reading 4 MHz 50 0"]), planted, center)
+  readings = [3_500_000, 4_000_000].map(hertz => {
+    "reading {hertz}e-6 MHz {r} {x + F64(hertz - center) * [0.001, 0.004, 0.02, 0.1][sharpness]}"
+  })
+
+  asked = job_of([settings, readings.join("\n")])
+  known = matched_hertz(asked, planted, center, -50) + matched_hertz(asked, planted, center, 50)
+  text = advice_for([settings, readings.join("\n")])
+  expect text.contains("SWR is at most")
+  (low, high) = read_span(text)
+  expect model.peak(asked, read_instructions(asked, text), low, high) <= 2.0 + 1e-9
+
+  // It may be short by a hundredth, or by a 2,000th of the band, and its ends are printed inward.
+  rounding = if low % 1000 == 0 and high % 1000 == 0 { 2000 } else { 0 }
+  expect high - low >= known - max(known / 100, 250) - rounding
 }
 
 const readme: Str = embed "../README.md"
