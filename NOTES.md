@@ -7,6 +7,12 @@
   with a warning above 3 dB, but doesn't change the ranking. Should it?
 - **Should one bad computed value end the run?** It does. Skipping the designs that it touches could
   change the winner, and the spec says that it never shapes a recommendation.
+- **Should a line with no stub be offered?** It isn't, since the spec asks for a stub. A quarter wave
+  of 75 ohm cable can meet a target by itself when there's too little left over for a stub.
+- **Is the target met if a reading at the band's edge was rejected?** It is, for the narrower band
+  that's printed. The alternative is to refuse the job, or to have her name the band.
+- **Should a huge job be refused?** None is. A slip such as 14350 MHz for 14.350, or a kilometer of
+  lossless cable, can take very long or run out of memory. A limit would refuse some real jobs too.
 
 ## Rules that must always hold
 1. I'm never told to cut more cable than I own, even if both of my cuts run long.
@@ -21,9 +27,11 @@
 - Between two readings, resistance and reactance are taken to change in a straight line.
 - The promised SWR covers every whole hertz of the band or the stretch, and every miscut in whole
   micrometers. If a peak is too flat to place within a hundredth, the promise errs on the high side.
-- A stretch starts and ends on a point: a reading, or one of the steps between. There are at least 60
-  steps, and more if the longest piece would turn by over 4 degrees in one. So up to a step more at
-  each end may really be matched. Ends are printed inward to a kHz, unless it's under 10 kHz wide.
+- The band is checked at points: the readings, and steps between. There are at least 60 steps, and
+  more if the longest piece would turn by over 4 degrees in one.
+- The widest stretch may fall short by 1% of its width or a 2,000th of the band, whichever is more.
+  One under a 4,000th of the band may be missed. Its ends become points too, and are printed inward
+  to a kHz, unless it's under 10 kHz wide. A chart column shows its worst point, so it can hide one.
 - The chart and the table show those points, with miscuts in whole millimeters, so the promise can be
   above all that they show. The power lost is the most at any point of the stretch, with exact cuts.
 - A rejected reading is treated as if it weren't in the file, so one at the edge narrows the band.

@@ -52,6 +52,8 @@ pub fn Antenna.lowest(self) -> Hertz { @readings[0].frequency }
 
 pub fn Antenna.highest(self) -> Hertz { @readings[@readings.size - 1].frequency }
 
+pub fn Antenna.width(self) -> Int { @highest() - @lowest() }
+
 // Returns every reading, with enough points between them that none is over `max_step` Hz from the
 // next. Resistance and reactance are taken to change in a straight line between two readings.
 pub fn Antenna.sweep(self, max_step: Int) -> List<Reading> {

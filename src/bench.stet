@@ -46,6 +46,12 @@ pub fn Bench.new(job: Job) -> Bench {
   Bench { job, points: job.antenna.sweep(max(whole_hertz, 1)) }
 }
 
+// Has the band checked at one more point, if that's between two that it has.
+pub fn Bench.add_point(edit self, added: Reading) {
+  at = @points.find_where(point => point.frequency >= added.frequency) else return
+  if at > 0 and @points[at].frequency > added.frequency { @points.insert(at, added) }
+}
+
 fn Role.load_at(self, point: Reading) -> Load {
   match self {
     :line => Load.of_impedance(point.impedance)

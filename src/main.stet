@@ -4,12 +4,11 @@
 import cli
 import io
 import system
-import ./bench { Bench }
 import ./hyperbolic { BadAnswer }
 import ./job { JobFile, Mistake }
 import ./line { ImpossibleAdmittance }
 import ./report
-import ./search
+import ./search { Answer }
 
 // Nothing gets a value from C except through the function that checks it.
 claim never uses hyperbolic.Libm except [hyperbolic.tanh_each]
@@ -55,8 +54,7 @@ fn run(options: Options) -> Exit {
   job_file = read_job_file(options.file)
   for reading in job_file.rejected() { print(report.rejection(reading)) }
   screened = job_file.screened()
-  on = Bench.new(screened)
-  matches = search.best_matches(on)
+  Answer { on, matches } = search.answer(screened)
   print(report.advice(on, matches))
   if report.is_target_met(on, matches) { :target_met } else { :target_missed }
 }

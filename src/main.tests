@@ -78,9 +78,9 @@ test "a target that's missed exits with 1, and shows the widest stretch" with sc
   with_tool(() => {
     outcome = run_command("", input: dipole_sample)
     expect outcome.exit_code == 1 and outcome.stdout.contains("TARGET NOT MET")
-    expect outcome.stdout.contains("The widest stretch that can be matched is 3.767 to 4.000 MHz")
-    expect outcome.stdout.contains("Run 11.827 m of RG-8X from the antenna to a tee.")
-    expect outcome.stdout.contains("Cut a stub, 5.195 m of RG-11,")
+    expect outcome.stdout.contains("The widest stretch that can be matched is 3.759 to 3.999 MHz")
+    expect outcome.stdout.contains("Run 11.900 m of RG-8X from the antenna to a tee.")
+    expect outcome.stdout.contains("Cut a stub, 5.297 m of RG-11,")
     expect outcome.stdout.contains("far end SHORTED")
   })
 }

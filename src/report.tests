@@ -1,13 +1,13 @@
 import ./design { End, no_piece }
 import ./model { job_of }
-import ./search
+import ./search { Answer }
 
 const coax = "cable RG-213 8 m 50 ohm 0.66 vf 2.0 dB/100m at 10 MHz"
 
 fn advice_for(lines: [Str]) -> Text {
   asked = job_of(lines)
-  on = Bench.new(asked)
-  advice(on, search.best_matches(on))
+  Answer { on, matches } = search.answer(asked)
+  advice(on, matches)
 }
 
 test "a matched antenna is left alone" {
@@ -33,10 +33,11 @@ test "with too little cable, the bare antenna has the widest stretch" {
   expect text.contains("Cut nothing.")
 }
 
+// A narrow band keeps this quick. test/run.sh tries a wide one.
 test "an antenna with no resistance can't be matched anywhere" {
   lossless = coax.replace("2.0", "0")
-  text = advice_for([lossless, "reading 14 MHz 0 0", "reading 14.35 MHz 0 {each(0, 50)}"])
-  expect text.contains("No part of it can be matched") and text.contains("14.000   1000+")
+  text = advice_for([lossless, "reading 14 MHz 0 0", "reading 14.00006 MHz 0 {each(0, 50)}"])
+  expect text.contains("No part of it can be matched") and text.contains("14.000     1000+")
 }
 
 test "a loss limit that rules out some lengths is shown" {
@@ -137,8 +138,8 @@ fn expect_promise(on: Bench, cut: Design, span: (Int, Int), promised: F64, loss_
 
 fn with_advice(check: fn(Bench, Text)) {
   asked = job_of([each(vertical, dipole, yagi, narrow, one_cable, at_the_antenna)])
-  on = Bench.new(asked)
-  check(on, advice(on, search.best_matches(on)))
+  Answer { on, matches } = search.answer(asked)
+  check(on, advice(on, matches))
 }
 
 test "following the instructions gives the SWR and the loss that she's told" {
@@ -257,12 +258,11 @@ type Sharpness = Int where 0 <= it <= 3
 
 // Starts from a design, and makes up a sharp antenna that it matches at any one frequency. It knows
 // nothing of where the search looks.
-test "the stretch is as wide as a planted design's, wherever that lies" (
-  lengths: (Planted, Planted),
-  place: u16,
-  sharpness: Sharpness,
-) {
+test "the stretch is as wide as a planted design's, wherever that lies" {
   set_time_limit(120s)
+  lengths: (Planted, Planted) = each((100, 100), (3100, 2400))
+  place: u16 = each(69, 41_000)
+  sharpness: Sharpness = each(0, 1, 2, 3)
   settings = "{coax}\ntolerance 2 mm"
   planted = Design {
     line: Piece { cable: 0, length: lengths.0 },

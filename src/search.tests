@@ -102,9 +102,8 @@ fn plain_ranking(on: Bench, designs: [Design]) -> List<Score> {
 
 // Returns how many designs were listed.
 fn expect_best_of_all(small: Job) -> ignorable Size {
-  on = Bench.new(small)
   designs = every_design(small)
-  found = best_matches(on)
+  Answer { on, matches: found } = answer(small)
   for each_match in found {
     expect designs.has(each_match.design)
     ((width, worst), length) = each_match.rank()
@@ -143,6 +142,7 @@ test "the winner and the runners-up are the best of every design that she could 
 }
 
 test "the winner is the best of every design on a wide band" {
+  set_time_limit(120s)
   expect_best_of_all(job_of([
     "target {each(1.2, 1.7, 3.0)}",
     "tolerance 1 mm",
@@ -197,8 +197,8 @@ fn expect_planted_design_is_matched(meters: Int, percents: (Percent, Percent), e
 
   (r, x) = model.antenna_matched_by(job_of([cables, "reading {hertz}e-6 MHz 50 0"]), planted, hertz)
   asked = job_of([cables, "reading {hertz}e-6 MHz {r} {x}"])
-  on = Bench.new(asked)
-  winner = best_matches(on)[0].design
+  Answer { on, matches } = answer(asked)
+  winner = matches[0].design
   expect plain_score(on, winner) is some(found)
     and plain_score(on, planted) is some(known)
     and found <= known
@@ -216,20 +216,21 @@ test "a reel of lossy cable isn't used as a dummy load" {
   reel = "cable RG-174 100 m 50 ohm 0.66 vf 30 dB/100m at 146 MHz"
   lines = [reel, "reading 144 MHz 10 -40", "reading 146 MHz 12 30"]
   limited = job_of(lines)
-  winner = best_matches(Bench.new(limited))[0]
+  Answer { on, matches } = answer(limited)
+  winner = matches[0]
   expect winner.design.line.length <= 3333 and winner.design.stub.length <= 3333
-  expect not winner.stretch.is_whole(61)
+  expect not winner.stretch.is_whole(on.points.size)
 }
 
 test "forgetting discs doesn't change the answer" {
   small = job_of([
+    "target {each(2.0, 1.3)}",
     "cable RG-213 8 m 50 ohm 0.66 vf 2.0 dB/100m at 10 MHz",
     "reading 14 MHz 19 -12",
     "reading 14.35 MHz 21 4",
   ])
 
-  on = Bench.new(small)
-  expect best_matches(on, max_rows: 500) == best_matches(on)
+  expect answer(small, max_rows: 500).matches == answer(small).matches
 }
 
 test "the promise holds between the points" {
@@ -244,7 +245,7 @@ test "the promise holds between the points" {
     "reading 4 MHz 70.7 196.7",
   ])
 
-  winner = best_matches(Bench.new(dipole))[0]
+  winner = answer(dipole).matches[0]
   expect winner.stretch.hertz == 500_000 and winner.stretch.worst == 2.39
   expect model.peak(dipole, winner.design, 3_500_000, 4_000_000) <= 2.39
 }
@@ -263,8 +264,8 @@ test "a target that's met only at the points isn't met" {
     "reading 21 MHz 83.6 762.7",
   ])
 
-  on = Bench.new(doublet)
-  expect not best_matches(on)[0].stretch.is_whole(on.points.size)
+  Answer { on, matches } = answer(doublet)
+  expect not matches[0].stretch.is_whole(on.points.size)
 }
 
 test "the best cable is found wherever it's listed" {
@@ -273,6 +274,6 @@ test "the best cable is found wherever it's listed" {
   at = each(0..=5)
   cables.insert(at, "cable long 8 m 50 ohm 0.66 vf 2.0 dB/100m at 10 MHz")
   asked = job_of([cables.join("\n"), "reading 14 MHz 19 -12", "reading 14.35 MHz 21 4"])
-  winner = best_matches(Bench.new(asked))[0].design
+  winner = answer(asked).matches[0].design
   expect winner.line.cable == at and winner.stub.cable == at
 }

@@ -31,6 +31,17 @@ if [ -w /dev/full ]; then
   expect_text err 'the output is incomplete'
 fi
 
+for reactance in 0 50; do
+  cat > no-resistance <<END
+cable lossless 8 m 50 ohm 0.66 vf 0 dB/100m at 10 MHz
+reading 14 MHz 0 0
+reading 14.35 MHz 0 $reactance
+END
+  expect_exit 1 "$PROGRAM" no-resistance
+  expect_text out 'No part of it can be matched'
+  expect_text out '14.000   1000+'
+done
+
 expect_exit 2 "$PROGRAM" missing
 expect_text err 'no such file or folder'
 
