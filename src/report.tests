@@ -294,3 +294,15 @@ test "the README shows what's really printed" {
   indented = advice_for([vertical]).lines().map(row => Text("    {row}".trim_end()))
   expect readme.contains(indented.join("\n"))
 }
+
+test "a missed target is only said of the designs that were tried" {
+  lines = [
+    "target 1.4",
+    "cable RG-58 40 m 50 ohm 0.66 vf 4.6 dB/100m at 10 MHz",
+    "reading 28 MHz 50 -45",
+    "reading 29.7 MHz 50 45",
+  ].join("\n")
+
+  expect advice_for([lines, "loss-limit 1.5 dB"]).contains("TARGET MET")
+  expect advice_for([lines]).contains("TARGET NOT MET. No stub match within the loss limit covers")
+}
