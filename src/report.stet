@@ -100,7 +100,7 @@ fn verdict(on: Bench, matches: [Match]) -> Text {
   }
 
   before = worst(on.exact_swrs(bare_antenna))
-  not_met = "TARGET NOT MET. No design from these cables covers the whole band.\n"
+  not_met = "TARGET NOT MET. No stub match within the loss limit covers the whole band.\n"
   winner = matches.first()
     else return "{not_met}No part of it can be matched, so there's nothing to cut.\n"
 
