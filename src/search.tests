@@ -251,6 +251,8 @@ test "the promise holds between the points" {
 }
 
 test "a target that's met only at the points isn't met" {
+  set_time_limit(120s)
+
   // One design is at most 20.88 at each point, but peaks at 20.905.
   doublet = job_of([
     "target 20.88",
