@@ -279,3 +279,10 @@ test "the best cable is found wherever it's listed" {
   winner = answer(asked).matches[0].design
   expect winner.line.cable == at and winner.stub.cable == at
 }
+
+test "of cables that are alike, the first that's listed is used" {
+  cables = ["a", "b", "c"].map(name => "cable {name} 8 m 50 ohm 0.66 vf 2.0 dB/100m at 10 MHz")
+  asked = job_of([cables.join("\n"), "reading 14 MHz 19 -12", "reading 14.35 MHz 21 4"])
+  expect answer(asked).matches.map(found => (found.design.line.cable, found.design.stub.cable))
+    == [(0, 0), (0, 1), (0, 2)]
+}
