@@ -2,8 +2,15 @@ import ./design { Design, End, Piece }
 import ./job { Job }
 import ./model { job_of }
 
+// The line's length, its cable, the stub's cable, and whether the stub is shorted.
+type TieBreak = (Int, Int, Int, Bool)
+
+fn tie_break(of: Design) -> TieBreak {
+  (of.line.length, of.line.cable, of.stub.cable, of.end == :shorted)
+}
+
 // Minus the width of the widest matched stretch, its worst SWR in hundredths, and the cable used.
-type Score = (Int, Int, Int)
+type Score = (Int, Int, Int, TieBreak)
 
 fn best_run(on: Bench, candidate: Design, swrs: [Int], between: [Int]) -> Score? {
   var scores = List<Score>()
@@ -13,7 +20,8 @@ fn best_run(on: Bench, candidate: Design, swrs: [Int], between: [Int]) -> Score?
       worst = max(worst, if last == first { swrs[last] } else { between[last] })
       if worst > on.job.goal.target.units { break }
       width = on.points[last].frequency - on.points[first].frequency
-      scores.push((-width, worst, candidate.line.length + candidate.stub.length))
+      used = candidate.line.length + candidate.stub.length
+      scores.push((-width, worst, used, tie_break(candidate)))
     }
   }
 
@@ -106,8 +114,8 @@ fn expect_best_of_all(small: Job) -> ignorable Size {
   Answer { on, matches: found } = answer(small)
   for each_match in found {
     expect designs.has(each_match.design)
-    ((width, worst), length) = each_match.rank()
-    expect plain_score(on, each_match.design) == (width, worst.units, length)
+    expect plain_score(on, each_match.design) is some((width, worst, _, _))
+      and (width, worst) == (-each_match.stretch.hertz, each_match.stretch.worst.units)
   }
 
   expect Set.of(found.map(each_match => plain_layout(each_match.design))).size == found.size
@@ -138,6 +146,21 @@ test "the winner and the runners-up are the best of every design that she could 
     "cable b {lengths.1}e-3 m 93 ohm 0.84 vf 0 dB/100m at 3400 MHz",
     "reading 3400 MHz {low.0} {low.1}",
     "reading 3400.000004 MHz {high.0} {high.1}",
+  ]))
+}
+
+// Each design has twins from the other cable, and a high target lets many of them tie.
+test "ties are settled by the line's length, then the cables, and then the end" (
+  reading: (u8, i8),
+  lengths: (Short, Short),
+  tolerance: Few,
+) {
+  expect_best_of_all(job_of([
+    "target 10",
+    "tolerance {tolerance} mm",
+    "cable a {lengths.0}e-3 m 50 ohm 0.66 vf 0 dB/100m at 3400 MHz",
+    "cable b {lengths.1}e-3 m 50 ohm 0.66 vf 0 dB/100m at 3400 MHz",
+    "reading {each(700, 3400)} MHz {reading.0} {reading.1}",
   ]))
 }
 
