@@ -43,6 +43,8 @@
 - Her feed line isn't taken from the listed cables, and the SWR is the one at the tee.
 - An SWR is rounded up to a hundredth, and shown as 1000+ from there on. Designs that tie go to the
   one with less cable, so a stub that's no better than the bare antenna is never advised.
+- If that ties too, the shorter line wins, then the line's cable that's listed first, then the
+  stub's, and then open before shorted.
 - If nothing covers the band, the widest stretch in hertz wins, and then the better worst match.
 - Up to two runners-up are listed. Each meets the target across the band, and differs from those above
   it in its cables or its end. None is listed below the bare antenna.

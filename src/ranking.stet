@@ -86,9 +86,15 @@ pub fn trial(on: Bench, cut: Design, from: Size, to: Size) -> Trial {
   Trial { job: on.job, design: cut, from: on.points[from], to: on.points[to] }
 }
 
-// Lower is better. If the matches are as good, the design that uses less cable wins.
-pub fn Match.rank(self) -> ((Int, Swr), Int) {
-  (@stretch.rank(), @design.line.length + @design.stub.length)
+// Lower is better. If the matches are as good, the design that uses less cable wins. No two designs
+// rank the same, so the advice doesn't depend on the order in which they're found.
+pub fn Match.rank(self) -> ((Int, Swr), Int, (Int, Size, Size, Bool)) {
+  (from_line, stub) = (@design.line, @design.stub)
+  (
+    @stretch.rank(),
+    from_line.length + stub.length,
+    (from_line.length, from_line.cable, stub.cable, @design.end == :shorted),
+  )
 }
 
 // What's left of a design without its lengths: the line's cable, the stub's cable and the end.

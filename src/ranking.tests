@@ -20,6 +20,23 @@ test "the best three are kept, by worst match and then by length" {
   expect ranked(each([a, b, c, d], [d, c, b, a], [c, d, a, b])) == [a, b, c]
 }
 
+fn tied(from_line: (Size, Int), stub_cable: Size, end: End) -> Match {
+  alone = stub(stub_cable, 900 - from_line.1, 1.2)
+  line_piece = Piece { cable: from_line.0, length: from_line.1 }
+  Match { ..alone, design: Design { ..alone.design, line: line_piece, end } }
+}
+
+test "a tie goes to the shorter line, the line's cable, the stub's cable, and then the open end" {
+  (better, worse) = each(
+    (tied((1, 100), 1, :shorted), tied((0, 101), 0, :open)),
+    (tied((0, 100), 1, :shorted), tied((1, 100), 0, :open)),
+    (tied((0, 100), 0, :shorted), tied((0, 100), 1, :open)),
+    (tied((0, 100), 0, :open), tied((0, 100), 0, :shorted)),
+  )
+
+  expect ranked(each([better, worse], [worse, better])) == [better, worse]
+}
+
 test "a layout is listed once" {
   expect ranked([stub(0, 101, 1.3), stub(1, 500, 1.5), stub(0, 100, 1.2)])
     == [stub(0, 100, 1.2), stub(1, 500, 1.5)]
