@@ -64,3 +64,15 @@ test "a damaged file is read or refused, with no panic" (position: u16, new_byte
   if new_byte is some(byte) { bytes[index] = byte } else { bytes.truncate(index) }
   _ = mistake_in(bytes.utf8_lossy())
 }
+
+const reel = "cable X 10000 m 50 ohm 0.66 vf 0 dB/100m at 10 MHz"
+
+test "a band with a slipped decimal point is refused, before its cables are" {
+  expect mistake_in("{each(a_cable, reel)}\nreading 14 MHz 19 -12\nreading 14350 MHz 21 4")
+    == "the band is 14.000 to 14350.000 MHz, but its top can't be over 20 times its bottom"
+}
+
+test "a cable of too many wavelengths is refused, with the most that she may list" {
+  expect mistake_in("{reel}\nreading 14 MHz 19 -12\nreading 14.35 MHz 21 4")
+    == "cable X is over 100 wavelengths long at 14.350 MHz, so list at most 1378.836 m of it"
+}
