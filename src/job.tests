@@ -1,3 +1,6 @@
+import ./bench { Bench }
+import ./model
+
 const a_cable = "cable RG-58 12.5 m 50 ohm 0.66 vf 4.6 dB/100m at 10 MHz"
 const a_reading = "reading 7.1 MHz 32.5 -41"
 
@@ -75,4 +78,29 @@ test "a band with a slipped decimal point is refused, before its cables are" {
 test "a cable of too many wavelengths is refused, with the most that she may list" {
   expect mistake_in("{reel}\nreading 14 MHz 19 -12\nreading 14.35 MHz 21 4")
     == "cable X is over 100 wavelengths long at 14.350 MHz, so list at most 1378.836 m of it"
+}
+
+type Digit = Int where 1 <= it <= 9
+type Power = Int where 0 <= it <= 3
+
+test "a job is refused just if it's too large, and any other has few enough points" (
+  low: (Digit, Power),
+  times: Digit,
+  length: (Digit, Power),
+  loss: Power,
+) {
+  bottom = low.0 * 10.pow(low.1)
+  top = bottom * 4 * times
+  coax = "cable X {length.0}e{length.1} m 50 ohm 0.8 vf {loss}e-1 dB/100m at 10 MHz"
+  file = JobFile.read("{coax}\nreading {bottom}e-1 MHz 50 0\nreading {top}e-1 MHz 50 0")
+  usable_mm =
+    min(F64(file.cables[0].length), 1.0 / model.rated_db(file.cables[0], top * 100_000, 1.0))
+  wavelengths = usable_mm / (2_997_924.58 * 0.8 / F64(top))
+  if top > 20 * bottom or wavelengths > 100.0 {
+    expect file.screened() fails Mistake { .. }
+  } else {
+    // A hundred wavelengths make 9,000 steps of 4 degrees.
+    accepted = file.screened()
+    expect Bench.new(accepted).points.size <= 9001
+  }
 }
