@@ -11,8 +11,6 @@
   of 75 ohm cable can meet a target by itself when there's too little left over for a stub.
 - **Is the target met if a reading at the band's edge was rejected?** It is, for the narrower band
   that's printed. The alternative is to refuse the job, or to have her name the band.
-- **Should a huge job be refused?** None is. A slip such as 14350 MHz for 14.350, or a kilometer of
-  lossless cable, can take very long or run out of memory. A limit would refuse some real jobs too.
 
 ## Rules that must always hold
 1. I'm never told to cut more cable than I own, even if both of my cuts run long.

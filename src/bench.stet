@@ -1,7 +1,7 @@
 // Works out how a design behaves across the band, both as planned and when it's miscut.
 
 import ./antenna { Reading, is_rising }
-import ./cable { Cable, Millimeters }
+import ./cable { Cable }
 import ./complex { Complex }
 import ./design { Design, End }
 import ./hyperbolic
@@ -27,16 +27,11 @@ pub type Bench {
   claim @points[0].frequency == @job.antenna.lowest()
   claim @points[@points.size - 1].frequency == @job.antenna.highest()
 
-// The longest piece of a cable that's worth trying.
-pub fn longest_piece(job: Job, cable: Size) -> Millimeters {
-  job.cables[cable].longest_within(job.goal.loss_limit_db, job.antenna.highest())
-}
-
 pub fn Bench.new(job: Job) -> Bench {
   top = job.antenna.highest()
   var max_step = F64(top - job.antenna.lowest()) / F64(min_steps)
   for at, cable in job.cables {
-    degrees = (cable.propagation(top).imaginary * F64(longest_piece(job, at))).to_degrees()
+    degrees = (cable.propagation(top).imaginary * F64(job.longest_piece(at))).to_degrees()
     if degrees > 0.0 {
       max_step = min(max_step, F64(top) * max_degrees_per_step / degrees)
     }

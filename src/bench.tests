@@ -1,3 +1,4 @@
+import ./cable { Millimeters }
 import ./design { Piece, bare_antenna, no_piece }
 import ./model { job_of }
 
@@ -45,7 +46,7 @@ test "long cable makes the points closer" {
 
 test "the loss limit applies at the top of the band" {
   thin = "cable thin 90 m 50 ohm 1 vf 3 dB/100m at 10 MHz"
-  expect longest_piece(job_of([thin, "reading 10 MHz 50 0", "reading 40 MHz 50 0"]), 0) == 16_666
+  expect job_of([thin, "reading 10 MHz 50 0", "reading 40 MHz 50 0"]).longest_piece(0) == 16_666
 }
 
 test "power is lost in the line and in the stub" {

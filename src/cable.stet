@@ -34,6 +34,12 @@ pub fn Cable.propagation(self, frequency: Hertz) -> Complex {
   }
 }
 
+// The length of so many wavelengths, rounded down. Dividing floats could lose a whole millimeter.
+pub fn Cable.millimeters_in(self, wavelengths: Int, frequency: Hertz) -> Int {
+  at_one_hertz = F64(wavelengths) * light_mm_per_second * @velocity_factor
+  (at_one_hertz.round().to_int() else panic("no cable is faster than light")) / frequency
+}
+
 // The longest piece of this cable whose rated loss is within the limit.
 pub fn Cable.longest_within(self, loss_limit_db: F64, frequency: Hertz) -> Millimeters {
   db_per_mm = @db_per_mm(frequency)

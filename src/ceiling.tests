@@ -25,7 +25,7 @@ test "a resonance between two frequencies is found" {
 
 test "a resonance between two whole millimeters is found" {
   // In this slow cable half a wave is 1 mm, so each whole miscut looks just like an exact cut.
-  slow = ideal.replace("1 vf", "0.5 vf")
+  slow = "cable slow 0.2 m 50 ohm 0.5 vf 0 dB/100m at 10 MHz"
   asked = job_of([slow, "tolerance 1 mm", "reading 74948.1145 MHz 50 0"])
   open_stub = Design { ..shorted_stub(5), end: :open }
   expect model.worst_hundredths(asked, open_stub, asked.antenna.readings[0]) == 100

@@ -1,7 +1,7 @@
 // Reads a job file: her goal, her cables and her readings. README.md describes the format.
 
 import ./antenna { Antenna, Hertz, Reading, megahertz }
-import ./cable { Cable, Millimeters }
+import ./cable { Cable, Millimeters, meters }
 import ./complex { Complex }
 import ./line { Swr }
 
@@ -15,6 +15,11 @@ pub data Goal {
 }
 
 pub data Job { goal: Goal, cables: List<Cable>, antenna: Antenna }
+
+// The longest piece of a cable that's worth trying.
+pub fn Job.longest_piece(self, cable: Size) -> Millimeters {
+  @cables[cable].longest_within(@goal.loss_limit_db, @antenna.highest())
+}
 
 pub data Mistake { message: Text }
 
@@ -127,6 +132,30 @@ pub fn JobFile.rejected(self) -> List<Reading> {
   @measured.filter(reading => not reading.is_possible())
 }
 
+const max_band_ratio = 20
+const max_wavelengths = 100
+
+// The search's time and memory grow with both of these, and a slip of the pen can make them huge.
+fn Job.refuse_if_too_large(self) {
+  (bottom, top) = (@antenna.lowest(), @antenna.highest())
+  if top > max_band_ratio * bottom {
+    fail Mistake {
+      message: "the band is {megahertz(bottom)} to {megahertz(top)} MHz, "
+        + "but its top can't be over {max_band_ratio} times its bottom",
+    }
+  }
+
+  for at, coax in @cables {
+    most = coax.millimeters_in(max_wavelengths, top)
+    if @longest_piece(at) > most {
+      fail Mistake {
+        message: "cable {coax.name} is over {max_wavelengths} wavelengths long "
+          + "at {megahertz(top)} MHz, so list at most {meters(most)} of it",
+      }
+    }
+  }
+}
+
 pub fn JobFile.screened(self) -> Job {
   if @cables.is_empty() { fail Mistake { message: "there's no cable to cut" } }
   screened = Antenna.screened(@measured) catch e {
@@ -138,5 +167,7 @@ pub fn JobFile.screened(self) -> Job {
     }
   }
 
-  Job { goal: @goal, cables: @cables, antenna: screened }
+  job = Job { goal: @goal, cables: @cables, antenna: screened }
+  job.refuse_if_too_large()
+  job
 }

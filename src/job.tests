@@ -80,6 +80,22 @@ test "a cable of too many wavelengths is refused, with the most that she may lis
     == "cable X is over 100 wavelengths long at 14.350 MHz, so list at most 1378.836 m of it"
 }
 
+test "a band's top may be 20 times its bottom, and a rejected reading is no part of it" {
+  expect mistake_in("{a_cable}\nreading 1 MHz 50 0\nreading 20 MHz 50 0") == "none"
+  expect mistake_in("{a_cable}\nreading 1 MHz 50 0\nreading 20.000001 MHz 50 0")
+    .starts_with("the band is 1.000 to 20.000001 MHz")
+  expect mistake_in("{a_cable}\nreading 1 MHz 50 0\nreading 9000 MHz -1 0") == "none"
+}
+
+test "exactly 100 wavelengths may be listed, and the first cable with more is named" {
+  percent = each(10..=99)
+  coax = "cable first {percent} m 50 ohm 0.{percent} vf 0 dB/100m at 10 MHz"
+  one_meter = "reading 299.792458 MHz 50 0"
+  expect mistake_in("{coax}\n{one_meter}") == "none"
+  message = mistake_in("{a_cable}\n{coax.replace(" m ", ".001 m ")}\n{reel}\n{one_meter}")
+  expect message.starts_with("cable first ") and message.ends_with("at most {percent}.000 m of it")
+}
+
 type Digit = Int where 1 <= it <= 9
 type Power = Int where 0 <= it <= 3
 

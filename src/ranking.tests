@@ -65,7 +65,7 @@ test "a design is judged with the miscuts between whole millimeters" {
   // Half a wave is 1 mm, so only a fraction of a millimeter turns this stub into a short.
   asked = job_of([
     "tolerance 1 mm",
-    "cable slow 1 m 50 ohm 0.5 vf 0 dB/100m at 10 MHz",
+    "cable slow 0.2 m 50 ohm 0.5 vf 0 dB/100m at 10 MHz",
     "reading 74948.1145 MHz 50 0",
   ])
 

@@ -37,7 +37,7 @@ fn Span.halves(self) -> [Span; 2] {
 fn whole_spans(on: Bench, role: Role) -> List<Span> {
   // Every piece within her loss limit is tried, however long it is.
   claim every cable in 0..on.job.cables.size {
-    every length in on.job.goal.tolerance + 1..bench.longest_piece(on.job, cable) + 1 {
+    every length in on.job.goal.tolerance + 1..on.job.longest_piece(cable) + 1 {
       any span in result { span.has(role, cable, length) }
     }
   }
@@ -45,7 +45,7 @@ fn whole_spans(on: Bench, role: Role) -> List<Span> {
   var spans = List<Span>()
   for cable, _ in on.job.cables {
     shortest = on.job.goal.tolerance + 1
-    longest = bench.longest_piece(on.job, cable)
+    longest = on.job.longest_piece(cable)
     if shortest <= longest { spans.push(Span { role, cable, shortest, longest }) }
   }
 

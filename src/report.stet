@@ -28,7 +28,7 @@ fn heading(asked: Job) -> Text {
   text += "Target: SWR {goal.target} on {goal.radio_ohms} ohm, "
   text += "with each cut off by up to {goal.tolerance} mm\n"
   for at, coax in asked.cables {
-    longest = bench.longest_piece(asked, at)
+    longest = asked.longest_piece(at)
     if longest < coax.length {
       text += "Limit:  no piece of {coax.name} over {meters(longest)}, "
       text += "which loses {goal.loss_limit_db} dB (loss-limit)\n"
