@@ -1,8 +1,41 @@
 #!/usr/bin/env python3
 """Checks that the built program answers a realistic job in under 10 seconds."""
+import math
 import os
+import random
 import subprocess
 import sys
+
+BANDS = [(1.8, 2), (3.5, 4), (7, 7.3), (10.1, 10.15), (14, 14.35), (21, 21.45), (28, 29.7),
+         (50, 54), (144, 148), (222, 225), (430, 440), (420, 450), (902, 928), (1240, 1300)]
+
+# Each has an impedance, a velocity factor and dB per 100 m at 10 MHz.
+CABLES = [("RG-58", 50, 0.66, 4.6), ("RG-213", 50, 0.66, 2.0), ("LMR-400", 50, 0.85, 1.3),
+          ("RG-174", 50, 0.66, 10.8), ("RG-59", 75, 0.66, 3.6), ("RG-6", 75, 0.83, 2.0),
+          ("RG-62", 93, 0.84, 2.8), ("LDF4", 50, 0.88, 0.67)]
+
+
+def drawn_job(draw):
+    """One amateur band, up to three cables of up to 30 m, and an antenna with one resonance."""
+    low, high = draw.choice(BANDS)
+    job = [f"target {draw.choice([1.2, 1.5, 2, 2, 3])}",
+           f"tolerance {draw.choice([0, 1, 2, 5, 10, 20, 50])} mm",
+           f"radio {draw.choice([50, 50, 75])} ohm",
+           f"loss-limit {draw.choice([0.5, 1, 1, 1, 3, 100])} dB"]
+    for name, ohms, vf, db in draw.sample(CABLES, draw.randint(1, 3)):
+        meters = draw.uniform(0.3, min(30, 29_979 * vf / high))  # Over 100 wavelengths are refused.
+        job.append(f"cable {name} {meters:.3f} m {ohms} ohm {vf} vf {db} dB/100m at 10 MHz")
+
+    resonance = draw.uniform(low, high)
+    q = math.exp(draw.uniform(1, 5.5))
+    ohms = math.exp(draw.uniform(0.5, 8.5))
+    steps = draw.choice([1, 3, 10])
+    for step in range(steps + 1):
+        mhz = low + (high - low) * step / steps
+        detuned = complex(1, q * (mhz / resonance - resonance / mhz))
+        z = ohms * detuned if ohms < 200 else ohms / detuned
+        job.append(f"reading {mhz:.3f} MHz {z.real:.1f} {z.imag:.1f}")
+    return "\n".join(job)
 
 
 def advice(job):
@@ -13,6 +46,9 @@ def advice(job):
     assert run.returncode in (0, 1), job + run.stderr
     return run.stdout
 
+
+for seed in range(200):
+    advice(drawn_job(random.Random(seed)))
 
 assert "No part of it can be matched" in advice("""tolerance 5 mm
 cable LMR-400 3.359 m 50 ohm 0.85 vf 1.3 dB/100m at 10 MHz
