@@ -57,3 +57,37 @@ test "a line of any length stays within its circle of constant SWR" {
   expect (disc.center.real - disc.radius).is_near(1.0 / 100.0, 1e-12)
   expect (disc.center.real + disc.radius).is_near(1.0 / 25.0, 1e-12)
 }
+
+pub fn holds(disc: Disc, value: Complex) -> Bool {
+  distance = (value - disc.center).magnitude()
+  if disc.radius < 0.0 { distance >= -disc.radius } else { distance <= disc.radius + 1e-15 }
+}
+
+test "a sector's disc holds its reflections, and when it's flipped, their admittances" (
+  sizes: (u8, u8),
+  angle: u8,
+  half_angle: u8,
+) {
+  sector = Sector {
+    inner: F64(min(sizes.0, sizes.1)) / 255.0,
+    outer: F64(max(sizes.0, sizes.1)) / 255.0,
+    angle: F64(angle) / 40.0,
+    half_angle: F64(half_angle) / 100.0,
+  }
+
+  for size in [sector.inner, sector.outer] {
+    for tenths in -10..=10 {
+      z = Complex.at_angle(sector.angle + sector.half_angle * F64(tenths) / 10.0) * size
+      expect holds(sector.disc(), z)
+      y = (one - z) * (one + z).conjugate() / (one + z).magnitude_squared()
+      expect holds(sector.disc().flipped(), y)
+    }
+  }
+}
+
+test "a range that holds a resonance matches nothing, unless another one may cancel it" {
+  resonant = Sector { inner: 1.0, outer: 1.0, angle: pi, half_angle: 0.2 }.disc().flipped()
+  expect least_reflection(resonant, Disc { center: one, radius: 1.0 }, 1.0) > 0.7
+  other = each(resonant, anywhere, Disc { center: one, radius: 11.0 })
+  expect least_reflection(resonant, other, 1.0) == 0.0
+}

@@ -21,9 +21,13 @@ pub fn Complex.magnitude(self) -> F64 { @magnitude_squared().sqrt() }
 
 pub fn Complex.is_finite(self) -> Bool { @real.is_finite() and @imaginary.is_finite() }
 
-pub fn Complex.exp(self) -> Complex {
-  Complex { real: @imaginary.cos(), imaginary: @imaginary.sin() } * @real.exp()
+pub fn Complex.angle(self) -> F64 { @imaginary.atan2(@real) }
+
+pub fn Complex.at_angle(radians: F64) -> Complex {
+  Complex { real: radians.cos(), imaginary: radians.sin() }
 }
+
+pub fn Complex.exp(self) -> Complex { Complex.at_angle(@imaginary) * @real.exp() }
 
 // Writes the number as an engineer does, as in "50 - j12.5".
 pub fn Complex.written(self) -> Text {
