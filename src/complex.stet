@@ -29,6 +29,12 @@ pub fn Complex.at_angle(radians: F64) -> Complex {
 
 pub fn Complex.exp(self) -> Complex { Complex.at_angle(@imaginary) * @real.exp() }
 
+// Returns (1 - z) / (1 + z), which turns a reflection into a relative admittance, and back.
+pub fn Complex.flipped(self) -> Complex {
+  shifted = one + self
+  shifted.conjugate() * (2.0 / shifted.magnitude_squared()) - one
+}
+
 // Writes the number as an engineer does, as in "50 - j12.5".
 pub fn Complex.written(self) -> Text {
   "{@real} {if @imaginary < 0.0 { "-" } else { "+" }} j{@imaginary.abs()}"
