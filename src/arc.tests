@@ -1,6 +1,5 @@
 import ./bench { Bench, Role }
 import ./bound
-import ./complex { one }
 import ./model { job_of }
 import ./sweep { Starts, Sweep }
 
@@ -27,21 +26,28 @@ test "an arc keeps each piece that has its lag, and its discs hold that piece's 
   length = 4 + Int(lengths.0) + 9 * Int(lengths.1)
   span = Span { role, cable: 0, shortest: 4 + Int(lengths.0), longest: length + 9 * Int(lengths.2) }
   (start, starts) = (marks.0, Starts { first: marks.0 / 2, last: marks.0 + marks.1 })
-  rows = on.admittances(role, 0, [length + 3, length - 3, length], on.points)
+  rows = on.admittances(role, 0, [length - 3, length + 3], on.points)
 
-  relative = rows[start][2].siemens * 75.5
-  lag = ((one + relative).angle() - (one - relative).angle()).floor_mod(tau)
+  swept = Sweep(asked, on.points, anchor: marks.2 * 250_000)
+  hertz = marks.2 * 500_000
+  passage = swept.passages(starts, hertz)[0]
+  lag = lag_of(Span { ..span, shortest: length, longest: length }, swept, start)
   var lags = Interval { low: 0.0, high: tau }
   for _ in 0..halvings { lags = lags.halves()[Int(lag > lags.middle())] }
 
-  swept = Sweep(asked, on.points)
-  hertz = marks.2 * 500_000
-  passage = swept.passages(starts, hertz)[0]
-  kept = Arc { span, lags }.trimmed(passage.start) else panic("the piece was lost")
+  kept = Arc { span, lags }.trimmed(passage) else panic("the piece was lost")
   expect kept.span.shortest <= length <= kept.span.longest
-  for at, disc in kept.view(passage.end).admittances {
-    expect bound.holds(disc, rows[start + marks.2][at].siemens)
+  view = kept.view(passage.end, 0, 50.0)
+  expect view.discs.size == 2
+  for at, disc in view.discs {
+    expect bound.holds(disc, rows[start + marks.2][at].siemens * 50.0)
   }
+}
+
+// The lag of one piece at one start, from 0 to a whole turn.
+fn lag_of(piece: Span, swept: Sweep, start: Size) -> F64 {
+  passage = swept.passages(Starts { first: start, last: start }, 0)[0]
+  (Arc { span: piece }.trimmed(passage)?.lags.middle() else panic("it has a lag")).floor_mod(tau)
 }
 
 test "a piece that resonates within the stretch reaches the conductance of its SWR" {
@@ -51,12 +57,13 @@ test "a piece that resonates within the stretch reaches the conductance of its S
     "reading 330 MHz 10 0",
   ])
 
-  // Across the band, each meter gains 1.26 radians.
-  passage = Sweep(asked, asked.antenna.readings).passages(Starts.only(0), 30_000_000)[0]
+  // Across the band, each meter gains 1.26 radians, on top of the antenna's own half turn.
+  passage = Sweep(asked, asked.antenna.readings, anchor: 0)
+    .passages(Starts { first: 0, last: 0 }, 30_000_000)[0]
   span = Span { role: :line, cable: 0, shortest: 1000, longest: 9000 }
-  expect Arc { span, lags: Interval { low: 2.0, high: 3.0 } }.resonant_siemens(passage)
+  expect Arc { span, lags: Interval { low: -1.0, high: -0.1 } }.resonant_siemens(passage)
     .is_near(0.1, 1e-12)
   expect Arc { span: Span { ..span, shortest: 5000 } }.resonant_siemens(passage).is_near(0.1, 1e-12)
-  (low, high) = each((1.8, 3.0), (2.0, 3.2), (0.0, tau))
+  (low, high) = each((-1.3, -0.1), (-1.0, 0.1), (0.0, tau))
   expect Arc { span, lags: Interval { low, high } }.resonant_siemens(passage) == 0.0
 }

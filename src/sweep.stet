@@ -3,69 +3,116 @@
 // A mark is a frequency at which a stretch may start or end. A reflection's lag is minus its angle,
 // so it grows with the cable's length.
 
-import math { pi, tau }
+import math { tau }
+import ./affine { Affine }
 import ./antenna { Reading }
-import ./bound { Disc, Sector }
+import ./bound { Disc }
 import ./cable { Cable }
-import ./complex { one }
+import ./complex { Complex, one }
+import ./echo { Echo }
 import ./interval { Interval }
 import ./job { Job }
 
-// The miscuts that a promise allows for. Any few would be sound, but a promise that's far above
-// what a design achieves has it judged for nothing. The two extremes are nearly always the worst,
-// unless the tolerance is so wide that a resonance fits between them.
-fn telling_errors(asked: Job, coax: Cable) -> List<Int> {
-  slack = asked.goal.tolerance
-  radians_per_mm = coax.propagation(asked.antenna.highest()).imaginary
-  step = (pi / 6.0 / radians_per_mm).to_int_clamped(low: 1)
-  var errors: List<Int> = [slack]
-  for count in 0..6 {  // Admittances repeat after half a wave.
-    if count * step < 2 * slack { errors.push(count * step - slack) }
-  }
+// The most lag from one telling error to the next.
+const error_step = 0.15
 
-  errors
+// The miscuts that the bounds choose from, in rising millimeters. Any few would be sound, but a
+// bound that's far above what a design achieves has it judged for nothing.
+fn telling_errors(asked: Job, coax: Cable) -> List<F64> {
+  slack = F64(asked.goal.tolerance)
+  lag_per_mm = 2.0 * coax.propagation(asked.antenna.highest()).imaginary
+  steps = (2.0 * slack * lag_per_mm / error_step).ceil().to_int() else panic("it's under a million")
+  errors = List.filled_by(steps, step => (2.0 * slack * F64(step) / F64(steps) - slack).round_to(3))
+
+  // After a whole turn only the loss differs, and that's least and most at the extremes.
+  errors.filter(error => (slack - error.abs()) * lag_per_mm <= tau) + [slack]
 }
 
-// One cable at one mark.
+// The first mark at or above a frequency.
+pub fn mark_from(marks: [Reading], hertz: Int) -> Size {
+  marks.partition_point(mark => mark.frequency < hertz)
+}
+
+// One cable at one mark. Each Complex is nepers plus j times a lag.
 data Sample {
-  nepers: F64,      // lost along a millimeter and back
-  radians: F64,     // turned on the same trip
-  size: F64,        // of the antenna's reflection
-  lag: F64,         // of the same, with no jump of a whole turn from the mark before
-  least_size: F64,  // on the way from that mark, or 0 if `lag` may have missed a turn
+  per_mm: Complex,   // along a millimeter and back
+  antenna: Complex,  // of its reflection, with no jump of a whole turn from the mark before
+  least_size: F64,   // of that reflection since then, or 0 if its lag may have skipped
 }
+
+// A reflection that's any smaller is lost in rounding.
+const least_reflection = 1e-16
 
 fn samples_of(coax: Cable, marks: [Reading]) -> List<Sample> {
   var samples = List<Sample>(), lag = 0.0
   for at, mark in marks {
-    round_trip = coax.propagation(mark.frequency) * 2.0
     (back, forward) = (mark.impedance - one * coax.ohms, mark.impedance + one * coax.ohms)
+    size = max(back.magnitude() / forward.magnitude(), least_reflection)
     wrapped = forward.angle() - back.angle()
     lag = wrapped + ((lag - wrapped) / tau).round() * tau
-    step = (mark.impedance - marks[max(at - 1, 0)].impedance).magnitude()
+
+    before = marks[max(at - 1, 0)]
+    step = (mark.impedance - before.impedance).magnitude()
+    least_size = max(back.magnitude() - step, 0.0) / (forward.magnitude() + step)
     samples.push(Sample {
-      nepers: round_trip.real,
-      radians: round_trip.imaginary,
-      size: back.magnitude() / forward.magnitude(),
-      lag,
-      least_size: max(back.magnitude() - step, 0.0) / (forward.magnitude() + step),
+      per_mm: coax.propagation(mark.frequency) * 2.0,
+      antenna: Complex { real: -size.ln(), imaginary: lag },
+
+      // Nothing is promised between one hertz and the next.
+      least_size: if mark.frequency == before.frequency + 1 { 0.0 } else { least_size },
     })
   }
 
   samples
 }
 
+// For each start, how far the antenna's lag across the stretch has moved since the first start. Any
+// figures would be sound. These go by its larger reflections, since a small one's lag is erratic.
+fn drifts_of(samples: [Sample], marks: [Reading], anchor: Int) -> List<F64> {
+  var drifts: List<F64> = [0.0]
+  for at in 1..marks.size {
+    var weighted = 0.0, total = 0.0
+    for offset in [0, anchor, 2 * anchor] {
+      to = min(mark_from(marks, marks[at].frequency + offset), marks.size - 1)
+      lag = samples[to].antenna.imaginary - samples[to - 1].antenna.imaginary
+      weight = (-4.0 * samples[to].antenna.real).exp()
+      weighted += weight * lag / F64(marks[to].frequency - marks[to - 1].frequency)
+      total += weight
+    }
+
+    hertz = marks[at].frequency - marks[at - 1].frequency
+    drifts.push(drifts[at - 1] + weighted / total * F64(hertz))
+  }
+
+  drifts
+}
+
 // One cable at every mark.
-data Trace { ohms: F64, errors: List<Int>, samples: List<Sample> }
+data Trace {
+  ohms: F64,
+  errors: List<F64>,
+  samples: List<Sample>,
+  drifts: List<F64>,
+  to_anchor: F64,  // the lag that a millimeter gains from the start to the anchor
+}
+
+fn Trace.new(asked: Job, coax: Cable, marks: [Reading], anchor: Int) -> Trace {
+  (samples, top) = (samples_of(coax, marks), asked.antenna.highest())
+  Trace {
+    ohms: coax.ohms,
+    errors: telling_errors(asked, coax),
+    drifts: drifts_of(samples, marks, anchor),
+    samples,
+    to_anchor: 2.0 * coax.propagation(top).imaginary * F64(anchor) / F64(top),
+  }
+}
 
 pub type Sweep { pub readonly marks: List<Reading>, traces: List<Trace> }
 
-// The marks are in rising order.
-pub fn Sweep.new(asked: Job, take marks: List<Reading>) -> Sweep {
-  traces = asked.cables.map(coax => {
-    Trace { ohms: coax.ohms, errors: telling_errors(asked, coax), samples: samples_of(coax, marks) }
-  })
-
+// The marks are in rising order. Pieces are grouped by their lag at the anchor, which is so many
+// hertz into the stretch. They drift apart on both sides of it, so the middle is best.
+pub fn Sweep.new(asked: Job, take marks: List<Reading>, anchor: Int) -> Sweep {
+  traces = asked.cables.map(coax => Trace(asked, coax, marks, anchor))
   Sweep { marks, traces }
 }
 
@@ -75,92 +122,86 @@ pub fn Sweep.hertz_between(self, low: Size, high: Size) -> Int {
 
 // The first mark that's at least this far above the start.
 pub fn Sweep.mark_past(self, start: Size, hertz: Int) -> Size {
-  @marks.partition_point(mark => mark.frequency < @marks[start].frequency + hertz)
-}
-
-// The last mark at which so wide a stretch can start, or -1.
-pub fn Sweep.last_start(self, hertz: Int) -> Int {
-  top = @marks[@marks.size - 1].frequency
-  @marks.partition_point(mark => mark.frequency + hertz <= top) - 1
+  mark_from(@marks, @marks[start].frequency + hertz)
 }
 
 // The marks from `first` to `last`, at any of which a stretch may start.
 pub data Starts { first: Size, last: Size }
 
-pub fn Starts.only(mark: Size) -> Starts { Starts { first: mark, last: mark } }
-
 pub fn Starts.is_single(self) -> Bool { @first == @last }
-
-pub fn Starts.up_to(self, limit: Int) -> Starts? {
-  if @first <= limit { Starts { ..self, last: min(@last, limit) } } else { none }
-}
 
 pub fn Starts.halves(self) -> [Starts; 2] {
   middle = (@first + @last) / 2
   [Starts { ..self, last: middle }, Starts { ..self, first: middle + 1 }]
 }
 
-// A line's lag at the tee is the antenna's, plus so much for each millimeter.
-pub data Lags { antenna: Interval, per_mm: Interval }
-
-// One cable, at some distance into the stretch.
-pub data Wave {
-  ohms: F64,
-  nepers: Interval,        // lost along a millimeter and back
-  antenna_size: Interval,  // of its reflection
-  gained: Lags,            // since the stretch's start
-  miscuts: List<Disc>,     // what each telling error multiplies a reflection by
+// Leaves out the starts from which no stretch can be so wide.
+pub fn Sweep.trimmed(self, starts: Starts, hertz: Int) -> Starts? {
+  past = mark_from(@marks, @marks[@marks.size - 1].frequency - hertz + 1)
+  if starts.first < past { Starts { ..starts, last: min(starts.last, past - 1) } } else { none }
 }
 
-// `reached` has the mark that's reached from each start, beginning with `first`.
-fn Trace.wave(self, first: Size, reached: [Size]) -> Wave {
-  count = reached.size
-  nepers = Interval.over(count, at => @samples[reached[at]].nepers)
-  radians = Interval.over(count, at => @samples[reached[at]].radians)
-  gained = Lags {
-    antenna: Interval.over(count, at => @samples[reached[at]].lag - @samples[first + at].lag),
-    per_mm: Interval.over(count, at => @samples[reached[at]].radians - @samples[first + at].radians),
+// One cable, at some distance into the stretch. Its lags are what's added to an arc's own.
+pub data Wave {
+  ohms: F64,
+  antenna: Echo,
+  per_mm: Echo,
+  miscuts: List<Disc>,  // what each telling error multiplies a reflection by
+  miscut_blur: F64,     // how far any of their echoes can be from that of the disc's center
+}
+
+// `places` has each start's input, and `reached` the mark that it leads to, beginning with `first`.
+fn Trace.wave(self, first: Size, places: [F64], reached: [Size]) -> Wave {
+  (from, to) = (@samples[first..], reached.map(mark => @samples[mark]))
+  nepers = Affine.fitted(places, at => to[at].per_mm.real)
+  lag = Affine.fitted(places, at => to[at].per_mm.imaginary)
+  gained = Affine.fitted(places, at => to[at].per_mm.imaginary - from[at].per_mm.imaginary)
+  miscut_blur = (nepers.reach() + lag.reach()) * @errors[0].abs()
+  Wave {
+    ohms: @ohms,
+    antenna: Echo {
+      nepers: Affine.fitted(places, at => to[at].antenna.real),
+      lag: Affine.fitted(places, at => to[at].antenna.imaginary - @drifts[first + at]),
+    },
+    per_mm: Echo { nepers, lag: gained.shifted(-@to_anchor) },
+    miscuts: @errors.map(error => {
+      center = (Complex { real: nepers.center, imaginary: lag.center } * -error).exp()
+      Disc { center, radius: center.magnitude() * miscut_blur.expm1() }
+    }),
+    miscut_blur,
   }
-
-  miscuts = @errors.map(error => {
-    (a, b) = ((-nepers.low * F64(error)).exp(), (-nepers.high * F64(error)).exp())
-    half_angle = radians.width() / 2.0 * F64(error.abs())
-    Sector { inner: min(a, b), outer: max(a, b), angle: -radians.middle() * F64(error), half_angle }
-      .disc()
-  })
-
-  antenna_size = Interval.over(count, at => @samples[reached[at]].size)
-  Wave { ohms: @ohms, nepers, antenna_size, gained, miscuts }
 }
 
 // A wave for each cable, at the first mark that's at least `hertz` into the stretch.
 pub fn Sweep.waves(self, starts: Starts, hertz: Int) -> List<Wave> {
-  reached: List<Size> =
-    List.filled_by(starts.last - starts.first + 1, at => @mark_past(starts.first + at, hertz))
-  @traces.map(each_trace => each_trace.wave(starts.first, reached))
+  (first, count) = (starts.first, starts.last - starts.first + 1)
+  width = F64(max(@hertz_between(first, starts.last), 1))
+  places = List.filled_by(count, at => 2.0 * F64(@hertz_between(first, first + at)) / width - 1.0)
+  reached: List<Size> = List.filled_by(count, at => @mark_past(first + at, hertz))
+  @traces.map(each_trace => each_trace.wave(first, places, reached))
 }
 
 // One cable, from one end of the stretch to the other.
 pub data Passage {
-  start: Lags,
-  start_size: Interval,  // of the antenna's reflection
-  least_size: F64,       // of the same, anywhere on the way, or 0 if its lag may have missed a turn
+  drift: Interval,       // what the antenna adds to a line's lag
+  lag_per_mm: Interval,  // at the anchor
+  least_size: F64,       // of the antenna's reflection, or 0 if its lag may have skipped
+  start: Wave,
   end: Wave,
 }
 
 // A passage for each cable, through a stretch that's `hertz` wide.
 pub fn Sweep.passages(self, starts: Starts, hertz: Int) -> List<Passage> {
-  ends = @waves(starts, hertz)
+  (beginnings, ends) = (@waves(starts, 0), @waves(starts, hertz))
   count = starts.last - starts.first + 1
   List.filled_by(ends.size, cable => {
-    passed = @traces[cable].samples[starts.first..@mark_past(starts.last, hertz) + 1]
+    traced = @traces[cable]
+    passed = traced.samples[starts.first..@mark_past(starts.last, hertz) + 1]
     Passage {
-      start: Lags {
-        antenna: Interval.over(count, at => passed[at].lag),
-        per_mm: Interval.over(count, at => passed[at].radians),
-      },
-      start_size: Interval.over(count, at => passed[at].size),
+      drift: Interval.over(count, at => traced.drifts[starts.first + at]),
+      lag_per_mm: Interval.over(count, at => passed[at].per_mm.imaginary + traced.to_anchor),
       least_size: Interval.over(passed.size, at => passed[at].least_size).low,
+      start: beginnings[cable],
       end: ends[cable],
     }
   })
