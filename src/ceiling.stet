@@ -179,8 +179,9 @@ fn Trial.highest_ceiling(self, top: Bounded, others: [Bounded]) -> Swr {
 // Returns an SWR that isn't passed at any whole hertz, with any miscut in whole micrometers.
 //
 // It's the highest one that occurs, unless that misses the target, or it takes over `max_splits`
-// to tell which hundredth a very flat peak is under. Then it may be higher.
-pub fn Trial.highest_swr(self, max_splits: Size = 100_000) -> Swr {
+// to tell which hundredth a very flat peak is under. Then it may be higher. If it's `low_enough`,
+// any SWR up to that may be returned, which is much quicker.
+pub fn Trial.highest_swr(self, max_splits: Size = 100_000, low_enough: Swr = 1) -> Swr {
   claim every limit: Swr {
     if result <= limit { @stays_within(limit) }
   }
@@ -202,7 +203,10 @@ pub fn Trial.highest_swr(self, max_splits: Size = 100_000) -> Swr {
 
     floor = max(floor, max(top.floor, @bounded(top.cell.middle()).floor))
     seen = line.swr_of_reflection(floor)
-    if line.swr_of_reflection(top.ceiling) <= seen or seen > @job.goal.target { break }
+    if line.swr_of_reflection(top.ceiling) <= max(seen, low_enough) or seen > @job.goal.target {
+      break
+    }
+
     [low, high] = @halves(top.cell)
     others.push(@bounded(low), is_higher)
     others.push(@bounded(high), is_higher)

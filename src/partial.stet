@@ -8,10 +8,10 @@
 import ./antenna { Reading }
 import ./bench { Bench }
 import ./bound { Disc }
-import ./ceiling { Trial }
 import ./design { Design, bare_antenna }
 import ./job { Goal }
 import ./line { Swr }
+import ./measure
 import ./ranking { Match }
 import ./region { PointDiscs, Region, Span }
 import ./stretch { Stretch }
@@ -151,15 +151,13 @@ fn Round.follow(edit self, lead: Lead) {
 // Finds a design's widest stretch in a window, and keeps it if it's the best so far.
 fn Round.measure(edit self, cut: Design, first: Size, last: Size) {
   marks = @marks[first..last + 1]
-  swrs = marks.map(mark => Trial { job: @on.job, design: cut, from: mark, to: mark }.highest_swr())
-  between = List.filled_by(marks.size, at => {
-    Trial { job: @on.job, design: cut, from: marks[max(at - 1, 0)], to: marks[at] }.highest_swr()
-  })
+  run = measure.widest_run(@on, cut, marks) else return
+  if @best is some(leader) and run.hertz < leader.stretch.hertz { return }
 
-  run = stretch.widest(marks, swrs, between, @on.job.goal.target) else return
+  worst = measure.worst_swr(@on, cut, marks[run.first..run.last + 1])
   found = Match {
     design: cut,
-    stretch: Stretch { ..run, first: first + run.first, last: first + run.last },
+    stretch: Stretch { first: first + run.first, last: first + run.last, hertz: run.hertz, worst },
   }
 
   if @would_win(found) { @best = found }
