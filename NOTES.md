@@ -28,7 +28,7 @@
 - The band is checked at points: the readings, and steps between. There are at least 60 steps, and
   more if the longest piece would turn by over 4 degrees in one.
 - The widest stretch may fall short by 1% of its width or a 2,000th of the band, whichever is more.
-  One under a 4,000th of the band may be missed. Its ends become points too, and are printed inward
+  One under a 500th of the band may be missed. Its ends become points too, and are printed inward
   to a kHz, unless it's under 10 kHz wide. A chart column shows its worst point, so it can hide one.
 - The chart and the table show those points, with miscuts in whole millimeters, so the promise can be
   above all that they show. The power lost is the most at any point of the stretch, with exact cuts.

@@ -10,7 +10,7 @@ import ./bound { Disc }
 import ./complex { Complex, one }
 import ./echo { Echo, Patch }
 import ./interval { Interval }
-import ./region { Span }
+import ./span { Span }
 import ./sweep { Passage, Wave }
 
 // The span's pieces whose lag at the sweep's anchor is in `lags`, give or take whole turns. That's

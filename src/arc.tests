@@ -45,8 +45,8 @@ test "an arc keeps each piece that has its lag, and its discs hold that piece's 
 }
 
 // The lag of one piece at one start, from 0 to a whole turn.
-fn lag_of(piece: Span, swept: Sweep, start: Size) -> F64 {
-  passage = swept.passages(Starts { first: start, last: start }, 0)[0]
+pub fn lag_of(piece: Span, swept: Sweep, start: Size) -> F64 {
+  passage = swept.passages(Starts { first: start, last: start }, 0)[piece.cable]
   (Arc { span: piece }.trimmed(passage)?.lags.middle() else panic("it has a lag")).floor_mod(tau)
 }
 

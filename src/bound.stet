@@ -1,6 +1,5 @@
 // Limits on what a whole range of lengths can achieve, so that the search can skip the range.
 
-import math { pi }
 import ./complex { Complex, one }
 
 // A disc in the complex plane. A negative radius stands for all that's outside such a disc, and an
@@ -8,45 +7,6 @@ import ./complex { Complex, one }
 pub data Disc { center: Complex, radius: F64 }
 
 const anywhere = Disc { center: Complex { real: 0.0 }, radius: F64.infinity() }
-
-// Returns a disc that holds the admittance of every length within `reach` millimeters of a piece
-// whose admittance is `middle`.
-pub fn Disc.around(middle: Complex, cable_ohms: F64, propagation: Complex, reach: Int) -> Disc {
-  relative = middle * cable_ohms
-  near = nearby(relative, propagation.magnitude() * F64(reach))
-  far = at_any_phase(relative, propagation.real * F64(reach))
-  smaller = if near.radius <= far.radius { near } else { far }
-  Disc { center: smaller.center / cable_ohms, radius: smaller.radius / cable_ohms }
-}
-
-// Adding d millimeters turns the relative admittance y into (y + t) / (1 + y t), where t is
-// tanh(propagation d), so |t| is at most tan(angle). That map takes discs to discs, unless they
-// hold its pole.
-fn nearby(y: Complex, angle: F64) -> Disc {
-  if angle >= pi / 2.0 { return anywhere }
-
-  t = angle.tan()
-  clearance = 1.0 - y.magnitude_squared() * t * t
-  if clearance < 0.01 { return anywhere }  // Nearer the pole, rounding would spoil the disc.
-
-  Disc {
-    center: (y - y.conjugate() * (t * t)) / clearance,
-    radius: t * (one - y * y).magnitude() / clearance,
-  }
-}
-
-// Along a cable the admittance goes round a circle of constant SWR, which only loss shrinks. This
-// lets the search rule out a stub for every length of line at once.
-fn at_any_phase(y: Complex, nepers: F64) -> Disc {
-  // Undoing more loss than this would magnify the rounding in `y`.
-  if nepers > 1.0 { return anywhere }
-
-  reflection = (one - y).magnitude() / (one + y).magnitude() * (2.0 * nepers).exp()
-  clearance = 1.0 - reflection * reflection
-  if clearance < 0.01 { return anywhere }
-
-  Disc { center: one * (2.0 - clearance) / clearance, radius: 2.0 * reflection / clearance }
-}
 
 // Part of a ring. Along a cable a reflection only turns and shrinks, so a range of lengths makes
 // one.
@@ -111,9 +71,10 @@ fn Disc.least_magnitude(self) -> F64 {
 
 fn Disc.greatest_magnitude(self) -> F64 { @center.magnitude() + @radius }
 
-// The least reflection at the radio from an admittance in one disc joined to one in the other.
-pub fn least_reflection(a: Disc, b: Disc, radio_ohms: F64) -> F64 {
-  max(a.added_to(b).scaled(radio_ohms).flipped().least_magnitude() - rounding_allowance, 0.0)
+// The least reflection at the radio from an admittance in one disc joined to one in the other. Both
+// are multiples of the radio's.
+pub fn least_reflection(a: Disc, b: Disc) -> F64 {
+  max(a.added_to(b).flipped().least_magnitude() - rounding_allowance, 0.0)
 }
 
 // A limit that's too low costs a little time, but one that's too high could lose the best design.

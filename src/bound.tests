@@ -1,32 +1,4 @@
-import ./hyperbolic
-import ./line { Load }
-
-fn admittance(load: Load, propagation: Complex, length: Int) -> Complex {
-  load.admittance_through(75.0, hyperbolic.tanh_each([propagation * F64(length)])[0]).siemens
-}
-
-test "a disc holds the admittance of every length within its reach" (
-  resistance: u8,
-  reactance: i8,
-  loss: u8,
-  shortest: u8,
-  reach: u8,
-) {
-  load = Load.of_impedance(Complex { real: F64(resistance), imaginary: F64(reactance) })
-  propagation = Complex { real: F64(loss) / 1e5, imaginary: 0.007 }
-  middle = admittance(load, propagation, Int(shortest) + reach)
-  disc = Disc.around(middle, 75.0, propagation, reach)
-  for length in Int(shortest)..=Int(shortest) + 2 * Int(reach) {
-    expect (admittance(load, propagation, length) - disc.center).magnitude()
-      <= disc.radius * (1.0 + 1e-9) + 1e-15
-  }
-}
-
-test "a range that holds a resonance could be anything" {
-  propagation = Complex { real: 0.0, imaginary: 0.01 }
-  disc = Disc.around(admittance(line.open_circuit, propagation, 150), 75.0, propagation, 10)
-  expect disc == anywhere and least_reflection(disc, disc, 50.0) == 0.0
-}
+import math { pi }
 
 test "the least reflection is that of the nearest point of the joined discs" (
   conductance: u8,
@@ -38,7 +10,7 @@ test "the least reflection is that of the nearest point of the joined discs" (
     radius: F64(radius) / 20_000.0,
   }
 
-  least = least_reflection(half, half, 50.0)
+  least = least_reflection(half.scaled(50.0), half.scaled(50.0))
   var nearest = F64.infinity()
   for degrees in 0..360 {
     turn = Complex { real: 0.0, imaginary: F64(degrees).to_radians() }.exp()
@@ -53,7 +25,8 @@ test "the least reflection is that of the nearest point of the joined discs" (
 }
 
 test "a line of any length stays within its circle of constant SWR" {
-  disc = Disc.around(one / 25.0, 50.0, Complex { real: 0.0, imaginary: 0.01 }, 100_000)
+  ring = Sector { inner: 1.0 / 3.0, outer: 1.0 / 3.0, angle: pi, half_angle: 2000.0 }
+  disc = ring.disc().flipped().scaled(1.0 / 50.0)
   expect (disc.center.real - disc.radius).is_near(1.0 / 100.0, 1e-12)
   expect (disc.center.real + disc.radius).is_near(1.0 / 25.0, 1e-12)
 }
@@ -87,7 +60,7 @@ test "a sector's disc holds its reflections, and when it's flipped, their admitt
 
 test "a range that holds a resonance matches nothing, unless another one may cancel it" {
   resonant = Sector { inner: 1.0, outer: 1.0, angle: pi, half_angle: 0.2 }.disc().flipped()
-  expect least_reflection(resonant, Disc { center: one, radius: 1.0 }, 1.0) > 0.7
+  expect least_reflection(resonant, Disc { center: one, radius: 1.0 }) > 0.7
   other = each(resonant, anywhere, Disc { center: one, radius: 11.0 })
-  expect least_reflection(resonant, other, 1.0) == 0.0
+  expect least_reflection(resonant, other) == 0.0
 }

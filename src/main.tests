@@ -99,13 +99,20 @@ FaultyLibm is Libm {
   }
 }
 
-test "a negative resistance from C, early or late, gives a reason and no advice" with scenarios {
-  var faulty = FaultyLibm { calls_left: each(1, 5, 40) }
-  with Libm = edit faulty {
+fn FaultyLibm.fail_after(edit self, calls: Int) { @calls_left = calls }
+
+test "a negative resistance from C, in any call, gives a reason and no advice" with scenarios {
+  with Libm = FaultyLibm { calls_left: 0 } {
     with_tool(() => {
-      outcome = run_command("vertical")
-      expect outcome.exit_code == 3 and outcome.stdout == ""
-      expect outcome.stderr.contains("would give a cable a negative resistance")
+      expect run_command("vertical").exit_code == 0
+      calls = -Libm.calls_left
+      expect calls >= 5
+      for call in 1..=calls {
+        Libm.fail_after(call)
+        outcome = run_command("vertical")
+        expect outcome.exit_code == 3 and outcome.stdout == ""
+        expect outcome.stderr.contains("would give a cable a negative resistance")
+      }
     })
   }
 }

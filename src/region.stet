@@ -1,67 +1,32 @@
-// Ranges of lengths, and the best that a whole range could do at one frequency.
+// Ranges of designs, and the best that a whole range could do.
 
-import math { pi }
-import ./antenna { Reading }
-import ./bench { Bench, Role }
-import ./bound { Disc }
-import ./cable { Millimeters }
-import ./design { Design, End, Piece }
+import ./affine { Axis, Inputs }
+import ./arc { Arc }
+import ./bench { Bench }
+import ./bound
+import ./design { Design, End }
+import ./job { Goal }
 import ./line { Swr }
+import ./span { no_line, whole_spans }
+import ./sweep { Passage, Starts, Wave }
+import ./tee { Tee }
 
-// The lengths of one cable from `shortest` to `longest`, both included.
-pub data Span { role: Role, cable: Size, shortest: Millimeters, longest: Millimeters }
-
-const no_line = Span { role: :line, cable: 0, shortest: 0, longest: 0 }
-
-fn Span.first_piece(self) -> Piece { Piece { cable: @cable, length: @shortest } }
-
-fn Span.is_single(self) -> Bool { @shortest == @longest }
-
-fn Span.middle(self) -> Millimeters { (@shortest + @longest) / 2 }
-
-spec fn Span.has(self, role: Role, cable: Int, length: Int) -> Bool {
-  @role == role and @cable == cable and @shortest <= length <= @longest
-}
-
-fn Span.halves(self) -> [Span; 2] {
-  // No length is lost.
-  claim every length in @shortest..@longest + 1 {
-    any half in result { half.has(@role, @cable, length) }
-  }
-
-  [Span { ..self, longest: @middle() }, Span { ..self, shortest: @middle() + 1 }]
-}
-
-// One span for each cable that can give a piece. A piece is longer than the tolerance, so that
-// something is left of it when it's cut short.
-fn whole_spans(on: Bench, role: Role) -> List<Span> {
-  // Every piece within her loss limit is tried, however long it is.
-  claim every cable in 0..on.job.cables.size {
-    every length in on.job.goal.tolerance + 1..on.job.longest_piece(cable) + 1 {
-      any span in result { span.has(role, cable, length) }
-    }
-  }
-
-  var spans = List<Span>()
-  for cable, _ in on.job.cables {
-    shortest = on.job.goal.tolerance + 1
-    longest = on.job.longest_piece(cable)
-    if shortest <= longest { spans.push(Span { role, cable, shortest, longest }) }
-  }
-
-  spans
-}
-
-// Every design whose line is in one span and whose stub is in another.
-pub data Region { line: Span, stub: Span, end: End }
+// Every design whose line is in one arc and whose stub is in another, on a stretch with any of
+// these starts.
+pub data Region { line: Arc, stub: Arc, end: End, starts: Starts }
 
 // Between them, these have every design with a stub.
-pub fn whole_regions(on: Bench) -> List<Region> {
+pub fn whole_regions(on: Bench, starts: Starts) -> List<Region> {
   var regions = List<Region>()
   for from_line in [no_line] + whole_spans(on, :line) {
     for end in End.all {
       for stub in whole_spans(on, :stub(end)) {
-        regions.push(Region { line: from_line, stub, end })
+        regions.push(Region {
+          line: Arc { span: from_line },
+          stub: Arc { span: stub },
+          end,
+          starts,
+        })
       }
     }
   }
@@ -70,74 +35,86 @@ pub fn whole_regions(on: Bench) -> List<Region> {
 }
 
 pub fn Region.shortest(self) -> Design {
-  Design { line: @line.first_piece(), stub: @stub.first_piece(), end: @end }
+  Design { line: @line.span.first_piece(), stub: @stub.span.first_piece(), end: @end }
 }
 
-pub fn Region.is_single(self) -> Bool { @line.is_single() and @stub.is_single() }
-
-// Halves whichever span leaves the promise more in doubt.
-pub fn Region.halves(self, line_spread: F64, stub_spread: F64) -> List<Region> {
-  if @stub.is_single() or (not @line.is_single() and line_spread > stub_spread) {
-    @line.halves().map(half => Region { ..self, line: half })
-  } else {
-    @stub.halves().map(half => Region { ..self, stub: half })
-  }
-}
-
-// The miscuts that a promise allows for. Any few would be sound, but a promise that's far above
-// what a design achieves has it judged for nothing. The two extremes are nearly always the worst,
-// unless the tolerance is so wide that a resonance fits between them.
-fn telling_errors(on: Bench, span: Span) -> List<Int> {
-  slack = span.first_piece().slack(on.job.goal.tolerance)
-  radians_per_mm = on.job.cables[span.cable].propagation(on.job.antenna.highest()).imaginary
-  step = (pi / 6.0 / radians_per_mm).to_int_clamped(low: 1)
-  var errors: List<Int> = [slack]
-  for count in 0..6 {  // Admittances repeat after half a wave.
-    if count * step < 2 * slack { errors.push(count * step - slack) }
-  }
-
-  errors
-}
-
-// For each point, a disc for each telling error, which holds the whole span's admittances when
-// they're cut with that error.
-pub fn Span.discs(self, on: Bench, points: [Reading]) -> List<List<Disc>> {
-  coax = on.job.cables[@cable]
-  lengths = telling_errors(on, self).map(error => @middle() + error)
-  rows = on.admittances(@role, @cable, lengths, points)
-  List.filled_by(rows.size, at => {
-    propagation = coax.propagation(points[at].frequency)
-    reach = @longest - @middle()
-    rows[at].map(middle => Disc.around(middle.siemens, coax.ohms, propagation, reach))
+// The axes that it can be halved along. There are none if it's one design with one start.
+pub fn Region.open_axes(self) -> List<Axis> {
+  Axis.all.filter(axis => match axis {
+    :line_lag | :line_length => not @line.span.is_single()
+    :stub_lag | :stub_length => not @stub.span.is_single()
+    :start => not @starts.is_single()
   })
 }
 
-// Spans' discs at the bench's points. They're kept because many regions share each span.
-pub type PointDiscs { max_rows: Size, pub readonly discs: Map<Span, List<List<Disc>>> = Map() }
-
-pub fn PointDiscs.new(max_rows: Size) -> PointDiscs { PointDiscs { max_rows } }
-
-// Makes sure that `discs` has the region's spans. If it's full, it forgets the others.
-pub fn PointDiscs.recall(edit self, on: Bench, within: Region) {
-  if @discs.size * on.points.size > @max_rows { @discs.clear() }
-  for span in [within.line, within.stub] {
-    if not @discs.has(span) { @discs[span] = span.discs(on, on.points) }
+pub fn Region.halves(self, axis: Axis) -> List<Region> {
+  match axis {
+    :line_lag => @line.lags.halves().map(lags => Region { ..self, line: Arc { ..@line, lags } })
+    :line_length => @line.span.halves().map(span => Region { ..self, line: Arc { ..@line, span } })
+    :stub_lag => @stub.lags.halves().map(lags => Region { ..self, stub: Arc { ..@stub, lags } })
+    :stub_length => @stub.span.halves().map(span => Region { ..self, stub: Arc { ..@stub, span } })
+    :start => @starts.halves().map(starts => Region { ..self, starts })
   }
 }
 
-// When it's miscut, none of a region's designs does better at the point that the discs are for.
-pub fn least_swr(line_discs: [Disc], stub_discs: [Disc], radio_ohms: F64) -> Swr {
-  var reflection = 0.0
-  for a in line_discs {
-    for b in stub_discs {
-      reflection = max(reflection, bound.least_reflection(a, b, radio_ohms))
+// The same designs, in ranges that fit them closely. It's none if there aren't any.
+pub fn Region.trimmed(self, passages: [Passage]) -> Region? {
+  Region {
+    ..self,
+    line: try @line.trimmed(passages[@line.span.cable]),
+    stub: try @stub.trimmed(passages[@stub.span.cable]),
+  }
+}
+
+fn rounded(swr: F64) -> Swr { line.swr_of_reflection(1.0 - 2.0 / (swr + 1.0)) }
+
+// An SWR that each design reaches somewhere in its stretch, as one of its pieces resonates.
+pub fn Region.resonant_swr(self, passages: [Passage], goal: Goal) -> Swr {
+  siemens = max(
+    @line.resonant_siemens(passages[@line.span.cable]),
+    @stub.resonant_siemens(passages[@stub.span.cable]),
+  )
+
+  rounded(max(siemens * goal.radio_ohms, 1.0))
+}
+
+// A probe is some distance into the stretch, and has a wave for each cable. A pick is a probe to
+// try a region at, with a telling error for each piece. All three are positions in their lists.
+pub data Pick { probe: Size, line_error: Size = 0, stub_error: Size = 0 }
+
+// Where the SWR is tried. Any would be sound.
+pub data Picks { swr: List<Pick> }
+
+pub fn Picks.has_for_swr(self, probe: Size) -> Bool { @swr.any(pick => pick.probe == probe) }
+
+// None of a region's designs does better than `swr`, and this place in it seems to do best.
+pub data Outlook { swr: Swr, place: Inputs }
+
+// It's none if no design matches at every pick. None of them does better than `known`.
+pub fn Region.outlook(
+  self,
+  probes: [List<Wave>],
+  picks: Picks,
+  known: Swr,
+  goal: Goal,
+) -> Outlook? {
+  var swr = known, tees = List<Tee>()
+  for pick in picks.swr {
+    waves = probes[pick.probe]
+    lines = @line.view(waves[@line.span.cable], pick.line_error, goal.radio_ohms)
+    stubs = @stub.view(waves[@stub.span.cable], pick.stub_error, goal.radio_ohms)
+    var reflection = 0.0
+    for a in lines.discs {
+      for b in stubs.discs { reflection = max(reflection, bound.least_reflection(a, b)) }
     }
+
+    swr = max(swr, line.swr_of_reflection(reflection))
+    if swr > goal.target { return none }
+    tees.push(Tee { lines: lines.patches, stubs: stubs.patches })
   }
 
-  line.swr_of_reflection(reflection)
-}
-
-// How much a span's lengths differ at one point. A disc that says nothing counts as a large one.
-pub fn spread(discs: [Disc], radio_ohms: F64) -> F64 {
-  discs.sum(disc => min(disc.radius * radio_ohms, 10.0)) / F64(discs.size)
+  // An Swr has been rounded up, by less than a hundredth.
+  floor = tee.floor(tees, max(F64(swr) - 0.01, 1.0), F64(goal.target))
+  swr = max(swr, rounded(floor.swr))
+  if swr > goal.target { none } else { Outlook { swr, place: floor.place } }
 }

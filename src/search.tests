@@ -245,17 +245,6 @@ test "a reel of lossy cable isn't used as a dummy load" {
   expect not winner.stretch.is_whole(on.points.size)
 }
 
-test "forgetting discs doesn't change the answer" {
-  small = job_of([
-    "target {each(2.0, 1.3)}",
-    "cable RG-213 8 m 50 ohm 0.66 vf 2.0 dB/100m at 10 MHz",
-    "reading 14 MHz 19 -12",
-    "reading 14.35 MHz 21 4",
-  ])
-
-  expect answer(small, max_rows: 500).matches == answer(small).matches
-}
-
 test "the promise holds between the points" {
   // With 17.530 m of line and an 8.115 m stub, it's at most 2.39 at each point, but peaks at
   // 2.3905.

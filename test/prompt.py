@@ -5,6 +5,7 @@ import os
 import random
 import subprocess
 import sys
+from concurrent.futures import ThreadPoolExecutor
 
 BANDS = [(1.8, 2), (3.5, 4), (7, 7.3), (10.1, 10.15), (14, 14.35), (21, 21.45), (28, 29.7),
          (50, 54), (144, 148), (222, 225), (430, 440), (420, 450), (902, 928), (1240, 1300)]
@@ -47,8 +48,8 @@ def advice(job):
     return run.stdout
 
 
-for seed in range(200):
-    advice(drawn_job(random.Random(seed)))
+with ThreadPoolExecutor(min(3, os.cpu_count())) as pool:
+    list(pool.map(advice, [drawn_job(random.Random(seed)) for seed in range(200)]))
 
 assert "No part of it can be matched" in advice("""tolerance 5 mm
 cable LMR-400 3.359 m 50 ohm 0.85 vf 1.3 dB/100m at 10 MHz

@@ -1,0 +1,132 @@
+// Guesses how a region would soonest be ruled out: at which probes, and by halving what.
+//
+// None of this changes the answer, only how long it takes. The constants come from timing realistic
+// jobs.
+
+import ./affine { Axis, Inputs }
+import ./complex { one }
+import ./job { Goal }
+import ./region { Pick, Picks, Region }
+import ./spot { Branch, Spot }
+import ./sweep { Passage, Wave }
+
+// How far into the stretch the first probes are. After its ends, they're places that a long piece's
+// turns are unlikely to keep in step with.
+pub const first_shares: List<F64> = [1.0, 0.0, 0.382, 0.764, 0.146, 0.59]
+
+pub const first_picks = Picks { swr: [Pick { probe: 0 }, Pick { probe: 1 }, Pick { probe: 2 }] }
+
+const max_swr_picks = 4
+
+// Fine detail doesn't matter to a place that's far from a match.
+fn is_near(tried: Spot, goal: Goal) -> Bool { tried.swr <= 1.1 * F64(goal.target) }
+
+// A quick look at the first probes and those that were picked, or at all if the place is near.
+fn quick_spots(
+  within: Region,
+  probes: [List<Wave>],
+  before: Picks,
+  place: Inputs,
+  goal: Goal,
+) -> List<Spot> {
+  var spots = List<Spot>(), is_far = false
+  for probe in 0..probes.size {
+    if probe == first_shares.size { is_far = not spots.all(tried => is_near(tried, goal)) }
+    if not is_far or before.has_for_swr(probe) {
+      spots.push(Spot(within, probes, probe, place, goal, stride: 4))
+    }
+  }
+
+  spots
+}
+
+// The worst spot of all, and then the worst of those that were picked before.
+fn repicked(
+  spots: [Spot],
+  count: Size,
+  was_picked: fn(Size) -> Bool,
+  badness: fn(Spot) -> F64,
+) -> List<Spot> {
+  worst = spots.max_by(badness)?.pick.probe
+  var kept = spots.filter(tried => tried.pick.probe == worst or was_picked(tried.pick.probe))
+  kept.sort_by(tried => -badness(tried))
+  kept.truncate(count)
+  kept
+}
+
+// How much a change in a piece's lag or its nepers matters. `bend` is how soon that stops being a
+// straight line.
+data Weights { lag: F64, nepers: F64, bend: F64 = 1.0 }
+
+fn swr_weights(piece: Branch, error: Size) -> Weights {
+  admittance = piece.miscut(error)
+  slope = (one - admittance * admittance).magnitude() * piece.scale
+  Weights { lag: slope, nepers: slope, bend: admittance.magnitude() }
+}
+
+// How much each axis leaves the bounds on a piece in doubt.
+fn doubts(piece: Branch, passages: [Passage], weights: Weights) -> Inputs {
+  (arc, passage) = (piece.arc, passages[piece.arc.span.cable])
+  (echo, along) = (arc.echo(piece.wave), arc.length_axis().unit)
+
+  // A lag doesn't fit every length at every start. These small terms find that out in the end.
+  drift = if arc.span.role == :line { passage.drift.width() } else { 0.0 }
+  start_misfit = 0.01 * (passage.lag_per_mm.width() * F64(arc.span.longest) + drift)
+  length_misfit = 1e-5 * passage.lag_per_mm.high * F64(arc.span.longest - arc.span.shortest)
+
+  by_lag = arc.lags.width() / 2.0 * weights.lag
+  by_length = echo.nepers.slopes.dot(along).abs() * weights.nepers
+    + (echo.lag.slopes.dot(along).abs() + length_misfit) * weights.lag
+  by_start = (echo.nepers.slopes.start.abs() + echo.nepers.error) * weights.nepers
+    + (echo.lag.slopes.start.abs() + echo.lag.error + start_misfit) * weights.lag
+
+  // One length has more than one lag only because it has more than one start.
+  slopes = if arc.span.is_single() {
+    Inputs { start: by_start + by_lag }
+  } else {
+    arc.lag_axis().unit * by_lag + along * by_length + Inputs { start: by_start }
+  }
+
+  // The bounds follow a straight line exactly, so what counts is how far it bends.
+  reach = min((echo.lag.reach() + echo.nepers.reach()) / 2.0, 1.5)
+  slopes * (0.02 + weights.bend * reach + reach * reach)
+}
+
+pub data Guess {
+  picks: Picks,
+  axis: Axis?,  // none if the region can't be halved
+  swr: F64,     // what it seems to offer
+}
+
+// `best` is the place that the bounds think is the best. That's often a corner, where they're least
+// sure, so the guess is made part of the way there.
+pub fn Guess.new(
+  within: Region,
+  probes: [List<Wave>],
+  passages: [Passage],
+  before: Picks,
+  best: Inputs,
+  goal: Goal,
+) -> Guess {
+  place = best * 0.4
+  spots = quick_spots(within, probes, before, place, goal)
+  var highest = repicked(spots, max_swr_picks, at => before.has_for_swr(at), tried => tried.swr)
+  if goal.tolerance > 0 and is_near(highest[0], goal) {
+    for edit tried in highest { tried = Spot(within, probes, tried.pick.probe, place, goal) }
+    highest.sort_by(tried => -tried.swr)
+  }
+
+  worst = highest[0]
+  var in_doubt = Inputs {}
+  for (arc, error) in [(within.line, worst.pick.line_error), (within.stub, worst.pick.stub_error)] {
+    piece = Branch(arc, probes[worst.pick.probe], place, goal)
+    weights = swr_weights(piece, error)
+    in_doubt += doubts(piece, passages, weights)
+  }
+
+  Guess {
+    picks: Picks { swr: highest.map(tried => tried.pick) },
+    axis: within.open_axes().max_by(axis => in_doubt.dot(axis.unit)),
+    swr: worst.swr,
+  }
+}

@@ -1,0 +1,77 @@
+import math { tau }
+import ./arc { lag_of }
+import ./design { Piece, no_piece }
+import ./model { job_of }
+import ./span { Span }
+import ./sweep { Sweep }
+
+fn has_piece(part: Arc, piece: Piece, swept: Sweep, start: Size) -> Bool {
+  if piece.cable != part.span.cable
+      or not (part.span.shortest <= piece.length <= part.span.longest) {
+    return false
+  }
+
+  lag = lag_of(Span { ..part.span, shortest: piece.length, longest: piece.length }, swept, start)
+  (lag - part.lags.low + 1e-12).floor_mod(tau) <= part.lags.width() + 2e-12
+}
+
+fn Region.has(self, cut: Design, swept: Sweep, start: Size) -> Bool {
+  @end == cut.end
+    and @starts.first <= start <= @starts.last
+    and has_piece(@line, cut.line, swept, start)
+    and has_piece(@stub, cut.stub, swept, start)
+}
+
+type Length = Int where 11 <= it <= 9000
+type Mark = Int where 0 <= it <= 30
+type Error = Int where 0 <= it <= 3
+
+// It follows one design down through the regions that hold it, halving along each axis in turn.
+test "no region's bounds are above the plain model's SWR for one of its designs" (
+  readings: ((u8, i8), (u8, i8)),
+  line_mm: Length?,
+  stub_mm: Length,
+  end: End,
+  marks: (Mark, Mark),
+  errors: (Error, Error),
+  first_turn: u8,
+) {
+  (low, high) = readings
+  asked = job_of([
+    "target 100",
+    "loss-limit 100 dB",
+    "cable a 9.01 m 50 ohm 0.66 vf 4.6 dB/100m at 10 MHz",
+    "cable b 9.01 m 75.5 ohm 0.83 vf 0.5 dB/100m at 10 MHz",
+    "reading 430 MHz {low.0} {low.1}",
+    "reading 433 MHz {high.0} {high.1}",
+  ])
+
+  on = Bench.new(asked)
+  from_line = if line_mm is some(length) { Piece { cable: 1, length } } else { no_piece }
+  cut = Design { line: from_line, stub: Piece { cable: 0, length: stub_mm }, end }
+  (start, hertz) = (marks.0, marks.1 * 50_000)
+  from = on.points[start].frequency
+  peak = model.hundredths(model.peak(asked, cut, from, from + hertz))
+  if peak > 10_000 { return }
+
+  swept = Sweep(asked, on.points, anchor: 400_000)
+  picks = Picks {
+    swr: [0, 1, 2].map(probe => Pick { probe, line_error: errors.0, stub_error: errors.1 }),
+  }
+
+  all_starts = swept.trimmed(Starts { first: 0, last: 60 }, hertz) else panic("the band has room")
+  var parts = whole_regions(on, all_starts), turn = Int(first_turn)
+  loop {
+    rough = parts.first_where(part => part.has(cut, swept, start)) else panic("the design was lost")
+    passages = swept.passages(rough.starts, hertz)
+    within = rough.trimmed(passages) else panic("the design was trimmed away")
+    probes = [0, hertz / 3, hertz].map(offset => swept.waves(within.starts, offset))
+    expect within.resonant_swr(passages, asked.goal).units <= peak
+    expect within.outlook(probes, picks, 1, asked.goal) is some(found) and found.swr.units <= peak
+
+    axes = within.open_axes()
+    if axes.is_empty() { break }
+    parts = within.halves(axes[turn % axes.size])
+    turn += 1
+  }
+}

@@ -1,0 +1,75 @@
+// How one place in a region does at one probe.
+//
+// These figures are rough, and nothing is ruled out by them. They only say where to look next.
+
+import ./affine { Affine, Inputs }
+import ./arc { Arc }
+import ./complex { Complex, one }
+import ./job { Goal }
+import ./region { Pick, Region }
+import ./sweep { Wave }
+
+// One of the two pieces.
+pub data Branch {
+  arc: read Arc,
+  wave: read Wave,
+  reflection: Complex,  // with an exact cut
+  scale: F64,           // its cable's admittance, as a multiple of the radio's
+}
+
+pub fn Branch.new(arc: Arc, waves: [Wave], place: Inputs, goal: Goal) -> Branch {
+  wave = waves[arc.span.cable]
+  var echo = wave.per_mm.at(place) * arc.lengths().at(place)
+  echo.imaginary += Affine.across(arc.lags, arc.lag_axis()).at(place)
+  if arc.span.role == :line { echo += wave.antenna.at(place) }
+  reflection = Complex { real: -max(echo.real, 0.0), imaginary: -echo.imaginary }.exp()
+  Branch { arc, wave, reflection, scale: goal.radio_ohms / wave.ohms }
+}
+
+// Its admittance with one of the telling errors, as a multiple of its cable's.
+pub fn Branch.miscut(self, error: Size) -> Complex {
+  (@reflection * @arc.miscut(@wave, error).center).flipped()
+}
+
+// The telling errors at this stride and the last one, each with its admittance for the radio.
+fn Branch.miscuts(self, stride: Size) -> List<(Size, Complex)> {
+  last = @arc.last_error(@wave)
+  List.filled_by(last.ceil_div(stride) + 1, at => {
+    error = min(at * stride, last)
+    (error, @miscut(error) * @scale)
+  })
+}
+
+pub data Spot {
+  pick: Pick,  // with the errors that give `swr`
+  swr: F64,
+}
+
+// This keeps the SWR finite at a resonance.
+const max_reflection = 0.999_999
+
+// A longer `stride` skips some of the telling errors.
+pub fn Spot.new(
+  within: Region,
+  probes: [List<Wave>],
+  probe: Size,
+  place: Inputs,
+  goal: Goal,
+  stride: Size = 1,
+) -> Spot {
+  from_line = Branch(within.line, probes[probe], place, goal)
+  stub = Branch(within.stub, probes[probe], place, goal)
+  stubs = stub.miscuts(stride)
+  var squared = 0.0, pick = Pick { probe }
+  for (line_error, a) in from_line.miscuts(stride) {
+    for (stub_error, b) in stubs {
+      (back, forward) = ((one - a - b).magnitude_squared(), (one + a + b).magnitude_squared())
+      if back > squared * forward {
+        (squared, pick) = (back / forward, Pick { probe, line_error, stub_error })
+      }
+    }
+  }
+
+  reflection = min(squared.sqrt(), max_reflection)
+  Spot { pick, swr: (1.0 + reflection) / (1.0 - reflection) }
+}
