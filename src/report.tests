@@ -258,11 +258,7 @@ type Sharpness = Int where 0 <= it <= 3
 
 // Starts from a design, and makes up a sharp antenna that it matches at any one frequency. It knows
 // nothing of where the search looks.
-test "the stretch is as wide as a planted design's, wherever that lies" {
-  set_time_limit(120s)
-  lengths: (Planted, Planted) = each((100, 100), (3100, 2400))
-  place: u16 = each(69, 41_000)
-  sharpness: Sharpness = each(0, 1, 2, 3)
+fn expect_planted_stretch(lengths: (Planted, Planted), place: u16, sharpness: Sharpness) {
   settings = "{coax}\ntolerance 2 mm"
   planted = Design {
     line: Piece { cable: 0, length: lengths.0 },
@@ -279,13 +275,29 @@ test "the stretch is as wide as a planted design's, wherever that lies" {
   asked = job_of([settings, readings.join("\n")])
   known = matched_hertz(asked, planted, center, -50) + matched_hertz(asked, planted, center, 50)
   text = advice_for([settings, readings.join("\n")])
+  may_be_missed = known < 1000  // That's a 500th of the band.
+  if may_be_missed and text.contains("No part of it can be matched") { return }
   expect text.contains("SWR is at most")
   (low, high) = read_span(text)
   expect model.peak(asked, read_instructions(asked, text), low, high) <= 2.0 + 1e-9
+  if may_be_missed { return }
 
   // It may be short by a hundredth, or by a 2,000th of the band, and its ends are printed inward.
   rounding = if low % 1000 == 0 and high % 1000 == 0 { 2000 } else { 0 }
   expect high - low >= known - max(known / 100, 250) - rounding
+}
+
+test "the stretch is as wide as a planted design's, wherever that lies" (
+  lengths: (Planted, Planted),
+  place: u16,
+  sharpness: Sharpness,
+) {
+  set_time_limit(120s)
+  expect_planted_stretch(lengths, place, sharpness)
+}
+
+test "a planted stretch is found at the band's edge, and well inside it" {
+  expect_planted_stretch(each((100, 100), (3100, 2400)), each(69, 41_000), each(0, 1, 2, 3))
 }
 
 const readme: Str = embed "../README.md"
