@@ -318,3 +318,21 @@ test "a missed target is only said of the designs that were tried" {
   expect advice_for([lines, "loss-limit 1.5 dB"]).contains("TARGET MET")
   expect advice_for([lines]).contains("TARGET NOT MET. No stub match within the loss limit covers")
 }
+
+test "a dead short isn't matched by heating the coax" {
+  rg58 = "cable RG-58 20 m 50 ohm 0.66 vf 4.6 dB/100m at 10 MHz"
+  expect advice_for([rg58, "reading 14.000 MHz 0 0", "reading 14.350 MHz 0 0"])
+    .contains("No part of it can be matched")
+}
+
+test "a design that loses over 3 dB doesn't win by its better SWR" {
+  text = advice_for([
+    "target 3",
+    "tolerance 5 mm",
+    "cable RG-174 2.4 m 50 ohm 0.66 vf 10.8 dB/100m at 10 MHz",
+    "reading 144 MHz 3 -2",
+    "reading 146 MHz 3.5 2",
+  ])
+
+  expect text.contains("TARGET MET") and text.contains("Power lost in the match: up to 2.74 dB.")
+}
