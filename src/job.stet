@@ -12,7 +12,13 @@ pub data Goal {
   target: Swr = 2,
   tolerance: Tolerance = 10,  // how many millimeters long or short each cut may be
   loss_limit_db: F64 = 1.0,   // the most rated loss that one piece may have
+  heat_limit_db: F64 = 3.0,   // the most power that a match may really lose
 }
+
+// The least share of her power that has to reach the antenna. It allows a billionth of a dB.
+pub fn Goal.least_efficiency(self) -> F64 { 10.0.pow(-(@heat_limit_db + 1e-9) / 10.0) }
+
+pub fn Goal.is_cool(self, efficiency: F64) -> Bool { efficiency >= @least_efficiency() }
 
 pub data Job { goal: Goal, cables: List<Cable>, antenna: Antenna }
 
@@ -51,6 +57,7 @@ table Keyword | word: Str    | example: Str {
   target      | "target"     | "target 2.0"
   tolerance   | "tolerance"  | "tolerance 10 mm"
   loss_limit  | "loss-limit" | "loss-limit 1 dB"
+  heat_limit  | "heat-limit" | "heat-limit 3 dB"
 }
 
 // What the file says, before its readings are screened.
@@ -95,6 +102,7 @@ fn JobFile.add_line(edit self, words: [Str]) {
     ["target", swr] => @goal.target = Swr.units(exact_units<Swr>(swr, "the target", 1, 100))
     ["tolerance", mm, "mm"] => @goal.tolerance = exact_units<Whole>(mm, "the tolerance", 0, 1000)
     ["loss-limit", db, "dB"] => @goal.loss_limit_db = number(db, "the loss limit", 0.0, 100.0)
+    ["heat-limit", db, "dB"] => @goal.heat_limit_db = number(db, "the heat limit", 0.0, 100.0)
     else => fail Mistake { message: "expected a line like: {keyword.example}" }
   }
 }

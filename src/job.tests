@@ -11,8 +11,9 @@ fn mistake_in(text: Str) -> Text {
 
 test "every kind of line is read" {
   settings = "radio 75 ohm\r\ntarget 1.5  # a comment\n\ntolerance 3 mm\n\tloss-limit 0.5 dB"
-  job = JobFile.read("{settings}\n{a_cable}\n{a_reading}").screened()
-  expect job.goal == Goal { radio_ohms: 75.0, target: 1.5, tolerance: 3, loss_limit_db: 0.5 }
+  job = JobFile.read("{settings}\nheat-limit 6 dB\n{a_cable}\n{a_reading}").screened()
+  expect job.goal
+    == Goal { radio_ohms: 75.0, target: 1.5, tolerance: 3, loss_limit_db: 0.5, heat_limit_db: 6.0 }
   expect job.antenna.readings
     == [Reading { frequency: 7_100_000, impedance: Complex { real: 32.5, imaginary: -41.0 } }]
   expect job.cables == [
@@ -29,12 +30,26 @@ test "every kind of line is read" {
 
 test "the goal has defaults" {
   expect JobFile.read("{a_cable}\n{a_reading}").screened().goal
-    == Goal { radio_ohms: 50.0, target: 2, tolerance: 10, loss_limit_db: 1.0 }
+    == Goal { radio_ohms: 50.0, target: 2, tolerance: 10, loss_limit_db: 1.0, heat_limit_db: 3.0 }
+}
+
+test "a heat limit is given once, and is from 0 to 100" {
+  expect mistake_in("{a_cable}\n{a_reading}\nheat-limit {each(0, 100)} dB") == "none"
+  expect mistake_in("heat-limit 3 dB\nheat-limit 3 dB") == "line 2: heat-limit was already given"
+  db = each("-0.1", "100.1", "nan")
+  expect mistake_in("heat-limit {db} dB")
+    == "line 1: the heat limit must be a number from 0 to 100, but is {db}"
+}
+
+test "the heat limit allows a billionth of a dB, and never all of the power" {
+  goal = Goal { heat_limit_db: each(0.0, 3.0, 100.0) }
+  expect goal.is_cool(10.0.pow(-(goal.heat_limit_db + 0.9e-9) / 10.0))
+  expect not goal.is_cool(each(10.0.pow(-(goal.heat_limit_db + 1.1e-9) / 10.0), 0.0, F64.nan()))
 }
 
 test "a mistake is named, with its line" {
   expect mistake_in("\nswr 2")
-    == "line 2: swr isn't one of reading, cable, radio, target, tolerance, loss-limit"
+    == "line 2: swr isn't one of reading, cable, radio, target, tolerance, loss-limit, heat-limit"
   expect mistake_in("tolerance 1 cm") == "line 1: expected a line like: tolerance 10 mm"
   expect mistake_in("target 2\ntarget 3") == "line 2: target was already given"
   expect mistake_in("{a_cable}\n{a_cable}").starts_with("line 2: there's already a cable named")
