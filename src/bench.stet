@@ -189,19 +189,60 @@ pub fn Bench.worst_swrs(self, design: Design, tolerance: Tolerance) -> List<Swr>
 // The SWR at each point if both cuts are exact.
 pub fn Bench.exact_swrs(self, design: Design) -> List<Swr> { @worst_swrs(design, 0) }
 
-// The share of the power arriving at the junction that gets to the antenna, at each point.
-pub fn Bench.efficiencies(self, design: Design) -> List<F64> {
-  coax = @job.cables[design.line.cable]
-  lines = @admittances(:line, design.line.cable, [design.line.length], @points)
-  stubs = @admittances(:stub(design.end), design.stub.cable, [design.stub.length], @points)
-  tanhs = hyperbolic.tanh_each(
-    @points.map(point => coax.propagation(point.frequency) * F64(design.line.length))
-  )
+// The share of the power arriving at the junction that gets to the antenna. `tanh` is the line's.
+fn efficiency_of(
+  point: Reading,
+  line_ohms: F64,
+  tanh: Complex,
+  from_line: Admittance,
+  from_stub: Admittance,
+) -> F64 {
+  into_line = from_line.siemens.real
+  if into_line == 0.0 { return 0.0 }
+  Role.line.load_at(point).efficiency_through(line_ohms, tanh) * into_line
+    / (into_line + from_stub.siemens.real)
+}
 
-  List.filled_by(@points.size, at => {
-    into_line = lines[at][0].siemens.real
-    if into_line == 0.0 { return 0.0 }
-    Role.line.load_at(@points[at]).efficiency_through(coax.ohms, tanhs[at]) * into_line
-      / (into_line + stubs[at][0].siemens.real)
-  })
+// The line equations give this efficiency at that point, if both cuts are exact.
+spec fn Bench.delivers(self, cut: Design, point: Reading, efficiency: F64) -> Bool {
+  opaque
+  coax = @job.cables.get(cut.line.cable) else return false
+  any tanh: Complex {
+    any from_line: Admittance {
+      any from_stub: Admittance {
+        hyperbolic.passes_checks(tanh_argument(coax, point, cut.line.length), tanh)
+          and @gives(:line, cut.line.cable, cut.line.length, point, from_line)
+          and @gives(:stub(cut.end), cut.stub.cable, cut.stub.length, point, from_stub)
+          and identical(efficiency, efficiency_of(point, coax.ohms, tanh, from_line, from_stub))
+      }
+    }
+  }
+}
+
+// The power that's lost at that point is within her heat limit.
+pub spec fn Bench.stays_cool(self, cut: Design, point: Reading) -> Bool {
+  opaque
+  any efficiency: F64 {
+    @delivers(cut, point, efficiency) and @job.goal.is_cool(efficiency)
+  }
+}
+
+// The efficiency at each of these points, if both cuts are exact.
+pub fn Bench.efficiencies(self, design: Design, points: [Reading]) -> List<F64> {
+  claim if succeeds {
+    result.size == points.size and every at, efficiency in result {
+      if @job.goal.is_cool(efficiency) { @stays_cool(design, points[at]) }
+    }
+  }
+
+  coax = @job.cables[design.line.cable]
+  lines = @admittances(:line, design.line.cable, [design.line.length], points)
+  stubs = @admittances(:stub(design.end), design.stub.cable, [design.stub.length], points)
+  tanhs = hyperbolic.tanh_each(
+    points.map(point => coax.propagation(point.frequency) * F64(design.line.length))
+  )
+  List.filled_by(
+    points.size,
+    at => efficiency_of(points[at], coax.ohms, tanhs[at], lines[at][0], stubs[at][0]),
+  )
 }

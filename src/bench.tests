@@ -52,11 +52,11 @@ test "the loss limit applies at the top of the band" {
 test "power is lost in the line and in the stub" {
   lossy = job_of(["cable thin 9 m 50 ohm 1 vf 100 dB/100m at 299.792458 MHz", "{one_meter} 50 0"])
   bench = Bench.new(lossy)
-  expect bench.efficiencies(bare_antenna) == [1.0]
-  expect bench.efficiencies(cut(3000, 0, :open))[0].is_near(0.5012, 1e-4)
+  expect bench.efficiencies(bare_antenna, bench.points) == [1.0]
+  expect bench.efficiencies(cut(3000, 0, :open), bench.points)[0].is_near(0.5012, 1e-4)
 
   // A half-wave open stub with 0.5 dB of loss has 0.0575 of the antenna's conductance.
-  expect bench.efficiencies(cut(0, 500, :open))[0].is_near(1.0 / 1.0575, 1e-4)
+  expect bench.efficiencies(cut(0, 500, :open), bench.points)[0].is_near(1.0 / 1.0575, 1e-4)
 }
 
 type Length = Int where 4 <= it <= 5000

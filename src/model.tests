@@ -61,6 +61,11 @@ pub fn loss_db(job: Job, design: Design, point: Reading) -> F64 {
   -10.0 * (through_line * a.0 / (a.0 + b.0)).log10()
 }
 
+// Whether the power that's lost is within her heat limit. With no resistance, all of it is lost.
+pub fn is_cool(job: Job, design: Design, point: Reading) -> Bool {
+  point.impedance.real > 0.0 and loss_db(job, design, point) <= job.goal.heat_limit_db + 1e-9
+}
+
 // The impedance that a design matches perfectly, found by going back down the line from the tee.
 pub fn antenna_matched_by(job: Job, design: Design, hertz: Int) -> (F64, F64) {
   line = job.cables[design.line.cable]

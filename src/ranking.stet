@@ -6,11 +6,12 @@ import ./design { Design, End, bare_antenna }
 import ./line { Swr }
 import ./stretch { Stretch }
 
-// A design and the widest stretch over which it meets the target, however it's miscut.
+// A design and the widest stretch over which it meets the target, however it's miscut, and
+// is within the heat limit.
 pub data Match { design: Design, stretch: Stretch }
 
 // At each point of the stretch, and all the way from each to the next, no miscut takes the design's
-// SWR above the stretch's worst, which meets the target.
+// SWR above the stretch's worst, which meets the target. No point of it is over her heat limit.
 pub spec fn keeps_promise(on: Bench, found: Match) -> Bool {
   opaque
   (first, last, worst) = (found.stretch.first, found.stretch.last, found.stretch.worst)
@@ -19,6 +20,7 @@ pub spec fn keeps_promise(on: Bench, found: Match) -> Bool {
     and (every at in first..last + 1 {
       on.stays_within(found.design, on.job.goal.tolerance, at, worst)
     })
+    and (every at in first..last + 1 { on.stays_cool(found.design, on.points[at]) })
     and (every at in first..last + 1 { trial(on, found.design, at, at).stays_within(worst) })
     and every at in first + 1..last + 1 { trial(on, found.design, at - 1, at).stays_within(worst) }
 }

@@ -126,7 +126,7 @@ fn piece_text(asked: Job, piece: Piece) -> Text {
 
 // The least share of her power that reaches the antenna, anywhere in the stretch.
 fn least_efficiency(on: Bench, found: Match) -> F64 {
-  on.efficiencies(found.design)[found.stretch.first..found.stretch.last + 1].min()
+  on.efficiencies(found.design, on.points[found.stretch.first..found.stretch.last + 1]).min()
     else panic("a stretch has a point")
 }
 

@@ -246,7 +246,8 @@ test "a stretch doesn't stop at the last point that's matched" {
 fn matched_hertz(asked: Job, cut: Design, from: Int, step: Int) -> Int {
   var reached = from
   while asked.antenna.lowest() <= reached + step <= asked.antenna.highest()
-      and model.peak(asked, cut, reached + step, reached + step) <= F64(asked.goal.target) {
+      and model.peak(asked, cut, reached + step, reached + step) <= F64(asked.goal.target)
+      and model.is_cool(asked, cut, model.point_at(asked, reached + step)) {
     reached += step
   }
 

@@ -13,12 +13,13 @@ fn tie_break(of: Design) -> TieBreak {
 type Score = (Int, Int, Int, TieBreak)
 
 fn best_run(on: Bench, candidate: Design, swrs: [Int], between: [Int]) -> Score? {
+  is_cool = on.points.map(point => model.is_cool(on.job, candidate, point))
   var scores = List<Score>()
   for first in 0..swrs.size {
     var worst = 0
     for last in first..swrs.size {
       worst = max(worst, if last == first { swrs[last] } else { between[last] })
-      if worst > on.job.goal.target.units { break }
+      if worst > on.job.goal.target.units or not is_cool[last] { break }
       width = on.points[last].frequency - on.points[first].frequency
       used = candidate.line.length + candidate.stub.length
       scores.push((-width, worst, used, tie_break(candidate)))
@@ -137,11 +138,13 @@ test "the winner and the runners-up are the best of every design that she could 
   loss: Few,
   target: Few,
   loss_limit: Few,
+  heat_limit: Few,
 ) {
   expect_best_of_all(job_of([
     "target {[1.3, 2.0, 4.0][target]}",
     "tolerance {tolerance} mm",
     "loss-limit {[100.0, 100.0, 0.2][loss_limit]} dB",
+    "heat-limit {[100.0, 0.5, 0.0][heat_limit]} dB",
     "cable a {lengths.0}e-3 m 50 ohm 0.66 vf {loss * 900} dB/100m at 3400 MHz",
     "cable b {lengths.1}e-3 m 93 ohm 0.84 vf 0 dB/100m at 3400 MHz",
     "reading 3400 MHz {low.0} {low.1}",
@@ -168,6 +171,7 @@ test "the winner is the best of every design on a wide band" {
   set_time_limit(120s)
   expect_best_of_all(job_of([
     "target {each(1.2, 1.7, 3.0)}",
+    "heat-limit {each(3.0, 0.05)} dB",
     "tolerance 1 mm",
     "cable a 0.045 m 50 ohm 0.66 vf 200 dB/100m at 3400 MHz",
     "reading 3300 MHz 20 -15",
@@ -233,6 +237,32 @@ test "the winner is no worse than a planted design, on cables of any length" {
     each((100, 100), (15, 90), (85, 40)),
     each(End.all),
   )
+}
+
+type Ohms = Int where 0 <= it <= 30
+
+// These are antennas that a lossy cable flatters.
+test "no design that she's shown loses more than her heat limit, where it's offered" (
+  resistances: (Ohms, Ohms),
+  reactances: (i8, i8),
+  limit_tenths: u8,
+) {
+  limit = F64(limit_tenths % 64) / 10.0
+  asked = job_of([
+    "target 3",
+    "heat-limit {limit} dB",
+    "cable RG-174 1.5 m 50 ohm 0.66 vf 10.8 dB/100m at 10 MHz",
+    "reading 144 MHz {resistances.0} {reactances.0}",
+    "reading 146 MHz {resistances.1} {Int(reactances.0) + reactances.1 / 8}",
+  ])
+
+  Answer { on, matches } = answer(asked)
+  for found in matches {
+    for point in on.points[found.stretch.first..found.stretch.last + 1] {
+      expect point.impedance.real > 0.0
+      expect model.loss_db(asked, found.design, point) <= limit + 2e-9
+    }
+  }
 }
 
 test "a reel of lossy cable isn't used as a dummy load" {
