@@ -81,3 +81,18 @@ pub inline fn Affine.multiplied_by(self, other: Affine) -> Affine {
 inline fn Affine.mapped(self, value: F64, derivative: F64, strays: F64) -> Affine {
   Affine { center: value, slopes: @slopes * derivative, error: @error * derivative.abs() + strays }
 }
+
+pub fn Affine.exp(self) -> Affine {
+  (value, reach) = (@center.exp(), @reach())
+
+  // It's never below its tangent, so the tangent is raised by half of the gap.
+  gap = (@center + reach).exp() - value * (1.0 + reach)
+  @mapped(value + gap / 2.0, value, gap.abs() / 2.0)
+}
+
+pub fn Affine.cos(self) -> Affine {
+  reach = @reach()
+  if reach > 1.4 { return Affine { error: 1.0 } }
+  value = @center.cos()
+  @mapped(value, -@center.sin(), reach * reach * (value.abs() / 2.0 + reach / 6.0))
+}

@@ -51,3 +51,9 @@ test "a fit holds the value at each start, and is exact for a straight line" (va
   expect Affine.fitted(places, at => 3.0 + 2.0 * places[at])
     == Affine { center: 3.0, slopes: Inputs { start: 2.0 } }
 }
+
+test "exp and cos hold the true ones, at every place" (drawn: Drawn, tenths: [Tenths; 5]) {
+  place = place_of(tenths)
+  expect holds(drawn.number().exp(), place, drawn.value(place).exp())
+  expect holds(drawn.number().cos(), place, drawn.value(place).cos())
+}
