@@ -1,16 +1,7 @@
 # Notes
 
 ## Open questions about the spec
-- **May a match come from wasting power?** Ranked by SWR alone, a long run of lossy coax wins, since
-  it acts as a dummy load. So no piece may be so long that its rated loss passes `loss-limit`, which
-  is 1 dB unless she sets it. A bad mismatch can still lose much more than the rating. That's shown,
-  with a warning above 3 dB, but doesn't change the ranking. Should it?
-- **Should one bad computed value end the run?** It does. Skipping the designs that it touches could
-  change the winner, and the spec says that it never shapes a recommendation.
-- **Should a line with no stub be offered?** It isn't, since the spec asks for a stub. A quarter wave
-  of 75 ohm cable can meet a target by itself when there's too little left over for a stub.
-- **Is the target met if a reading at the band's edge was rejected?** It is, for the narrower band
-  that's printed. The alternative is to refuse the job, or to have her name the band.
+None.
 
 ## Rules that must always hold
 1. I'm never told to cut more cable than I own, even if both of my cuts run long.
@@ -19,7 +10,9 @@
 4. No value from the C library is used before it's checked.
 5. I'm told that my target is met only if it's met across the whole band. Otherwise I'm told that it
    isn't, and shown the widest stretch that can be matched.
-6. No design that I could have cut, within my loss limit, has a better worst match than the winner.
+6. No design that I could have cut, within both limits, has a better worst match than the winner.
+7. No design that I'm shown loses more than my heat limit, over the band or stretch that it's offered
+   for.
 
 ## Other rules that a user would notice
 - Between two readings, resistance and reactance are taken to change in a straight line.
@@ -32,6 +25,11 @@
   to a kHz, unless it's under 10 kHz wide. A chart column shows its worst point, so it can hide one.
 - The chart and the table show those points, with miscuts in whole millimeters, so the promise can be
   above all that they show. The power lost is the most at any point of the stretch, with exact cuts.
+- The heat limit applies to that power, unrounded, and allows a billionth of a dB. A stretch ends where
+  the target or the heat limit fails. If under half of her power arrives, she's also warned.
+- One bad computed value ends the run, since skipping the designs that it touches could change the
+  winner.
+- A line with no stub isn't offered, even if it would meet the target.
 - A rejected reading is treated as if it weren't in the file, so one at the edge narrows the band.
 - A resistance of exactly 0 is accepted. Two usable readings at one frequency are a mistake.
 - Rated loss is scaled by the square root of the frequency. The loss limit applies at the band's top.

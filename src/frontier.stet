@@ -133,7 +133,7 @@ fn Frontier.waves_at(self, single: Region, mark: Size) -> List<Wave> {
 // A design's SWR at any mark is at least this. It's none if it can't match there.
 fn Frontier.swr_at(self, single: Region, mark: Size) -> Swr? {
   probes = [@waves_at(single, mark)]
-  picks = Picks { swr: [Spot(single, probes, 0, Inputs {}, @job.goal).pick] }
+  picks = Picks { swr: [Spot(single, probes, 0, Inputs {}, @job.goal).pick], heat: [0] }
   single.outlook(probes, picks, 1, @job.goal)?.swr
 }
 
@@ -159,7 +159,8 @@ fn Frontier.candidate(edit self, single: Lead) -> Match? {
   })
 
   highest = spots.find_max_by(spot => spot.swr) else panic("a stretch has a mark")
-  worst = @recheck(single, first + highest)
+  hottest = spots.find_min_by(spot => spot.efficiency) else panic("a stretch has a mark")
+  worst = max(@recheck(single, first + highest), @recheck(single, first + hottest))
   if worst > @job.goal.target { return none }
 
   while first > 0 and @swr_at(single.within, first - 1) is not none { first -= 1 }

@@ -14,9 +14,13 @@ import ./sweep { Passage, Wave }
 // turns are unlikely to keep in step with.
 pub const first_shares: List<F64> = [1.0, 0.0, 0.382, 0.764, 0.146, 0.59]
 
-pub const first_picks = Picks { swr: [Pick { probe: 0 }, Pick { probe: 1 }, Pick { probe: 2 }] }
+pub const first_picks = Picks {
+  swr: [Pick { probe: 0 }, Pick { probe: 1 }, Pick { probe: 2 }],
+  heat: [0, 1],
+}
 
 const max_swr_picks = 4
+const max_heat_picks = 2
 
 // Fine detail doesn't matter to a place that's far from a match.
 fn is_near(tried: Spot, goal: Goal) -> Bool { tried.swr <= 1.1 * F64(goal.target) }
@@ -32,7 +36,7 @@ fn quick_spots(
   var spots = List<Spot>(), is_far = false
   for probe in 0..probes.size {
     if probe == first_shares.size { is_far = not spots.all(tried => is_near(tried, goal)) }
-    if not is_far or before.has_for_swr(probe) {
+    if not is_far or before.has_for_swr(probe) or before.heat.has(probe) {
       spots.push(Spot(within, probes, probe, place, goal, stride: 4))
     }
   }
@@ -62,6 +66,15 @@ fn swr_weights(piece: Branch, error: Size) -> Weights {
   admittance = piece.miscut(error)
   slope = (one - admittance * admittance).magnitude() * piece.scale
   Weights { lag: slope, nepers: slope, bend: admittance.magnitude() }
+}
+
+// Either piece's lag changes what the stub takes, but only the stub's loss is limited to that.
+fn heat_weights(piece: Branch, stub_share: F64) -> Weights {
+  share = if piece.arc.span.role == :line { 1.0 } else { stub_share }
+  Weights {
+    lag: stub_share * (1.0 + piece.reflection.flipped().magnitude()),
+    nepers: 2.0 * share / (1.0 - piece.reflection.magnitude_squared() + 1e-9),
+  }
 }
 
 // How much each axis leaves the bounds on a piece in doubt.
@@ -95,7 +108,7 @@ fn doubts(piece: Branch, passages: [Passage], weights: Weights) -> Inputs {
 pub data Guess {
   picks: Picks,
   axis: Axis?,  // none if the region can't be halved
-  swr: F64,     // what it seems to offer
+  swr: F64,     // what it seems to offer, which is over the target if it seems too hot
 }
 
 // `best` is the place that the bounds think is the best. That's often a corner, where they're least
@@ -116,17 +129,23 @@ pub fn Guess.new(
     highest.sort_by(tried => -tried.swr)
   }
 
-  worst = highest[0]
+  hottest = repicked(spots, max_heat_picks, at => before.heat.has(at), tried => -tried.efficiency)
+  overheating = hottest[0].efficiency.ln() / goal.least_efficiency().ln()
+  is_hot = overheating > max(highest[0].swr / F64(goal.target), 1.0)
+  worst = if is_hot { hottest[0] } else { highest[0] }
   var in_doubt = Inputs {}
   for (arc, error) in [(within.line, worst.pick.line_error), (within.stub, worst.pick.stub_error)] {
     piece = Branch(arc, probes[worst.pick.probe], place, goal)
-    weights = swr_weights(piece, error)
+    weights = if is_hot { heat_weights(piece, worst.stub_share) } else { swr_weights(piece, error) }
     in_doubt += doubts(piece, passages, weights)
   }
 
   Guess {
-    picks: Picks { swr: highest.map(tried => tried.pick) },
+    picks: Picks {
+      swr: highest.map(tried => tried.pick),
+      heat: hottest.map(tried => tried.pick.probe),
+    },
     axis: within.open_axes().max_by(axis => in_doubt.dot(axis.unit)),
-    swr: worst.swr,
+    swr: if is_hot { F64(goal.target) * overheating } else { worst.swr },
   }
 }

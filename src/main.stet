@@ -17,6 +17,7 @@ claim never uses hyperbolic.Libm except [hyperbolic.tanh_each]
 //
 //   target 2.0
 //   tolerance 10 mm
+//   heat-limit 3 dB
 //   cable RG-58 12.5 m 50 ohm 0.66 vf 4.6 dB/100m at 10 MHz
 //   reading 7.100 MHz 32.5 -41
 //

@@ -42,7 +42,9 @@ pub fn widest_run(on: Bench, cut: Design, marks: [Reading]) -> Stretch? {
     between.append(step_swrs(on, cut, marks[ends[at - 1]..ends[at] + 1]))
   }
 
+  efficiencies = on.efficiencies(cut, marks)
   swrs = List.filled_by(marks.size, at => {
+    if not goal.is_cool(efficiencies[at]) { return line.off_scale }
     if between[at] <= goal.target { return between[at] }
     highest_swr(on, cut, marks[at..at + 1], goal.target)
   })

@@ -58,7 +58,7 @@ pub proof fn promise_has_no_gaps(on: Bench, found: Match, last: Size) {
   if last > found.stretch.first { promise_has_no_gaps(on, found, last - 1) }
 }
 
-// Returns none if she can't cut the design, or if it meets the target nowhere.
+// Returns none if she can't cut the design, or if it matches nowhere.
 pub fn judge(on: Bench, candidate: Design) -> Match? {
   claim if succeeds and result is some(found) {
     found.design == candidate and candidate.fits(on.job.cables, on.job.goal.tolerance)
@@ -71,7 +71,9 @@ pub fn judge(on: Bench, candidate: Design) -> Match? {
 
   // Only what meets the target at the points, in whole millimeters, needs a closer look.
   sampled = on.worst_swrs(candidate, goal.tolerance)
+  efficiencies = on.efficiencies(candidate, on.points)
   swrs = List.filled_by(sampled.size, at => {
+    if not goal.is_cool(efficiencies[at]) { return goal.target + 1 }  // Too hot counts as a miss.
     if sampled[at] > goal.target { return sampled[at] }
     max(sampled[at], trial(on, candidate, at, at).highest_swr())
   })

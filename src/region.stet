@@ -5,8 +5,10 @@ import ./arc { Arc }
 import ./bench { Bench }
 import ./bound
 import ./design { Design, End }
+import ./heat { Circuit }
 import ./job { Goal }
 import ./line { Swr }
+import ./simplex { Demand }
 import ./span { no_line, whole_spans }
 import ./sweep { Passage, Starts, Wave }
 import ./tee { Tee }
@@ -78,12 +80,23 @@ pub fn Region.resonant_swr(self, passages: [Passage], goal: Goal) -> Swr {
   rounded(max(siemens * goal.radio_ohms, 1.0))
 }
 
+fn Region.circuit(self, waves: [Wave]) -> Circuit {
+  (in_line, in_stub) = (waves[@line.span.cable], waves[@stub.span.cable])
+  Circuit {
+    line: @line.echo(in_line),
+    stub: @stub.echo(in_stub),
+    line_nepers: in_line.per_mm.nepers.multiplied_by(@line.lengths()),
+    absorbed: in_line.absorbed,
+    ohms_ratio: in_line.ohms / in_stub.ohms,
+  }
+}
+
 // A probe is some distance into the stretch, and has a wave for each cable. A pick is a probe to
 // try a region at, with a telling error for each piece. All three are positions in their lists.
 pub data Pick { probe: Size, line_error: Size = 0, stub_error: Size = 0 }
 
-// Where the SWR is tried. Any would be sound.
-pub data Picks { swr: List<Pick> }
+// Where the SWR is tried, and the probes where the heat is. Any would be sound.
+pub data Picks { swr: List<Pick>, heat: List<Size> }
 
 pub fn Picks.has_for_swr(self, probe: Size) -> Bool { @swr.any(pick => pick.probe == probe) }
 
@@ -113,8 +126,13 @@ pub fn Region.outlook(
     tees.push(Tee { lines: lines.patches, stubs: stubs.patches })
   }
 
+  var musts = List<Demand>()
+  for probe in picks.heat {
+    musts.extend(@circuit(probes[probe]).demands(goal.least_efficiency()))
+  }
+
   // An Swr has been rounded up, by less than a hundredth.
-  floor = tee.floor(tees, max(F64(swr) - 0.01, 1.0), F64(goal.target))
+  floor = tee.floor(tees, musts, max(F64(swr) - 0.01, 1.0), F64(goal.target))
   swr = max(swr, rounded(floor.swr))
   if swr > goal.target { none } else { Outlook { swr, place: floor.place } }
 }

@@ -27,7 +27,7 @@ type Mark = Int where 0 <= it <= 30
 type Error = Int where 0 <= it <= 3
 
 // It follows one design down through the regions that hold it, halving along each axis in turn.
-test "no region's bounds are above the plain model's SWR for one of its designs" (
+test "no region's bounds rule out one of its designs, or are above its SWR by the plain model" (
   readings: ((u8, i8), (u8, i8)),
   line_mm: Length?,
   stub_mm: Length,
@@ -52,11 +52,17 @@ test "no region's bounds are above the plain model's SWR for one of its designs"
   (start, hertz) = (marks.0, marks.1 * 50_000)
   from = on.points[start].frequency
   peak = model.hundredths(model.peak(asked, cut, from, from + hertz))
-  if peak > 10_000 { return }
+  reached = on.points[start..start + marks.1 + 1]
+  if peak > 10_000 or reached.any(point => point.impedance.real == 0.0) { return }
+
+  // The design only just keeps to this limit.
+  lost = reached.map(point => model.loss_db(asked, cut, point)).max() else panic("it has a point")
+  goal = Goal { ..asked.goal, heat_limit_db: lost }
 
   swept = Sweep(asked, on.points, anchor: 400_000)
   picks = Picks {
     swr: [0, 1, 2].map(probe => Pick { probe, line_error: errors.0, stub_error: errors.1 }),
+    heat: [0, 1, 2],
   }
 
   all_starts = swept.trimmed(Starts { first: 0, last: 60 }, hertz) else panic("the band has room")
@@ -66,8 +72,8 @@ test "no region's bounds are above the plain model's SWR for one of its designs"
     passages = swept.passages(rough.starts, hertz)
     within = rough.trimmed(passages) else panic("the design was trimmed away")
     probes = [0, hertz / 3, hertz].map(offset => swept.waves(within.starts, offset))
-    expect within.resonant_swr(passages, asked.goal).units <= peak
-    expect within.outlook(probes, picks, 1, asked.goal) is some(found) and found.swr.units <= peak
+    expect within.resonant_swr(passages, goal).units <= peak
+    expect within.outlook(probes, picks, 1, goal) is some(found) and found.swr.units <= peak
 
     axes = within.open_axes()
     if axes.is_empty() { break }

@@ -46,7 +46,8 @@ test "a loss limit that rules out some lengths is shown" {
 }
 
 test "she's warned when a good SWR comes from heating the coax" {
-  expect advice_for([coax.replace("8 m", "30 m"), "reading 7 MHz 2 -900"]).contains("WARNING")
+  expect advice_for([coax.replace("8 m", "30 m"), "heat-limit 100 dB", "reading 7 MHz 2 -900"])
+    .contains("WARNING")
   expect not advice_for([coax, "reading 14 MHz 20 -10"]).contains("WARNING")
 }
 
@@ -259,8 +260,13 @@ type Sharpness = Int where 0 <= it <= 3
 
 // Starts from a design, and makes up a sharp antenna that it matches at any one frequency. It knows
 // nothing of where the search looks.
-fn expect_planted_stretch(lengths: (Planted, Planted), place: u16, sharpness: Sharpness) {
-  settings = "{coax}\ntolerance 2 mm"
+fn expect_planted_stretch(
+  lengths: (Planted, Planted),
+  place: u16,
+  sharpness: Sharpness,
+  heat_db: F64,
+) {
+  settings = "{coax}\ntolerance 2 mm\nheat-limit {heat_db} dB"
   planted = Design {
     line: Piece { cable: 0, length: lengths.0 },
     stub: Piece { cable: 0, length: lengths.1 },
@@ -292,13 +298,14 @@ test "the stretch is as wide as a planted design's, wherever that lies" (
   lengths: (Planted, Planted),
   place: u16,
   sharpness: Sharpness,
+  is_strict: Bool,
 ) {
   set_time_limit(120s)
-  expect_planted_stretch(lengths, place, sharpness)
+  expect_planted_stretch(lengths, place, sharpness, if is_strict { 0.1 } else { 3.0 })
 }
 
 test "a planted stretch is found at the band's edge, and well inside it" {
-  expect_planted_stretch(each((100, 100), (3100, 2400)), each(69, 41_000), each(0, 1, 2, 3))
+  expect_planted_stretch(each((100, 100), (3100, 2400)), each(69, 41_000), each(0, 1, 2, 3), 100.0)
 }
 
 const readme: Str = embed "../README.md"
@@ -324,6 +331,33 @@ test "a dead short isn't matched by heating the coax" {
   rg58 = "cable RG-58 20 m 50 ohm 0.66 vf 4.6 dB/100m at 10 MHz"
   expect advice_for([rg58, "reading 14.000 MHz 0 0", "reading 14.350 MHz 0 0"])
     .contains("No part of it can be matched")
+}
+
+test "a stretch ends where it gets too hot, and what's lost outside it doesn't count" {
+  // The resistance falls to nothing, while this target is met almost all the way.
+  readings = "reading 14 MHz 2 -90\nreading 14.35 MHz 0 -90"
+  asked = job_of([coax, "target 30", "heat-limit {each(3, 4)} dB", readings])
+  Answer { on, matches } = search.answer(asked)
+  text = advice(on, matches)
+  (cut, (low, high)) = (read_instructions(asked, text), read_span(text))
+  expect text.contains("TARGET NOT MET") and low == 14_000_000
+  expect model.is_cool(asked, cut, model.point_at(asked, high))
+  expect not model.is_cool(asked, cut, model.point_at(asked, high + 3000))
+  expect number(inside(text, "in the match: up to ", " dB")) <= asked.goal.heat_limit_db
+}
+
+test "the bare antenna and a lossless cable lose nothing" {
+  expect advice_for([coax, "heat-limit 0 dB", "reading 14 MHz 30 0", "reading 14.35 MHz 31 2"])
+    .contains("TARGET MET. The SWR is at most 1.67.\n\n  Cut nothing.")
+  lines = "{coax.replace("2.0", "0")}\nreading 14 MHz 19 -12\nreading 14.35 MHz 21 4"
+  expect advice_for([lines, "heat-limit 0 dB"]) == advice_for([lines, "heat-limit 100 dB"])
+}
+
+test "no heat limit is high enough for a reading with no resistance" {
+  readings = "reading 14 MHz 9 0\nreading 14.1 MHz 0 0\nreading 14.35 MHz 9 0"
+  lossy = "cable RG-174 9 m 50 ohm 0.66 vf 10.8 dB/100m at 10 MHz"
+  (low, high) = read_span(advice_for([lossy, "target 10", "heat-limit 100 dB", readings]))
+  expect 14_100_000 < low <= 14_102_000 and high == 14_350_000
 }
 
 test "a design that loses over 3 dB doesn't win by its better SWR" {

@@ -40,13 +40,18 @@ fn Branch.miscuts(self, stride: Size) -> List<(Size, Complex)> {
   })
 }
 
+fn Branch.conductance(self) -> F64 { @reflection.flipped().real * @scale }
+
 pub data Spot {
   pick: Pick,  // with the errors that give `swr`
   swr: F64,
+  efficiency: F64,
+  stub_share: F64,  // of the power at the tee
 }
 
-// This keeps the SWR finite at a resonance.
+// These keep the figures finite at a resonance.
 const max_reflection = 0.999_999
+const min_efficiency = 1e-30
 
 // A longer `stride` skips some of the telling errors.
 pub fn Spot.new(
@@ -71,5 +76,14 @@ pub fn Spot.new(
   }
 
   reflection = min(squared.sqrt(), max_reflection)
-  Spot { pick, swr: (1.0 + reflection) / (1.0 - reflection) }
+  arriving = (-from_line.wave.per_mm.nepers.at(place) * within.line.lengths().at(place)).exp()
+  returning = from_line.reflection.magnitude_squared()
+  through_line = (arriving - returning / arriving) / (1.0 - returning)
+  stub_share = stub.conductance() / (from_line.conductance() + stub.conductance())
+  Spot {
+    pick,
+    swr: (1.0 + reflection) / (1.0 - reflection),
+    efficiency: (through_line * (1.0 - stub_share)).max_ignoring_nan(min_efficiency),
+    stub_share,
+  }
 }

@@ -38,6 +38,7 @@ data Sample {
   per_mm: Complex,   // along a millimeter and back
   antenna: Complex,  // of its reflection, with no jump of a whole turn from the mark before
   least_size: F64,   // of that reflection since then, or 0 if its lag may have skipped
+  absorbed: F64,     // the share of a wave's power that the antenna takes
 }
 
 // A reflection that's any smaller is lost in rounding.
@@ -60,6 +61,7 @@ fn samples_of(coax: Cable, marks: [Reading]) -> List<Sample> {
 
       // Nothing is promised between one hertz and the next.
       least_size: if mark.frequency == before.frequency + 1 { 0.0 } else { least_size },
+      absorbed: 4.0 * mark.impedance.real * coax.ohms / forward.magnitude_squared(),
     })
   }
 
@@ -107,13 +109,26 @@ fn Trace.new(asked: Job, coax: Cable, marks: [Reading], anchor: Int) -> Trace {
   }
 }
 
-pub type Sweep { pub readonly marks: List<Reading>, traces: List<Trace> }
+// The widest that a stretch from each mark can be, or -1. None includes a mark with no resistance,
+// where all of the power is lost.
+fn rooms_of(marks: [Reading]) -> List<Int> {
+  var rooms = List.filled(marks.size, -1)
+  for at, mark in reverse marks {
+    if mark.impedance.real == 0.0 { continue }
+    is_last = at + 1 == marks.size or rooms[at + 1] < 0
+    rooms[at] = if is_last { 0 } else { rooms[at + 1] + marks[at + 1].frequency - mark.frequency }
+  }
+
+  rooms
+}
+
+pub type Sweep { pub readonly marks: List<Reading>, rooms: List<Int>, traces: List<Trace> }
 
 // The marks are in rising order. Pieces are grouped by their lag at the anchor, which is so many
 // hertz into the stretch. They drift apart on both sides of it, so the middle is best.
 pub fn Sweep.new(asked: Job, take marks: List<Reading>, anchor: Int) -> Sweep {
   traces = asked.cables.map(coax => Trace(asked, coax, marks, anchor))
-  Sweep { marks, traces }
+  Sweep { rooms: rooms_of(marks), marks, traces }
 }
 
 pub fn Sweep.hertz_between(self, low: Size, high: Size) -> Int {
@@ -135,16 +150,20 @@ pub fn Starts.halves(self) -> [Starts; 2] {
   [Starts { ..self, last: middle }, Starts { ..self, first: middle + 1 }]
 }
 
-// Leaves out the starts from which no stretch can be so wide.
+// Leaves out the starts at either end from which no stretch can be so wide.
 pub fn Sweep.trimmed(self, starts: Starts, hertz: Int) -> Starts? {
-  past = mark_from(@marks, @marks[@marks.size - 1].frequency - hertz + 1)
-  if starts.first < past { Starts { ..starts, last: min(starts.last, past - 1) } } else { none }
+  rooms = @rooms[starts.first..starts.last + 1]
+  Starts {
+    first: starts.first + try rooms.find_where(room => room >= hertz),
+    last: starts.first + try rooms.find_last_where(room => room >= hertz),
+  }
 }
 
 // One cable, at some distance into the stretch. Its lags are what's added to an arc's own.
 pub data Wave {
   ohms: F64,
   antenna: Echo,
+  absorbed: Affine,  // the share of a wave's power that the antenna takes
   per_mm: Echo,
   miscuts: List<Disc>,  // what each telling error multiplies a reflection by
   miscut_blur: F64,     // how far any of their echoes can be from that of the disc's center
@@ -163,6 +182,7 @@ fn Trace.wave(self, first: Size, places: [F64], reached: [Size]) -> Wave {
       nepers: Affine.fitted(places, at => to[at].antenna.real),
       lag: Affine.fitted(places, at => to[at].antenna.imaginary - @drifts[first + at]),
     },
+    absorbed: Affine.fitted(places, at => to[at].absorbed),
     per_mm: Echo { nepers, lag: gained.shifted(-@to_anchor) },
     miscuts: @errors.map(error => {
       center = (Complex { real: nepers.center, imaginary: lag.center } * -error).exp()

@@ -39,11 +39,14 @@ fn hardest_at(tees: [Tee], swr: F64, point: Point) -> Demand {
 // No place does better than `swr`, and this one seems to do best.
 pub data Floor { swr: F64, place: Inputs }
 
-// Raises an SWR that no place beats, until it passes the target.
-pub fn floor(tees: [Tee], known: F64, target: F64) -> Floor {
+// Raises an SWR that no place beats, until it passes the target. Only places that meet the `musts`
+// count.
+pub fn floor(tees: [Tee], musts: [Demand], known: F64, target: F64) -> Floor {
   var swr = known
   loop {
-    eased = simplex.ease(target / swr - 1.0 + 1e-6, point => hardest_at(tees, swr, point))
+    eased = simplex.ease(target / swr - 1.0 + 1e-6, point => {
+      musts.first_where(must => must.is_missed_at(point)) else hardest_at(tees, swr, point)
+    })
 
     // An eased disc is a close fit only while the easing is small.
     swr *= 1.0 + eased.easing

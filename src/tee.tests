@@ -30,7 +30,7 @@ test "no place does better than the floor, and its own place does almost as well
   other: [Tenths; 5],
 ) {
   tees = drawn.map(((a, b, c)) => Tee { lines: [a.patch(), b.patch()], stubs: [c.patch()] })
-  found = floor(tees, 1.0, 100.0)
+  found = floor(tees, [], 1.0, 100.0)
   expect found.swr <= swr_at(tees, place_of(other)) + 1e-9
   expect swr_at(tees, found.place) <= found.swr * 1.02
 }
@@ -43,8 +43,14 @@ fn tunable(susceptance: F64) -> Tee {
 }
 
 test "a stub that can match either end of a stretch may not match both" {
-  expect floor([tunable(each(-1.5, 1.5))], 1.0, 9.0).swr < 1.01
+  expect floor([tunable(each(-1.5, 1.5))], [], 1.0, 9.0).swr < 1.01
 
   // An admittance of 1 + j1.5 has an SWR of 4.
-  expect 3.96 < floor([tunable(-1.5), tunable(1.5)], 1.0, 9.0).swr <= 4.0
+  expect 3.96 < floor([tunable(-1.5), tunable(1.5)], [], 1.0, 9.0).swr <= 4.0
+}
+
+test "only the places that meet the musts count" {
+  at_most_zero = Demand { slopes: Inputs { stub_lag: 1.0 } }
+  expect 3.96 < floor([tunable(-1.5)], [at_most_zero], 1.0, 9.0).swr <= 4.0
+  expect floor([tunable(1.5)], [at_most_zero], 1.0, 9.0).swr < 1.01
 }

@@ -36,6 +36,7 @@ def drawn_job(draw):
         detuned = complex(1, q * (mhz / resonance - resonance / mhz))
         z = ohms * detuned if ohms < 200 else ohms / detuned
         job.append(f"reading {mhz:.3f} MHz {z.real:.1f} {z.imag:.1f}")
+    job.append(f"heat-limit {draw.choice([0, 0.1, 0.5, 1, 3, 3, 3, 6, 100, 100])} dB")
     return "\n".join(job)
 
 
@@ -52,6 +53,7 @@ with ThreadPoolExecutor(min(3, os.cpu_count())) as pool:
     list(pool.map(advice, [drawn_job(random.Random(seed)) for seed in range(200)]))
 
 assert "No part of it can be matched" in advice("""tolerance 5 mm
+heat-limit 100 dB
 cable LMR-400 3.359 m 50 ohm 0.85 vf 1.3 dB/100m at 10 MHz
 reading 430.000 MHz 2275.1 715.3
 reading 433.333 MHz 2426.4 422.6
@@ -61,6 +63,7 @@ reading 440.000 MHz 2473.7 -255.0
 
 assert "No part of it can be matched" in advice("""tolerance 50 mm
 radio 75 ohm
+heat-limit 100 dB
 cable RG-59 7.462 m 75 ohm 0.66 vf 3.6 dB/100m at 10 MHz
 cable LMR-400 0.520 m 50 ohm 0.85 vf 1.3 dB/100m at 10 MHz
 reading 28.000 MHz 1069.4 1236.9
