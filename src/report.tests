@@ -324,7 +324,28 @@ test "a missed target is only said of the designs that were tried" {
   ].join("\n")
 
   expect advice_for([lines, "loss-limit 1.5 dB"]).contains("TARGET MET")
-  expect advice_for([lines]).contains("TARGET NOT MET. No stub match within the loss limit covers")
+  expect advice_for([lines]).contains("TARGET NOT MET. No stub match within your limits covers")
+}
+
+test "a missed target names both of her limits, whether or not a part can be matched" {
+  (loss_limit, heat_limit) = each(("1", "3"), ("0.25", "100"), ("100", "0"))
+  text = advice_for([
+    coax.replace("8 m", "0.02 m"),
+    "loss-limit {loss_limit} dB\nheat-limit {heat_limit} dB",
+    "reading 14 MHz {each(50, 500)} 0\nreading 14.6 MHz 170 0",
+  ])
+
+  expect text.contains(
+    "\nTARGET NOT MET. No stub match within your limits covers the whole band.\n"
+      + "Those are loss-limit {loss_limit} dB and heat-limit {heat_limit} dB.\n"
+  )
+}
+
+test "the bare antenna is only said to beat the designs that were tried" {
+  lines = "{coax}\nreading 14 MHz 30 0"
+  expect advice_for([lines]).contains("Cut a stub")
+  expect advice_for([lines, each("loss-limit 0 dB", "heat-limit 0 dB")])
+    .contains("  Cut nothing. No stub within your limits does better than the bare antenna.\n")
 }
 
 test "a dead short isn't matched by heating the coax" {
