@@ -100,7 +100,9 @@ fn verdict(on: Bench, matches: [Match]) -> Text {
   }
 
   before = worst(on.exact_swrs(bare_antenna))
-  not_met = "TARGET NOT MET. No stub match within the loss limit covers the whole band.\n"
+  goal = on.job.goal
+  not_met = "TARGET NOT MET. No stub match within your limits covers the whole band.\n"
+    + "Those are loss-limit {goal.loss_limit_db} dB and heat-limit {goal.heat_limit_db} dB.\n"
   winner = matches.first()
     else return "{not_met}No part of it can be matched, so there's nothing to cut.\n"
 
@@ -111,7 +113,7 @@ fn verdict(on: Bench, matches: [Match]) -> Text {
   }
 
   if winner.design == bare_antenna { return "TARGET MET. The SWR is at most {after}.\n" }
-  optional = if before <= on.job.goal.target { ", which meets the target too" } else { "" }
+  optional = if before <= goal.target { ", which meets the target too" } else { "" }
   "TARGET MET. The SWR is at most {after}, even if the cuts are off.\n"
     + "With no stub it reaches {ratio(before)}{optional}.\n"
 }
@@ -145,7 +147,7 @@ fn loss_lines(efficiency: F64) -> Text {
 fn instructions(on: Bench, winner: Match) -> Text {
   chosen = winner.design
   if chosen == bare_antenna {
-    return "  Cut nothing. No stub does better than the bare antenna.\n"
+    return "  Cut nothing. No stub within your limits does better than the bare antenna.\n"
   }
 
   var text = if chosen.line.length == 0 {
