@@ -116,3 +116,27 @@ test "a negative resistance from C, in any call, gives a reason and no advice" w
     })
   }
 }
+
+// Each file has a job, a line of equals signs, and all that's printed for it.
+const cases = embed "../test/cases/"
+
+test "the worked cases are printed in full" with scenarios {
+  (_, bytes) = cases[each(0..cases.size)]
+  (input, some(stdout)) = bytes.utf8_lossy().cut_text("=====\n") else panic("it has no output")
+  exit_code = if stdout.contains("TARGET MET") { 0 } else { 1 }
+  with_tool(() => {
+    expect run_command("", input: input) == CommandResult { exit_code, stdout }
+  })
+}
+
+test "a job that's too large exits with 2, and prints nothing" with scenarios {
+  (input, figure) = each(
+    (vertical.replace("14.350", "14350"), "14350.000"),
+    (vertical.replace("8 m", "10000 m").replace("2.0 dB", "0 dB"), "1378.836"),
+  )
+
+  with_tool(() => {
+    outcome = run_command("", input: input)
+    expect outcome.exit_code == 2 and outcome.stdout == "" and outcome.stderr.contains(figure)
+  })
+}
