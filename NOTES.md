@@ -25,8 +25,8 @@ None.
   to a kHz, unless it's under 10 kHz wide. A chart column shows its worst point, so it can hide one.
 - The chart and the table show those points, with miscuts in whole millimeters, so the promise can be
   above all that they show. The power lost is the most at any point of the stretch, with exact cuts.
-- The heat limit applies to that power, unrounded, and allows a billionth of a dB. A stretch ends where
-  the target or the heat limit fails. If under half of her power arrives, she's also warned.
+- The heat limit applies to that power, unrounded, and allows a billionth of a dB. A stretch ends
+  where the target or the heat limit fails. If under half of her power arrives, she's also warned.
 - One bad computed value ends the run, since skipping the designs that it touches could change the
   winner.
 - A line with no stub isn't offered, even if it would meet the target.
