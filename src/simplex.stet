@@ -51,8 +51,9 @@ data Side { demand: Demand, edge: Point }
 
 const side_count = 6
 
-// The point with the least easing that meets the demands on its sides.
-type Corner { point: Point, sides: [Side; side_count] }
+// The point with the least easing that meets the demands on its sides. `tilt` gives each place a
+// tiny cost too, or the method could go round in circles among those that need no easing.
+type Corner { point: Point, sides: [Side; side_count], tilt: Inputs = Inputs {} }
 
 fn Corner.best_for(demand: Demand) -> Corner {
   floor = Side { demand: Demand { relief: 1.0 }, edge: Point { easing: 1.0 } }
@@ -61,6 +62,7 @@ fn Corner.best_for(demand: Demand) -> Corner {
     uphill = axis.unit * 1.0.copysign(axis.unit.dot(demand.slopes))
     made.sides[at] = Side { demand: wall(uphill * -1.0), edge: Point { place: uphill } }
     made.point.place -= uphill
+    made.tilt += uphill * (1e-9 * F64(at + 2).sqrt())
   }
 
   made
@@ -78,9 +80,7 @@ fn Corner.meet(edit self, demand: Demand) -> Bool {
   var rates = [0.0; side_count], chosen: Size? = none, least_price = F64.infinity()
   for at, side in @sides {
     rates[at] = demand.change_along(side.edge)
-
-    // Of the edges that are free, the steepest is taken.
-    price = (side.edge.easing + 1e-9) / -rates[at]
+    price = (side.edge.easing + @tilt.dot(side.edge.place)) / -rates[at]
     if rates[at] < -1e-12 and price < least_price { (chosen, least_price) = (at, price) }
   }
 

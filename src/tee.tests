@@ -54,3 +54,18 @@ test "only the places that meet the musts count" {
   expect 3.96 < floor([tunable(-1.5)], [at_most_zero], 1.0, 9.0).swr <= 4.0
   expect floor([tunable(1.5)], [at_most_zero], 1.0, 9.0).swr < 1.01
 }
+
+test "the search for the floor doesn't go round in circles" {
+  flat: [Tenths; 5] = [0; 5]
+  drawn = [
+    Drawn { real: -2, imaginary: -8, slopes: (flat, flat) },
+    Drawn { real: -2, imaginary: -6, slopes: (flat, [-1, -8, 0, 0, 0]) },
+    Drawn { real: -6, imaginary: 10, slopes: ([-1, 0, -2, 0, 0], [0, -6, -4, 0, 0]) },
+    Drawn { real: -8, imaginary: -8, slopes: ([2, 3, 3, 0, 0], [2, 1, 2, 2, 1]) },
+    Drawn { real: -8, imaginary: -6, slopes: ([-7, 1, 10, 0, 0], [-7, -9, 3, -4, -2]) },
+    Drawn { real: -6, imaginary: 10, slopes: ([0, 0, -6, 6, 1], [1, -9, -3, 5, 3]) },
+  ].map(one_drawn => one_drawn.patch())
+
+  tees = [0, 3].map(at => Tee { lines: [drawn[at], drawn[at + 1]], stubs: [drawn[at + 2]] })
+  expect floor(tees, [], 1.0, 100.0).swr > 1.11
+}
