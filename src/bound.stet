@@ -60,8 +60,10 @@ pub fn Disc.flipped(self) -> Disc {
   // With its edge nearer the pole, rounding would spoil the disc.
   if not clearance.is_finite() or clearance.abs() <= 1e-4 * squared { return anywhere }
 
+  // A large disc's near edge is a small difference of large numbers, so it has an allowance too.
   scale = 2.0 / clearance
-  Disc { center: shifted.conjugate() * scale - one, radius: @radius * scale }
+  radius = @radius * scale + scale.abs() * 1e-14
+  Disc { center: shifted.conjugate() * scale - one, radius }
 }
 
 fn Disc.least_magnitude(self) -> F64 {

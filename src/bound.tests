@@ -64,3 +64,9 @@ test "a range that holds a resonance matches nothing, unless another one may can
   other = each(resonant, anywhere, Disc { center: one, radius: 11.0 })
   expect least_reflection(resonant, other) == 0.0
 }
+
+test "a very large disc holds the admittance at its near edge" {
+  size = 1.0 - F64(each(60..260)) * 1e-6
+  ring = Disc { center: Complex { real: 0.0 }, radius: size }
+  expect holds(ring.flipped(), one * ((1.0 - size) / (1.0 + size)))
+}
