@@ -42,6 +42,15 @@ END
   expect_text out '14.000   1000+'
 done
 
+# The largest job that's accepted: a band of 20 to 1, and 100 wavelengths of cable.
+cat > largest <<END
+cable lossless 659.543 m 50 ohm 0.66 vf 0 dB/100m at 10 MHz
+reading 1.5 MHz 40 -5
+reading 30 MHz 45 20
+END
+expect_exit 0 "$PROGRAM" largest
+expect_text out 'TARGET MET'
+
 expect_exit 2 "$PROGRAM" missing
 expect_text err 'no such file or folder'
 
