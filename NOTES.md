@@ -1,28 +1,33 @@
 # Notes
 
 ## Open questions about the spec
-None.
+- Should a faulty reading that no band uses be overlooked? For now, today's rules cover every
+  reading: two usable ones at one frequency, or a number that's out of range, have the job refused
+  wherever they lie. So two sweeps can't share an end frequency.
 
 ## Rules that must always hold
 1. I'm never told to cut more cable than I own, even if both of my cuts run long.
 2. The SWR that I'm promised still holds when my cuts are off by up to my tolerance.
 3. A negative resistance, measured or computed, is rejected with a reason, and never shapes my advice.
 4. No value from the C library is used before it's checked.
-5. I'm told that my target is met only if it's met across the whole band. Otherwise I'm told that it
-   isn't, and shown the widest stretch that can be matched.
+5. I'm told that my target is met only if it's met at every frequency of every band, however I
+   miscut. Otherwise I'm told that it isn't, and shown the widest stretch inside any one band.
 6. No design that I could have cut, within both limits, has a better worst match than the winner.
-7. No design that I'm shown loses more than my heat limit, over the band or stretch that it's offered
+7. No design that I'm shown loses more than my heat limit, over the bands or stretch that it's offered
    for.
+8. A band that I name is never narrowed.
+9. A reading that no band uses never changes which design I'm advised to cut.
 
 ## Other rules that a user would notice
 - Between two readings, resistance and reactance are taken to change in a straight line.
-- The promised SWR covers every whole hertz of the band or the stretch, and every miscut in whole
+- The promised SWR covers every whole hertz of the bands or the stretch, and every miscut in whole
   micrometers. If a peak is too flat to place within a hundredth, the promise errs on the high side.
-- The band is checked at points: the readings, and steps between. There are at least 60 steps, and
-  more if the longest piece would turn by over 4 degrees in one.
-- The widest stretch may fall short by 1% of its width or a 2,000th of the band, whichever is more.
-  One under a 500th of the band may be missed. Its ends become points too, and are printed inward
+- Each band is checked at its own points: its edges, the readings in it, and steps between. There are
+  at least 60 steps, and more if the longest piece would turn by over 4 degrees in one.
+- The widest stretch may fall short by 1% of its width or a 2,000th of its band, whichever is more.
+  One under a 500th of its band may be missed. Its ends become points too, and are printed inward
   to a kHz, unless it's under 10 kHz wide. A chart column shows its worst point, so it can hide one.
+- A stretch that's a whole band doesn't fall short, and is printed as the heading has it.
 - The chart and the table show those points, with miscuts in whole millimeters, so the promise can be
   above all that they show. The power lost is the most at any point of the stretch, with exact cuts.
 - The heat limit applies to that power, unrounded, and allows a billionth of a dB. A stretch ends
@@ -30,9 +35,17 @@ None.
 - One bad computed value ends the run, since skipping the designs that it touches could change the
   winner.
 - A line with no stub isn't offered, even if it would meet the target.
-- A rejected reading is treated as if it weren't in the file, so one at the edge narrows the band.
+- A rejected reading is treated as if it weren't in the file, so one at the edge narrows a band that
+  isn't named. It's reported even if no band would have used it.
 - A resistance of exactly 0 is accepted. Two usable readings at one frequency are a mistake.
-- Rated loss is scaled by the square root of the frequency. The loss limit applies at the band's top.
+- A sweep's name may start with `..` or `/`. Its option line is required, and gives nothing twice.
+  Its R is above 0, and no size is negative. A frequency that ends in half a hertz is rounded up.
+- A row whose S is exactly 1 is refused, since its reactance is out of range.
+- A rejected row's three digits have no trailing zeros, as in -3.5 ohm.
+- A ninth band, one that's upside down, bands that overlap or touch, and a faulty sweep are refused
+  before any rejections are printed. Missing readings and a job that's too large come after them.
+- Rated loss is scaled by the square root of the frequency. The loss limit applies at the highest
+  edge, even to a design that's only offered for a lower band.
 - The line and the stub are each one piece, with no splices. They may come from the same cable.
 - A piece is longer than the tolerance. A tee right at the antenna needs no line, so only the stub
   can be miscut.
@@ -41,8 +54,9 @@ None.
   one with less cable, so a stub that's no better than the bare antenna is never advised.
 - If that ties too, the shorter line wins, then the line's cable that's listed first, then the
   stub's, and then open before shorted.
-- If nothing covers the band, the widest stretch in hertz wins, and then the better worst match.
-- Up to two runners-up are listed. Each meets the target across the band, and differs from those above
-  it in its cables or its end. None is listed below the bare antenna.
+- If nothing covers every band, the widest stretch in hertz wins, and then the better worst match.
+  If one design does as well in two bands, the lower is shown.
+- Up to two runners-up are listed. Each meets the target across every band, and differs from those
+  above it in its cables or its end. None is listed below the bare antenna.
 - Frequencies run from 1 kHz to 100 GHz, a cable up to 10 km, the tolerance up to 1 m, and the target
   from 1 to 100. A number outside its range is refused, with the range and the line.
