@@ -4,6 +4,9 @@ import ./complex { Complex }
 
 pub type Hertz = Int where 1_000 <= it <= 100_000_000_000
 
+// The largest resistance or reactance that a reading may have.
+pub const max_ohms = 1e6
+
 pub data Reading { frequency: Hertz, impedance: Complex }
 
 // Writes a frequency in MHz, to the nearest kHz or more finely if it needs that.

@@ -1,6 +1,6 @@
 // Reads a job file: her goal, her cables and her readings. README.md describes the format.
 
-import ./antenna { Antenna, Hertz, Reading, megahertz }
+import ./antenna { Antenna, Hertz, Reading, max_ohms, megahertz }
 import ./cable { Cable, Millimeters, meters }
 import ./complex { Complex }
 import ./line { Swr }
@@ -84,8 +84,8 @@ fn JobFile.add_line(edit self, words: [Str]) {
     ["reading", at, "MHz", resistance, reactance] => @measured.push(Reading {
       frequency: frequency(at),
       impedance: Complex {
-        real: number(resistance, "a resistance", -1e6, 1e6),
-        imaginary: number(reactance, "a reactance", -1e6, 1e6),
+        real: number(resistance, "a resistance", -max_ohms, max_ohms),
+        imaginary: number(reactance, "a reactance", -max_ohms, max_ohms),
       },
     })
     ["cable", name, length, "m", ohms, "ohm", factor, "vf", loss, "dB/100m", "at", at, "MHz"] => {
