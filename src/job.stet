@@ -4,6 +4,7 @@ import ./antenna { Antenna, Hertz, Reading, max_ohms, megahertz }
 import ./cable { Cable, Millimeters, meters }
 import ./complex { Complex }
 import ./line { Swr }
+import ./touchstone
 
 pub type Tolerance = Int where 0 <= it <= 1000
 
@@ -52,6 +53,7 @@ fn impedance(word: Str) -> F64 { number(word, "an impedance", 1.0, 10_000.0) }
 
 table Keyword | word: Str    | example: Str {
   reading     | "reading"    | "reading 7.100 MHz 32.5 -41"
+  sweep       | "sweep"      | "sweep vertical.s1p"
   cable       | "cable"      | "cable RG-58 12.5 m 50 ohm 0.66 vf 4.6 dB/100m at 10 MHz"
   radio       | "radio"      | "radio 50 ohm"
   target      | "target"     | "target 2.0"
@@ -68,14 +70,15 @@ pub type JobFile {
   seen: Set<Keyword> = Set(),
 }
 
-fn JobFile.add_line(edit self, words: [Str]) {
+fn JobFile.add_line(edit self, content: Str, load: fn(Str) -> List<u8> fails Mistake) {
+  words = content.words().list()
   first = words.first() else return
   keyword = Keyword.all.first_where(each_one => each_one.word == first) else {
     known = Keyword.all.map(each_one => each_one.word).join(", ")
     fail Mistake { message: "{first} isn't one of {known}" }
   }
 
-  if @seen.has(keyword) and keyword is not (:reading | :cable) {
+  if @seen.has(keyword) and keyword is not (:reading | :sweep | :cable) {
     fail Mistake { message: "{first} was already given" }
   }
 
@@ -88,6 +91,12 @@ fn JobFile.add_line(edit self, words: [Str]) {
         imaginary: number(reactance, "a reactance", -max_ohms, max_ohms),
       },
     })
+    ["sweep", _, ..] => {
+      name = content.trim().trim_prefix("sweep").trim()
+      @measured.append(touchstone.readings(load(name)) catch e {
+        fail Mistake { message: "{name}: {e.message}" }
+      })
+    }
     ["cable", name, length, "m", ohms, "ohm", factor, "vf", loss, "dB/100m", "at", at, "MHz"] => {
       @add_cable(Cable {
         name,
@@ -121,11 +130,12 @@ fn JobFile.add_cable(edit self, take added: Cable) {
   @cables.push(added)
 }
 
-pub fn JobFile.read(text: Str) -> JobFile {
+// `load` gives the contents of the sweep with that name.
+pub fn JobFile.read(text: Str, load: fn(Str) -> List<u8> fails Mistake) -> JobFile {
   var file = JobFile {}
   for index, whole_line in text.lines() {
     (content, _) = whole_line.cut('#')
-    file.add_line(content.words().list()) catch e {
+    file.add_line(content, load) catch e {
       fail Mistake { message: "line {index + 1}: {e.message}" }
     }
   }

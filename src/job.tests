@@ -1,17 +1,17 @@
 import ./bench { Bench }
-import ./model
+import ./model { job_file }
 
 const a_cable = "cable RG-58 12.5 m 50 ohm 0.66 vf 4.6 dB/100m at 10 MHz"
 const a_reading = "reading 7.1 MHz 32.5 -41"
 
 fn mistake_in(text: Str) -> Text {
-  _ = JobFile.read(text).screened() catch e { return e.message }
+  _ = job_file(text).screened() catch e { return e.message }
   "none"
 }
 
 test "every kind of line is read" {
   settings = "radio 75 ohm\r\ntarget 1.5  # a comment\n\ntolerance 3 mm\n\tloss-limit 0.5 dB"
-  job = JobFile.read("{settings}\nheat-limit 6 dB\n{a_cable}\n{a_reading}").screened()
+  job = job_file("{settings}\nheat-limit 6 dB\n{a_cable}\n{a_reading}").screened()
   expect job.goal
     == Goal { radio_ohms: 75.0, target: 1.5, tolerance: 3, loss_limit_db: 0.5, heat_limit_db: 6.0 }
   expect job.antenna.readings
@@ -28,8 +28,26 @@ test "every kind of line is read" {
   ]
 }
 
+test "a sweep's name is the rest of its line, less any comment" {
+  (line, name) =
+    each(("sweep a.s1p", "a.s1p"), (" sweep \t2  m sweep!.s1p\t# new", "2  m sweep!.s1p"))
+  expect JobFile.read(line, _ => fail Mistake { message: "it's gone" }) fails Mistake {
+    message: "line 1: {name}: it's gone",
+  }
+
+  expect mistake_in("sweep # a.s1p") == "line 1: expected a line like: sweep vertical.s1p"
+}
+
+test "a sweep's rows count as if they were typed at its line" {
+  (before, after) = ("reading 7.4 MHz -1 0", "reading 7.1 MHz -2 0")
+  expect job_file("{before}\nsweep a\n{after}").measured
+    == job_file("{before}\nreading 7.2 MHz 50 0\nreading 7.3 MHz -100 0\n{after}").measured
+  expect mistake_in("{a_cable}\nsweep a\n{each("sweep b", "reading 7.2 MHz 9 9")}")
+    == "there are two readings at 7.200 MHz"
+}
+
 test "the goal has defaults" {
-  expect JobFile.read("{a_cable}\n{a_reading}").screened().goal
+  expect job_file("{a_cable}\n{a_reading}").screened().goal
     == Goal { radio_ohms: 50.0, target: 2, tolerance: 10, loss_limit_db: 1.0, heat_limit_db: 3.0 }
 }
 
@@ -49,7 +67,7 @@ test "the heat limit allows a billionth of a dB, and never all of the power" {
 
 test "a mistake is named, with its line" {
   expect mistake_in("\nswr 2")
-    == "line 2: swr isn't one of reading, cable, radio, target, tolerance, loss-limit, heat-limit"
+    == "line 2: swr isn't one of reading, sweep, cable, radio, target, tolerance, loss-limit, heat-limit"
   expect mistake_in("tolerance 1 cm") == "line 1: expected a line like: tolerance 10 mm"
   expect mistake_in("target 2\ntarget 3") == "line 2: target was already given"
   expect mistake_in("{a_cable}\n{a_cable}").starts_with("line 2: there's already a cable named")
@@ -74,7 +92,7 @@ test "a number that's out of range is refused" {
     .starts_with("line 1: a resistance must")
 }
 
-test "each line's example is valid" (keyword: Keyword) { _ = JobFile.read(keyword.example) }
+test "each line's example is valid" (keyword: Keyword) { _ = job_file(keyword.example) }
 
 test "a damaged file is read or refused, with no panic" (position: u16, new_byte: u8?) {
   var bytes = copy Keyword.all.map(keyword => keyword.example).join("\n").bytes
@@ -123,7 +141,7 @@ test "a job is refused just if it's too large, and any other has few enough poin
   bottom = low.0 * 10.pow(low.1)
   top = bottom * 4 * times
   coax = "cable X {length.0}e{length.1} m 50 ohm 0.8 vf {loss}e-1 dB/100m at 10 MHz"
-  file = JobFile.read("{coax}\nreading {bottom}e-1 MHz 50 0\nreading {top}e-1 MHz 50 0")
+  file = job_file("{coax}\nreading {bottom}e-1 MHz 50 0\nreading {top}e-1 MHz 50 0")
   usable_mm =
     min(F64(file.cables[0].length), 1.0 / model.rated_db(file.cables[0], top * 100_000, 1.0))
   wavelengths = usable_mm / (2_997_924.58 * 0.8 / F64(top))

@@ -20,8 +20,10 @@ claim never uses hyperbolic.Libm except [hyperbolic.tanh_each]
 //   heat-limit 3 dB
 //   cable RG-58 12.5 m 50 ohm 0.66 vf 4.6 dB/100m at 10 MHz
 //   reading 7.100 MHz 32.5 -41
+//   sweep vertical.s1p
 //
-// A reading gives the resistance and then the reactance at the antenna, in ohms.
+// A reading gives the resistance and then the reactance at the antenna, in ohms. A sweep is a
+// one-port Touchstone file of more readings.
 data Options { file: cli.File? }
 
 Options is cli.Cli { file as "FILE" }
@@ -36,10 +38,18 @@ table Exit      | code: u8 {
 
 type Failure { exit: Exit, message: Text }
 
+// The job is her own, so it may name a sweep anywhere, as the command line could.
+fn load_sweep(job_file: cli.File?, name: Str) -> List<u8> {
+  folder: system.Setting = job_file?.setting().parent_folder() else "."
+  io.read("{folder.join_path(system.any_setting(name))}") catch e {
+    fail Mistake { message: "{e.reason}" }
+  }
+}
+
 fn read_job_file(file: cli.File?) -> JobFile {
   bytes = io.reader_or_stdin(file?.path()).read_all() catch e { fail Mistake { message: "{e}" } }
   text = bytes.utf8() else fail Mistake { message: "the job isn't UTF-8 text" }
-  JobFile.read(text.trim_prefix("\u{feff}"))
+  JobFile.read(text.trim_prefix("\u{feff}"), name => load_sweep(file, name))
 }
 
 fn print(text: Str) {

@@ -1,5 +1,5 @@
 // These tests run the real main on a simulated machine.
-import server/scenarios { CommandResult, run_command, start_command }
+import server/scenarios { CommandResult, run_command, start_command, write_file }
 import ./complex { Complex }
 import ./hyperbolic { Libm }
 
@@ -51,6 +51,58 @@ test "input that can't be used exits with 2" with scenarios {
       exit_code: 2,
       stderr: "coaxcut: line 1: expected a line like: target 2.0\n",
     }
+  })
+}
+
+const a_cable = "cable RG-58 1 m 50 ohm 0.66 vf 4.6 dB/100m at 10 MHz"
+
+fn sweep_at(mhz: Int) -> Text { "# MHz S RI R 50\n{mhz} 0 0\n" }
+
+test "a sweep is relative to the job's folder, or the current one for standard input"
+    with scenarios {
+  (job, name, mhz) = each(
+    ("shack/job", "my sweep", 7),
+    ("shack/job", "old/my sweep", 21),
+    ("shack/job", "../my sweep", 14),
+    ("shack/job", "/card/my sweep", 28),
+    ("job", "my sweep", 14),
+    ("", "my sweep", 14),
+  )
+
+  with_tool(() => {
+    input = "{a_cable}\nsweep {name}"
+    for (path, text) in [
+      ("shack/my sweep", sweep_at(7)),
+      ("my sweep", sweep_at(14)),
+      ("shack/old/my sweep", sweep_at(21)),
+      ("/card/my sweep", sweep_at(28)),
+      ("shack/job", input),
+      ("job", input),
+    ] {
+      write_file(path, text)
+    }
+
+    expect run_command(job, input: input).stdout
+      .starts_with("Band:   {mhz}.000 MHz, from 1 reading\n")
+  })
+}
+
+test "a sweep that can't be used is named, with any faulty line, and nothing is printed"
+    with scenarios {
+  (name, reason) = each(
+    ("gone.s1p", "no such file or folder"),
+    ("empty.s1p", "it has no rows"),
+    ("dipole.s1p", "line 3: a row must be three numbers"),
+  )
+
+  with_tool(() => {
+    write_file("empty.s1p", "")
+    write_file(
+      "dipole.s1p",
+      "# MHz S RI R 50\n7.0 0.2 -0.28\n7.1 0.14 -0.12 0 0 0 0 0 0\n7.2 0.16 0.06\n",
+    )
+    expect run_command("", input: "{a_cable}\nreading 7 MHz -1 0\nsweep {name}")
+      == CommandResult { exit_code: 2, stderr: "coaxcut: line 3: {name}: {reason}\n" }
   })
 }
 
@@ -119,12 +171,14 @@ test "a negative resistance from C, in any call, gives a reason and no advice" w
 
 // Each file has a job, a line of equals signs, and all that's printed for it.
 const cases = embed "../test/cases/"
+const sweeps = embed "../test/sweeps/"
 
 test "the worked cases are printed in full" with scenarios {
   (_, bytes) = cases[each(0..cases.size)]
   (input, some(stdout)) = bytes.utf8_lossy().cut_text("=====\n") else panic("it has no output")
   exit_code = if stdout.contains("TARGET MET") { 0 } else { 1 }
   with_tool(() => {
+    for (name, contents) in sweeps { write_file(name, contents) }
     expect run_command("", input: input) == CommandResult { exit_code, stdout }
   })
 }

@@ -7,7 +7,12 @@ import ./cable { Cable }
 import ./design { Design }
 import ./job { Job, JobFile }
 
-pub fn job_of(lines: [Str]) -> Job { JobFile.read(lines.join("\n")).screened() }
+// Every sweep that it names has the same two rows.
+pub fn job_file(text: Str) -> JobFile {
+  JobFile.read(text, _ => copy "# MHz RI\n7.2 0 0\n7.3 3 0".bytes)
+}
+
+pub fn job_of(lines: [Str]) -> Job { job_file(lines.join("\n")).screened() }
 
 fn divide(top: (F64, F64), bottom: (F64, F64)) -> (F64, F64) {
   size = bottom.0 * bottom.0 + bottom.1 * bottom.1

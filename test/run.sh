@@ -51,6 +51,16 @@ END
 expect_exit 0 "$PROGRAM" largest
 expect_text out 'TARGET MET'
 
+# A sweep is found from the job's folder, by any kind of path.
+mkdir shack
+printf '# MHz RI\n14 0 0\n' > 'my sweep'
+ln -s '../my sweep' shack/latest
+for name in '../my sweep' "$PWD/my sweep" latest; do
+  printf '%s\n' 'cable RG-213 1 m 50 ohm 0.66 vf 2.0 dB/100m at 10 MHz' "sweep $name" > shack/job
+  expect_exit 0 "$PROGRAM" shack/job
+  expect_text out '14.000 MHz, from 1 reading'
+done
+
 expect_exit 2 "$PROGRAM" missing
 expect_text err 'no such file or folder'
 
