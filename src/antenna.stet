@@ -26,7 +26,7 @@ pub spec fn is_rising(points: [Reading]) -> Bool {
   }
 }
 
-// The readings that passed screening, from the lowest frequency to the highest. They set the band.
+// The readings that passed screening, from the lowest frequency to the highest.
 pub type Antenna { pub readonly readings: List<Reading> }
   claim @readings.size > 0
   claim is_rising(@readings)
@@ -57,8 +57,58 @@ pub fn Antenna.highest(self) -> Hertz { @readings[@readings.size - 1].frequency 
 
 pub fn Antenna.width(self) -> Int { @highest() - @lowest() }
 
+// A band uses a reading unless there's another that's nearer to it on the same side, or at its
+// edge.
+pub spec fn is_used(reading: Reading, all: [Reading], low: Int, high: Int) -> Bool {
+  every other in all {
+    not (reading.frequency < other.frequency <= low or high <= other.frequency < reading.frequency)
+  }
+}
+
+// The readings from `low` to `high`, and the nearest outside each of those that has none.
+pub fn Antenna.used_for(self, low: Hertz, high: Hertz) -> Antenna {
+  require low < high
+  claim identical(
+    result.readings,
+    @readings.filter(reading => is_used(reading, @readings, low, high)),
+  )
+
+  from = @readings.last_where(reading => reading.frequency <= low)?.frequency else low
+  to = @readings.first_where(reading => reading.frequency >= high)?.frequency else high
+  Antenna { readings: @readings.filter(reading => from <= reading.frequency <= to) }
+}
+
+// Resistance and reactance are taken to change in a straight line between two readings.
+fn on_the_line(low: Reading, high: Reading, frequency: Hertz) -> Reading {
+  share = F64(frequency - low.frequency) / F64(high.frequency - low.frequency)
+  Reading { frequency, impedance: low.impedance * (1.0 - share) + high.impedance * share }
+}
+
+fn Antenna.at(self, frequency: Hertz) -> Reading {
+  require @lowest() <= frequency <= @highest()
+
+  above =
+    @readings.find_where(reading => reading.frequency >= frequency) else panic("it's in range")
+  if @readings[above].frequency == frequency { return @readings[above] }
+  on_the_line(@readings[above - 1], @readings[above], frequency)
+}
+
+// The same antenna, but only from `low` to `high`.
+pub fn Antenna.clipped(self, low: Hertz, high: Hertz) -> Antenna {
+  require @lowest() <= low < high <= @highest()
+  claim result.lowest() == low and result.highest() == high
+
+  inside = @readings.filter(reading => low < reading.frequency < high)
+  (first, last) = (@at(low), @at(high))
+  if not (first.is_possible() and last.is_possible()) {
+    panic("neither neighbor's resistance is negative")
+  }
+
+  Antenna { readings: [first] + inside + [last] }
+}
+
 // Returns every reading, with enough points between them that none is over `max_step` Hz from the
-// next. Resistance and reactance are taken to change in a straight line between two readings.
+// next.
 pub fn Antenna.sweep(self, max_step: Int) -> List<Reading> {
   require max_step >= 1
 
@@ -80,9 +130,7 @@ pub fn Antenna.sweep(self, max_step: Int) -> List<Reading> {
         or points[points.size - 1].frequency == low.frequency + gap * (step - 1) / steps
 
       offset = gap.mul_div(step, steps, :down) else panic("it's no more than the gap")
-      share = F64(offset) / F64(gap)
-      impedance = low.impedance * (1.0 - share) + high.impedance * share
-      points.push(Reading { frequency: low.frequency + offset, impedance })
+      points.push(on_the_line(low, high, low.frequency + offset))
     }
   }
 

@@ -1,0 +1,61 @@
+// A band to match, and what her readings say of it.
+
+import ./antenna { Antenna, Hertz, megahertz }
+
+pub data Edges { low: Hertz, high: Hertz }
+
+// As the report's heading has them.
+pub fn Edges.written(self) -> Text {
+  if @low == @high {
+    "{megahertz(@low)} MHz"
+  } else {
+    "{megahertz(@low)} to {megahertz(@high)} MHz"
+  }
+}
+
+// `antenna` has the band's edges and the readings between them. The search is given no others.
+pub data Band { antenna: Antenna, readings_used: Size, is_named: Bool }
+
+// With no band named, it runs from her lowest reading to her highest.
+pub fn Band.of_all(take screened: Antenna) -> Band {
+  Band { readings_used: screened.readings.size, antenna: screened, is_named: false }
+}
+
+// How far outside an edge its reading may be, as a share of the edge's frequency.
+const reach_percent = 5
+
+// The band has no reading at this edge, or within reach outside it.
+pub data Unmeasured { band: Edges, edge: Hertz }
+
+pub fn Unmeasured.explained(self) -> Text {
+  side = if @edge == @band.low { "below" } else { "above" }
+  "there's no usable reading at {megahertz(@edge)} MHz, or up to {reach_percent}% {side} it, "
+    + "for the band {@band.written()}"
+}
+
+pub fn Band.named(screened: Antenna, edges: Edges) -> Band {
+  require edges.low < edges.high
+
+  // It's never narrowed.
+  claim if succeeds { result.edges() == edges }
+
+  used = screened.used_for(edges.low, edges.high)
+  for (edge, outside) in [
+    (edges.low, edges.low - used.lowest()),
+    (edges.high, used.highest() - edges.high),
+  ] {
+    if not (0 <= 100 * outside <= reach_percent * edge) { fail Unmeasured { band: edges, edge } }
+  }
+
+  Band {
+    antenna: used.clipped(edges.low, edges.high),
+    readings_used: used.readings.size,
+    is_named: true,
+  }
+}
+
+pub fn Band.lowest(self) -> Hertz { @antenna.lowest() }
+
+pub fn Band.highest(self) -> Hertz { @antenna.highest() }
+
+pub fn Band.edges(self) -> Edges { Edges { low: @lowest(), high: @highest() } }
