@@ -58,7 +58,7 @@ test "a piece that resonates within the stretch reaches the conductance of its S
   ])
 
   // Across the band, each meter gains 1.26 radians, on top of the antenna's own half turn.
-  passage = Sweep(asked, asked.antenna.readings, anchor: 0)
+  passage = Sweep(asked, asked.bands[0].antenna.readings, anchor: 0)
     .passages(Starts { first: 0, last: 0 }, 30_000_000)[0]
   span = Span { role: :line, cable: 0, shortest: 1000, longest: 9000 }
   expect Arc { span, lags: Interval { low: -1.0, high: -0.1 } }.resonant_siemens(passage)

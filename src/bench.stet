@@ -24,12 +24,12 @@ pub type Bench {
 }
   // The points run in order from one end of the band to the other.
   claim @points.size > 0 and is_rising(@points)
-  claim @points[0].frequency == @job.antenna.lowest()
-  claim @points[@points.size - 1].frequency == @job.antenna.highest()
+  claim @points[0].frequency == @job.lowest()
+  claim @points[@points.size - 1].frequency == @job.highest()
 
 pub fn Bench.new(job: Job) -> Bench {
-  top = job.antenna.highest()
-  var max_step = F64(top - job.antenna.lowest()) / F64(min_steps)
+  top = job.highest()
+  var max_step = F64(top - job.lowest()) / F64(min_steps)
   for at, cable in job.cables {
     degrees = (cable.propagation(top).imaginary * F64(job.longest_piece(at))).to_degrees()
     if degrees > 0.0 {
@@ -38,7 +38,7 @@ pub fn Bench.new(job: Job) -> Bench {
   }
 
   whole_hertz = max_step.ceil().to_int() else panic("it's within the band")
-  Bench { job, points: job.antenna.sweep(max(whole_hertz, 1)) }
+  Bench { job, points: job.bands[0].antenna.sweep(max(whole_hertz, 1)) }
 }
 
 // Has the band checked at one more point, if that's between two that it has.

@@ -3,7 +3,7 @@ import ./design { End, bare_antenna, no_piece }
 import ./model { job_of }
 
 fn across_band(asked: Job, cut: Design) -> Trial {
-  readings = asked.antenna.readings
+  readings = asked.bands[0].antenna.readings
   Trial { job: asked, design: cut, from: readings[0], to: readings[readings.size - 1] }
 }
 
@@ -28,7 +28,7 @@ test "a resonance between two whole millimeters is found" {
   slow = "cable slow 0.2 m 50 ohm 0.5 vf 0 dB/100m at 10 MHz"
   asked = job_of([slow, "tolerance 1 mm", "reading 74948.1145 MHz 50 0"])
   open_stub = Design { ..shorted_stub(5), end: :open }
-  expect model.worst_hundredths(asked, open_stub, asked.antenna.readings[0]) == 100
+  expect model.worst_hundredths(asked, open_stub, asked.bands[0].antenna.readings[0]) == 100
   expect across_band(asked, open_stub).highest_swr() > 2
 }
 

@@ -90,7 +90,7 @@ fn Frontier.lead(edit self, rough: Region, hertz: Int, known: Swr, picks: Picks)
       stretch: Stretch { first, last, hertz, worst: outlook.swr },
     },
     guess: Guess(within, window.probes, window.passages, picks, outlook.place, goal),
-    may_be_wider: hertz < @job.antenna.width(),
+    may_be_wider: hertz < @job.width(),
   }
 }
 

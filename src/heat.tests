@@ -17,7 +17,7 @@ test "one design meets the demands just if the plain model's loss is within the 
     "reading 430 MHz {Int(resistance) + 1} {reactance}",
   ])
 
-  point = asked.antenna.readings[0]
+  point = asked.bands[0].antenna.readings[0]
   in_line = asked.cables[0].propagation(point.frequency) * (2.0 * F64(lengths.0))
   in_stub = asked.cables[1].propagation(point.frequency) * (2.0 * F64(lengths.1))
   antenna = (point.impedance / 75.5).flipped() * -1.0

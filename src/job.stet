@@ -1,6 +1,7 @@
 // Reads a job file: her goal, her cables and her readings. README.md describes the format.
 
-import ./antenna { Antenna, Hertz, Reading, max_ohms, megahertz }
+import ./antenna { Antenna, Hertz, Reading, Unusable, max_ohms, megahertz }
+import ./band { Band, Edges, Unmeasured }
 import ./cable { Cable, Millimeters, meters }
 import ./complex { Complex }
 import ./line { Swr }
@@ -21,11 +22,21 @@ pub fn Goal.least_efficiency(self) -> F64 { 10.0.pow(-(@heat_limit_db + 1e-9) / 
 
 pub fn Goal.is_cool(self, efficiency: F64) -> Bool { efficiency >= @least_efficiency() }
 
-pub data Job { goal: Goal, cables: List<Cable>, antenna: Antenna }
+// From the lowest up, and none touches the next.
+pub type Bands = List<Band>
+  where it.size > 0 and (every at in 1..it.size { it[at - 1].highest() < it[at].lowest() })
+
+pub data Job { goal: Goal, cables: List<Cable>, bands: Bands }
+
+pub fn Job.lowest(self) -> Hertz { @bands[0].lowest() }
+
+pub fn Job.highest(self) -> Hertz { @bands[@bands.size - 1].highest() }
+
+pub fn Job.width(self) -> Int { @highest() - @lowest() }
 
 // The longest piece of a cable that's worth trying.
 pub fn Job.longest_piece(self, cable: Size) -> Millimeters {
-  @cables[cable].longest_within(@goal.loss_limit_db, @antenna.highest())
+  @cables[cable].longest_within(@goal.loss_limit_db, @highest())
 }
 
 pub data Mistake { message: Text }
@@ -54,6 +65,7 @@ fn impedance(word: Str) -> F64 { number(word, "an impedance", 1.0, 10_000.0) }
 table Keyword | word: Str    | example: Str {
   reading     | "reading"    | "reading 7.100 MHz 32.5 -41"
   sweep       | "sweep"      | "sweep vertical.s1p"
+  band        | "band"       | "band 14.000 to 14.350 MHz"
   cable       | "cable"      | "cable RG-58 12.5 m 50 ohm 0.66 vf 4.6 dB/100m at 10 MHz"
   radio       | "radio"      | "radio 50 ohm"
   target      | "target"     | "target 2.0"
@@ -67,6 +79,7 @@ pub type JobFile {
   goal: Goal = Goal {},
   cables: List<Cable> = [],
   measured: List<Reading> = [],
+  named: List<Edges> = [],
   seen: Set<Keyword> = Set(),
 }
 
@@ -97,6 +110,8 @@ fn JobFile.add_line(edit self, content: Str, load: fn(Str) -> List<u8> fails Mis
         fail Mistake { message: "{name}: {e.message}" }
       })
     }
+    ["band", low, "to", high, "MHz"] =>
+      @add_band(Edges { low: frequency(low), high: frequency(high) })
     ["cable", name, length, "m", ohms, "ohm", factor, "vf", loss, "dB/100m", "at", at, "MHz"] => {
       @add_cable(Cable {
         name,
@@ -114,6 +129,17 @@ fn JobFile.add_line(edit self, content: Str, load: fn(Str) -> List<u8> fails Mis
     ["heat-limit", db, "dB"] => @goal.heat_limit_db = number(db, "the heat limit", 0.0, 100.0)
     else => fail Mistake { message: "expected a line like: {keyword.example}" }
   }
+}
+
+fn JobFile.add_band(edit self, added: Edges) {
+  if added.high <= added.low {
+    fail Mistake {
+      message: "a band's top must be above its bottom, "
+        + "but this is {megahertz(added.low)} to {megahertz(added.high)} MHz",
+    }
+  }
+
+  @named.push(added)
 }
 
 fn JobFile.add_cable(edit self, take added: Cable) {
@@ -155,7 +181,7 @@ const max_wavelengths = 100
 
 // The search's time and memory grow with both of these, and a slip of the pen can make them huge.
 fn Job.refuse_if_too_large(self) {
-  (bottom, top) = (@antenna.lowest(), @antenna.highest())
+  (bottom, top) = (@lowest(), @highest())
   if top > max_band_ratio * bottom {
     fail Mistake {
       message: "the band is {megahertz(bottom)} to {megahertz(top)} MHz, "
@@ -174,18 +200,33 @@ fn Job.refuse_if_too_large(self) {
   }
 }
 
+fn JobFile.bands(self) -> List<Band> {
+  named = @named.sorted_by(edges => edges.low)
+  screened = Antenna.screened(@measured) catch :no_readings {
+    lowest = named.first() else fail Unusable.no_readings
+    fail Unmeasured { band: lowest, edge: lowest.low }
+  }
+
+  if named.is_empty() {
+    [Band.of_all(screened)]
+  } else {
+    named.map(edges => Band.named(screened, edges))
+  }
+}
+
 pub fn JobFile.screened(self) -> Job {
   if @cables.is_empty() { fail Mistake { message: "there's no cable to cut" } }
-  screened = Antenna.screened(@measured) catch e {
+  bands = @bands() catch e {
     fail Mistake {
       message: match e {
-        :no_readings => "there's no usable reading"
-        :repeated(at) => "there are two readings at {megahertz(at)} MHz"
+        Unusable(:no_readings) => "there's no usable reading"
+        Unusable(:repeated(at)) => "there are two readings at {megahertz(at)} MHz"
+        Unmeasured(lack) => lack.explained()
       },
     }
   }
 
-  job = Job { goal: @goal, cables: @cables, antenna: screened }
+  job = Job { goal: @goal, cables: @cables, bands }
   job.refuse_if_too_large()
   job
 }

@@ -14,7 +14,7 @@ test "every kind of line is read" {
   job = job_file("{settings}\nheat-limit 6 dB\n{a_cable}\n{a_reading}").screened()
   expect job.goal
     == Goal { radio_ohms: 75.0, target: 1.5, tolerance: 3, loss_limit_db: 0.5, heat_limit_db: 6.0 }
-  expect job.antenna.readings
+  expect job.bands[0].antenna.readings
     == [Reading { frequency: 7_100_000, impedance: Complex { real: 32.5, imaginary: -41.0 } }]
   expect job.cables == [
     Cable {
@@ -67,7 +67,7 @@ test "the heat limit allows a billionth of a dB, and never all of the power" {
 
 test "a mistake is named, with its line" {
   expect mistake_in("\nswr 2")
-    == "line 2: swr isn't one of reading, sweep, cable, radio, target, tolerance, loss-limit, heat-limit"
+    == "line 2: swr isn't one of reading, sweep, band, cable, radio, target, tolerance, loss-limit, heat-limit"
   expect mistake_in("tolerance 1 cm") == "line 1: expected a line like: tolerance 10 mm"
   expect mistake_in("target 2\ntarget 3") == "line 2: target was already given"
   expect mistake_in("{a_cable}\n{a_cable}").starts_with("line 2: there's already a cable named")
@@ -90,6 +90,31 @@ test "a number that's out of range is refused" {
   expect mistake_in("reading 0 MHz 50 0").starts_with("line 1: a frequency must")
   expect mistake_in("reading 7 MHz {each("nan", "inf", "1e999")} 0")
     .starts_with("line 1: a resistance must")
+}
+
+test "a band's top must be above its bottom" {
+  top = each("7.000", "7.100")
+  expect mistake_in("band 7.1 to {top} MHz")
+    == "line 1: a band's top must be above its bottom, but this is 7.100 to {top} MHz"
+  expect mistake_in("band 0 to 7 MHz").starts_with("line 1: a frequency must")
+}
+
+test "a band with no reading for an edge is refused, and never narrowed" {
+  lines = "{a_cable}\nband 7 to 7.3005 MHz"
+  expect mistake_in("{lines}\n{each("", "reading 7 MHz -1 0", a_reading)}")
+    == "there's no usable reading at 7.000 MHz, or up to 5% below it, for the band 7.000 to 7.3005 MHz"
+  expect mistake_in("{lines}\nreading 7 MHz 50 0\nreading {each(7.3, 7.7)} MHz 50 0")
+    .starts_with("there's no usable reading at 7.3005 MHz, or up to 5% above it")
+}
+
+test "the limits apply at a named band's edges, and not at its readings" {
+  readings =
+    "reading 0.01 MHz 5 0\nreading 0.96 MHz 50 0\nreading 20.9 MHz 50 0\nreading 9000 MHz 5 0"
+  expect mistake_in("{a_cable}\n{readings}\nband 1 to 20 MHz") == "none"
+  expect mistake_in("{a_cable}\n{readings}\nband 1 to 20.001 MHz")
+    .starts_with("the band is 1.000 to 20.001 MHz")
+  expect mistake_in("{reel}\n{readings}\nband 1 to 20 MHz")
+    .contains("wavelengths long at 20.000 MHz")
 }
 
 test "each line's example is valid" (keyword: Keyword) { _ = job_file(keyword.example) }

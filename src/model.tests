@@ -99,7 +99,7 @@ pub fn hundredths(swr: F64) -> Int { (swr * 100.0 - 1e-7).ceil().to_int_clamped(
 
 // The antenna at any frequency in the band, straight from her readings.
 pub fn point_at(job: Job, hertz: Int) -> Reading {
-  readings = job.antenna.readings
+  readings = job.bands[0].antenna.readings
   above = readings.find_where(reading => reading.frequency >= hertz) else panic("it's in the band")
   if above == 0 { return readings[0] }
   (low, high) = (readings[above - 1], readings[above])

@@ -23,8 +23,8 @@ const max_steps_per_band = 4000
 const narrowest_part = 700
 
 fn marks_for(on: Bench, least_hertz: Int) -> List<Reading> {
-  step = max(least_hertz / steps_per_stretch, on.job.antenna.width() / max_steps_per_band)
-  var marks = on.points + on.job.antenna.sweep(max(step, 1))
+  step = max(least_hertz / steps_per_stretch, on.job.width() / max_steps_per_band)
+  var marks = on.points + on.job.bands[0].antenna.sweep(max(step, 1))
   marks.sort_by(mark => mark.frequency)
   marks.dedup_by(mark => mark.frequency)
   marks
@@ -57,7 +57,7 @@ fn Round.measure(edit self, cut: Design, first: Size, last: Size) {
 
 // Searches until no design could win, or until the best stretch is `enough` hertz wide.
 fn Round.run(edit self, enough: Int) {
-  narrowest = @on.job.antenna.width() / narrowest_part
+  narrowest = @on.job.width() / narrowest_part
   var open = Frontier(@on, @swept, max(@best_hertz(), narrowest))
   while @best_hertz() < enough and open.next(promise => @would_win(promise)) is some(found) {
     @measure(found.design, found.stretch.first, found.stretch.last)
@@ -70,7 +70,7 @@ pub data Proposal { design: Design, low: Reading, high: Reading }
 
 // Returns none if no stretch was found.
 pub fn widest(on: Bench) -> Proposal? {
-  band = on.job.antenna.width()
+  band = on.job.width()
   if band == 0 { return none }  // The only stretch is the whole band.
 
   var parts = 512, leader = bare_antenna

@@ -2,6 +2,7 @@
 
 import unicode
 import ./antenna { Hertz, Reading, megahertz }
+import ./band { Band, Edges }
 import ./bench { Bench }
 import ./cable { meters }
 import ./chart
@@ -17,14 +18,14 @@ pub fn rejection(reading: Reading) -> Text {
     + "Calibrate the analyzer and measure it again.\n\n"
 }
 
-fn span(low: Hertz, high: Hertz) -> Text {
-  if low == high { "{megahertz(low)} MHz" } else { "{megahertz(low)} to {megahertz(high)} MHz" }
-}
-
 fn heading(asked: Job) -> Text {
   goal = asked.goal
-  readings = asked.antenna.readings.size.with_noun("reading", "readings")
-  var text = "Band:   {span(asked.antenna.lowest(), asked.antenna.highest())}, from {readings}\n"
+  var text = ""
+  for wanted in asked.bands {
+    readings = wanted.readings_used.with_noun("reading", "readings")
+    text += "Band:   {wanted.edges().written()}, from {readings}\n"
+  }
+
   text += "Target: SWR {goal.target} on {goal.radio_ohms} ohm, "
   text += "with each cut off by up to {goal.tolerance} mm\n"
   for at, coax in asked.cables {
@@ -56,7 +57,7 @@ fn rounded_inward(low: Hertz, high: Hertz) -> (Hertz, Hertz) {
 fn stretch_span(on: Bench, matched: Stretch) -> Text {
   (low, high) =
     rounded_inward(on.points[matched.first].frequency, on.points[matched.last].frequency)
-  span(low, high)
+  Edges { low, high }.written()
 }
 
 pub fn is_target_met(on: Bench, matches: [Match]) -> Bool {
@@ -66,13 +67,7 @@ pub fn is_target_met(on: Bench, matches: [Match]) -> Bool {
   claim if result {
     matches.first() is some(winner)
       and winner.stretch.worst <= on.job.goal.target
-      and holds_across(
-        on,
-        winner.design,
-        on.job.antenna.lowest(),
-        on.job.antenna.highest(),
-        winner.stretch.worst,
-      )
+      and holds_across(on, winner.design, on.job.lowest(), on.job.highest(), winner.stretch.worst)
   }
 
   // And a winner whose stretch has every point is never said to miss it.
@@ -189,7 +184,18 @@ fn ranking_table(on: Bench, matches: [Match]) -> Text {
   unicode.format_table(rows, [:right, :right])
 }
 
-// The SWR at each frequency that she measured.
+const max_table_rows = 12
+
+// The band's edges and the readings between them, which are thinned out if she named it.
+fn table_frequencies(of: Band) -> Set<Hertz> {
+  readings = of.antenna.readings
+  last = readings.size - 1
+  stride = if of.is_named { last.ceil_div(max_table_rows - 1) } else { 1 }
+  Set.of(
+    List.filled_by(last.ceil_div(stride) + 1, row => readings[min(row * stride, last)].frequency)
+  )
+}
+
 fn readings_table(on: Bench, chosen: Design) -> Text {
   var columns: List<(Text, List<Swr>)> = [("Before", on.exact_swrs(bare_antenna))]
   if chosen != bare_antenna {
@@ -197,7 +203,7 @@ fn readings_table(on: Bench, chosen: Design) -> Text {
     columns.push(("If miscut", on.worst_swrs(chosen, on.job.goal.tolerance)))
   }
 
-  measured = Set.of(on.job.antenna.readings.map(reading => reading.frequency))
+  measured = table_frequencies(on.job.bands[0])
   var rows: List<List<Text>> = [["MHz"] + columns.map(column => column.0)]
   for at, point in on.points {
     if measured.has(point.frequency) {

@@ -191,8 +191,8 @@ test "the table has the SWR at each reading: before, after and if miscut" {
   with_advice((on, text) => {
     cut = read_instructions(on.job, text)
     rows = read_table(text, "MHz")
-    expect rows.size == on.job.antenna.readings.size
-    for at, reading in on.job.antenna.readings {
+    expect rows.size == on.job.bands[0].antenna.readings.size
+    for at, reading in on.job.bands[0].antenna.readings {
       expect whole(rows[at]["MHz"], 1e6) == reading.frequency
       expect ["Before", "After", "If miscut"].map(title => whole(rows[at][title], 100.0)) == [
         model.worst_hundredths(on.job, bare_antenna, reading),
@@ -201,6 +201,22 @@ test "the table has the SWR at each reading: before, after and if miscut" {
       ]
     }
   })
+}
+
+test "a named band's table keeps every k-th row and the last, for the least k that leaves 12" {
+  count = each(2..=60)
+  readings = List.filled_by(count, at => "reading {7000 + at}e-3 MHz 50 0").join("\n")
+  all = List.filled_by(count, at => (7000 + at) * 1000)
+  expect table_frequencies(job_of([coax, readings]).bands[0]).keys() == all
+
+  kept = List
+    .filled_by(
+      count,
+      less => all.filter(at => (at / 1000 - 7000) % (less + 1) == 0 or at == all.last()),
+    )
+    .first_where(rows => rows.size <= 12)
+  named = job_of([coax, readings, "band 7 to {6999 + count}e-3 MHz"])
+  expect table_frequencies(named.bands[0]).keys() == kept
 }
 
 fn plain_swrs(on: Bench, cut: Design) -> List<Swr> {
@@ -246,7 +262,7 @@ test "a stretch doesn't stop at the last point that's matched" {
 // How far the design stays matched from this frequency, by the plain model, going in these steps.
 fn matched_hertz(asked: Job, cut: Design, from: Int, step: Int) -> Int {
   var reached = from
-  while asked.antenna.lowest() <= reached + step <= asked.antenna.highest()
+  while asked.lowest() <= reached + step <= asked.highest()
       and model.peak(asked, cut, reached + step, reached + step) <= F64(asked.goal.target)
       and model.is_cool(asked, cut, model.point_at(asked, reached + step)) {
     reached += step

@@ -22,9 +22,9 @@ fn whole_band_matches(on: Bench) -> List<Match> {
     every found in result { ranking.keeps_promise(on, found) }
   }
 
-  swept = Sweep(on.job, on.points, anchor: on.job.antenna.width() / 2)
+  swept = Sweep(on.job, on.points, anchor: on.job.width() / 2)
   var best = Ranking.new(on.points.size)
-  var hunt = Frontier(on, swept, on.job.antenna.width())
+  var hunt = Frontier(on, swept, on.job.width())
   if ranking.judge(on, bare_antenna) is some(bare) { best.offer(bare) }
   while hunt.next(promise => best.has_room_for(promise)) is some(candidate) {
     // Only a design that has been judged gets into the ranking.

@@ -63,7 +63,7 @@ fn every_design(small: Job) -> List<Design> {
   var pieces = List<Piece>(), designs: List<Design> = [bare_antenna]
   for cable, coax in small.cables {
     for length in tolerance + 1..=coax.length - tolerance {
-      if model.rated_db(coax, small.antenna.highest(), F64(length)) <= small.goal.loss_limit_db {
+      if model.rated_db(coax, small.highest(), F64(length)) <= small.goal.loss_limit_db {
         pieces.push(Piece { cable, length })
       }
     }
@@ -99,7 +99,7 @@ fn plain_ranking(on: Bench, designs: [Design]) -> List<Score> {
   layouts = Set.of(designs.map(one => plain_layout(one)))
   bests =
     layouts.filter_map(kind => best_score(on, designs.filter(one => plain_layout(one) == kind)))
-  band = on.job.antenna.highest() - on.job.antenna.lowest()
+  band = on.job.highest() - on.job.lowest()
   var listed = List<Score>()
   for score in bests.sorted().first_items(3) {
     if listed.is_empty() or score.0 == -band { listed.push(score) }

@@ -20,7 +20,7 @@ const error_step = 0.15
 // bound that's far above what a design achieves has it judged for nothing.
 fn telling_errors(asked: Job, coax: Cable) -> List<F64> {
   slack = F64(asked.goal.tolerance)
-  lag_per_mm = 2.0 * coax.propagation(asked.antenna.highest()).imaginary
+  lag_per_mm = 2.0 * coax.propagation(asked.highest()).imaginary
   steps = (2.0 * slack * lag_per_mm / error_step).ceil().to_int() else panic("it's under a million")
   errors = List.filled_by(steps, step => (2.0 * slack * F64(step) / F64(steps) - slack).round_to(3))
 
@@ -99,7 +99,7 @@ data Trace {
 }
 
 fn Trace.new(asked: Job, coax: Cable, marks: [Reading], anchor: Int) -> Trace {
-  (samples, top) = (samples_of(coax, marks), asked.antenna.highest())
+  (samples, top) = (samples_of(coax, marks), asked.highest())
   Trace {
     ohms: coax.ohms,
     errors: telling_errors(asked, coax),
