@@ -1,6 +1,7 @@
-// Works out how a design behaves across the band, both as planned and when it's miscut.
+// Works out how a design behaves across the bands, both as planned and when it's miscut.
 
 import ./antenna { Reading, is_rising }
+import ./band { Band }
 import ./cable { Cable }
 import ./complex { Complex }
 import ./design { Design, End }
@@ -8,7 +9,7 @@ import ./hyperbolic
 import ./job { Job, Tolerance }
 import ./line { Admittance, Load, Swr }
 
-// The band is checked in at least this many steps, however few readings there are.
+// Each band is checked in at least this many steps, however few readings there are.
 pub const min_steps = 60
 
 // A long stub changes quickly with frequency, and could hide a bad match between two points. So no
@@ -20,16 +21,16 @@ pub type Role = line | stub(End)
 
 pub type Bench {
   pub readonly job: read Job,
-  pub readonly points: List<Reading>,  // where the band is checked
+  pub readonly points: List<Reading>,  // where the bands are checked
 }
-  // The points run in order from one end of the band to the other.
+  // The points run in order from the lowest edge to the highest.
   claim @points.size > 0 and is_rising(@points)
   claim @points[0].frequency == @job.lowest()
   claim @points[@points.size - 1].frequency == @job.highest()
 
-pub fn Bench.new(job: Job) -> Bench {
-  top = job.highest()
-  var max_step = F64(top - job.lowest()) / F64(min_steps)
+fn max_step_in(job: Job, wanted: Band) -> Int {
+  top = wanted.highest()
+  var max_step = F64(top - wanted.lowest()) / F64(min_steps)
   for at, cable in job.cables {
     degrees = (cable.propagation(top).imaginary * F64(job.longest_piece(at))).to_degrees()
     if degrees > 0.0 {
@@ -37,11 +38,24 @@ pub fn Bench.new(job: Job) -> Bench {
     }
   }
 
-  whole_hertz = max_step.ceil().to_int() else panic("it's within the band")
-  Bench { job, points: job.bands[0].antenna.sweep(max(whole_hertz, 1)) }
+  max(max_step.ceil().to_int() else panic("it's within the band"), 1)
 }
 
-// Has the band checked at one more point, if that's between two that it has.
+pub fn Bench.new(job: Job) -> Bench {
+  var points = List<Reading>()
+  for wanted in job.bands {
+    points.append(wanted.antenna.sweep(max_step_in(job, wanted)))
+  }
+
+  Bench { job, points }
+}
+
+// Whether the way to this point from the one before leads from one band to the next.
+pub fn Bench.follows_gap(self, at: Size) -> Bool {
+  at > 0 and @job.is_gap(@points[at - 1].frequency, @points[at].frequency)
+}
+
+// Has a band checked at one more point, if that's between two that it has.
 pub fn Bench.add_point(edit self, added: Reading) {
   at = @points.find_where(point => point.frequency >= added.frequency) else return
   if at > 0 and @points[at].frequency > added.frequency { @points.insert(at, added) }

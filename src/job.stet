@@ -34,6 +34,11 @@ pub fn Job.highest(self) -> Hertz { @bands[@bands.size - 1].highest() }
 
 pub fn Job.width(self) -> Int { @highest() - @lowest() }
 
+// Whether all that's between these two frequencies is outside every band.
+pub fn Job.is_gap(self, low: Hertz, high: Hertz) -> Bool {
+  low < high and @bands.all(wanted => high <= wanted.lowest() or wanted.highest() <= low)
+}
+
 // The longest piece of a cable that's worth trying.
 pub fn Job.longest_piece(self, cable: Size) -> Millimeters {
   @cables[cable].longest_within(@goal.loss_limit_db, @highest())

@@ -7,11 +7,12 @@ import ./line { Swr }
 import ./stretch { Stretch }
 
 // A design and the widest stretch over which it meets the target, however it's miscut, and
-// is within the heat limit.
+// is within the heat limit. The stretch is either all of the bands, or inside one of them.
 pub data Match { design: Design, stretch: Stretch }
 
-// At each point of the stretch, and all the way from each to the next, no miscut takes the design's
-// SWR above the stretch's worst, which meets the target. No point of it is over her heat limit.
+// At each point of the stretch, and all the way from each to the next in its band, no miscut takes
+// the design's SWR above the stretch's worst, which meets the target. No point of it is over her
+// heat limit.
 pub spec fn keeps_promise(on: Bench, found: Match) -> Bool {
   opaque
   (first, last, worst) = (found.stretch.first, found.stretch.last, found.stretch.worst)
@@ -22,7 +23,10 @@ pub spec fn keeps_promise(on: Bench, found: Match) -> Bool {
     })
     and (every at in first..last + 1 { on.stays_cool(found.design, on.points[at]) })
     and (every at in first..last + 1 { trial(on, found.design, at, at).stays_within(worst) })
-    and every at in first + 1..last + 1 { trial(on, found.design, at - 1, at).stays_within(worst) }
+    and every at in first + 1..last + 1 {
+      (found.stretch.is_whole(on.points.size) and on.follows_gap(at))
+        or trial(on, found.design, at - 1, at).stays_within(worst)
+    }
 }
 
 // Between the two points that the outcome lies between, it has a ceiling within the limit.
@@ -80,10 +84,16 @@ pub fn judge(on: Bench, candidate: Design) -> Match? {
 
   between = List.filled_by(swrs.size, at => {
     if at == 0 or swrs[at - 1] > goal.target or swrs[at] > goal.target { return line.off_scale }
-    trial(on, candidate, at - 1, at).highest_swr()
+    if on.follows_gap(at) { swrs[at] } else { trial(on, candidate, at - 1, at).highest_swr() }
   })
 
-  Match { design: candidate, stretch: try stretch.widest(on.points, swrs, between, goal.target) }
+  across = try stretch.widest(on.points, swrs, between, goal.target)
+  if across.is_whole(on.points.size) { return Match { design: candidate, stretch: across } }
+
+  // Short of that, a stretch ends where its band does.
+  parted =
+    List.filled_by(swrs.size, at => if on.follows_gap(at) { goal.target + 1 } else { between[at] })
+  Match { design: candidate, stretch: try stretch.widest(on.points, swrs, parted, goal.target) }
 }
 
 pub fn trial(on: Bench, cut: Design, from: Size, to: Size) -> Trial {
@@ -112,7 +122,7 @@ fn layout(of: Design) -> (Size?, Size?, End) {
 
 const places = 3
 
-// The winner, and then runners-up that are worth her time: each covers the whole band, beats
+// The winner, and then runners-up that are worth her time: each covers every band, beats
 // having no stub, and is more than a better design with slightly different lengths.
 pub type Ranking { point_count: Size, pub readonly matches: List<Match> = [] }
 

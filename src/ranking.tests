@@ -1,4 +1,5 @@
 import ./design { Piece, no_piece }
+import ./job { Job }
 import ./model { job_of }
 
 // A stub at the antenna, on a band of ten points.
@@ -70,4 +71,22 @@ test "a design is judged with the miscuts between whole millimeters" {
   ])
 
   expect judge(Bench.new(asked), stub(0, 5, 1).design) is none
+}
+
+test "a design covers every band whatever it does between them, or else a stretch of one" {
+  // The stub is an odd number of quarter waves in each band, and shorts the tee between them.
+  (top_ohms, expected) = each((50, (99, 501)), (500, (298, 302)))
+  jobs = [(99, 101, 50), (298, 302, 50), (499, 501, top_ohms)].map(((low, high, ohms)) => job_of([
+    "tolerance 0 mm",
+    "cable ideal 1 m 50 ohm 1 vf 0 dB/100m at 10 MHz",
+    "reading {low} MHz 50 0\nreading {high} MHz {ohms} 0",
+  ]))
+
+  asked = Job { ..jobs[0], bands: jobs.map(one => one.bands[0]) }
+  on = Bench.new(asked)
+  expect on.points.size == 3 * 61
+  shorted = Design { line: no_piece, stub: Piece { cable: 0, length: 749 }, end: :shorted }
+  found = judge(on, shorted)?.stretch else panic("it matches somewhere")
+  (low, high) = (on.points[found.first].frequency, on.points[found.last].frequency)
+  expect (low, high) == (expected.0 * 1_000_000, expected.1 * 1_000_000) and found.worst == 1.04
 }
