@@ -11,7 +11,7 @@ import ./complex { Complex, one }
 import ./echo { Echo, Patch }
 import ./interval { Interval }
 import ./span { Span }
-import ./sweep { Passage, Wave }
+import ./sweep { Leg, Passage, Wave }
 
 // The span's pieces whose lag at the sweep's anchor is in `lags`, give or take whole turns. That's
 // the cable's lag, plus the antenna's drift for a line, or half a turn for a shorted stub.
@@ -109,11 +109,11 @@ pub fn Arc.view(self, wave: Wave, telling: Size, radio_ohms: F64) -> View {
 }
 
 // A piece nearly shorts the tee as its lag passes half a turn. If all of these do so somewhere in
-// the stretch, this is the least conductance that they reach, and otherwise it's 0.
-pub fn Arc.resonant_siemens(self, passage: Passage) -> F64 {
-  (start, end) = (passage.start, passage.end)
+// the leg, this is the least conductance that they reach, and otherwise it's 0.
+pub fn Arc.resonant_siemens(self, leg: Leg) -> F64 {
+  (start, end) = (leg.start, leg.end)
   (size, from_antenna) = match @span.role {
-    :line => (passage.least_size, end.antenna.lag.least() - start.antenna.lag.most())
+    :line => (leg.least_size, end.antenna.lag.least() - start.antenna.lag.most())
     :stub(_) => (1.0, 0.0)
   }
 

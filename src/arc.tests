@@ -37,7 +37,7 @@ test "an arc keeps each piece that has its lag, and its discs hold that piece's 
 
   kept = Arc { span, lags }.trimmed(passage) else panic("the piece was lost")
   expect kept.span.shortest <= length <= kept.span.longest
-  view = kept.view(passage.end, 0, 50.0)
+  view = kept.view(passage.legs[0].end, 0, 50.0)
   expect view.discs.size == 2
   for at, disc in view.discs {
     expect bound.holds(disc, rows[start + marks.2][at].siemens * 50.0)
@@ -58,12 +58,12 @@ test "a piece that resonates within the stretch reaches the conductance of its S
   ])
 
   // Across the band, each meter gains 1.26 radians, on top of the antenna's own half turn.
-  passage = Sweep(asked, asked.bands[0].antenna.readings, anchor: 0)
-    .passages(Starts { first: 0, last: 0 }, 30_000_000)[0]
+  leg = Sweep(asked, asked.bands[0].antenna.readings, anchor: 0)
+    .passages(Starts { first: 0, last: 0 }, 30_000_000)[0].legs[0]
   span = Span { role: :line, cable: 0, shortest: 1000, longest: 9000 }
-  expect Arc { span, lags: Interval { low: -1.0, high: -0.1 } }.resonant_siemens(passage)
+  expect Arc { span, lags: Interval { low: -1.0, high: -0.1 } }.resonant_siemens(leg)
     .is_near(0.1, 1e-12)
-  expect Arc { span: Span { ..span, shortest: 5000 } }.resonant_siemens(passage).is_near(0.1, 1e-12)
+  expect Arc { span: Span { ..span, shortest: 5000 } }.resonant_siemens(leg).is_near(0.1, 1e-12)
   (low, high) = each((-1.3, -0.1), (-1.0, 0.1), (0.0, tau))
-  expect Arc { span, lags: Interval { low, high } }.resonant_siemens(passage) == 0.0
+  expect Arc { span, lags: Interval { low, high } }.resonant_siemens(leg) == 0.0
 }

@@ -33,15 +33,15 @@ data Window { starts: Starts, passages: List<Passage>, probes: List<List<Wave>> 
 pub type Frontier {
   job: read Job,
   swept: read Sweep,
-  hertz: Int,                              // the least width that's wanted
-  shares: List<F64> = guess.first_shares,  // how far into the stretch each probe is
+  hertz: Int,         // the least width that's wanted
+  shares: List<F64>,  // how far into the stretch each probe is
   windows: Map<(Starts, Int), Window?> = Map(),
   queue: Heap<Queued> = Heap(),
   offered: Set<(Design, Size)> = Set(),  // with the first mark of each one's stretch
 }
 
 pub fn Frontier.new(on: Bench, swept: Sweep, hertz: Int) -> Frontier {
-  var made = Frontier { job: on.job, swept, hertz }
+  var made = Frontier { job: on.job, swept, hertz, shares: guess.first_probes(swept) }
   for whole in region.whole_regions(on, Starts { first: 0, last: swept.marks.size - 1 }) {
     if made.lead(whole, hertz, 1, guess.first_picks) is some(lead) { made.add(lead) }
   }

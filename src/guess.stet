@@ -8,11 +8,19 @@ import ./complex { one }
 import ./job { Goal }
 import ./region { Pick, Picks, Region }
 import ./spot { Branch, Spot }
-import ./sweep { Passage, Wave }
+import ./sweep { Passage, Sweep, Wave }
 
-// How far into the stretch the first probes are. After its ends, they're places that a long piece's
-// turns are unlikely to keep in step with.
-pub const first_shares: List<F64> = [1.0, 0.0, 0.382, 0.764, 0.146, 0.59]
+// How far into each band's part of the stretch the first probes are. After its ends, they're places
+// that a long piece's turns are unlikely to keep in step with.
+const first_shares: List<F64> = [1.0, 0.0, 0.382, 0.764, 0.146, 0.59]
+
+// How far into the whole stretch that puts them.
+pub fn first_probes(swept: Sweep) -> List<F64> {
+  whole = F64(max(swept.hertz_between(0, swept.marks.size - 1), 1))
+  first_shares.flat_map(share => {
+    swept.bands.reversed().map(((from, to)) => F64(from) / whole + share * (F64(to - from) / whole))
+  })
+}
 
 pub const first_picks = Picks {
   swr: [Pick { probe: 0 }, Pick { probe: 1 }, Pick { probe: 2 }],

@@ -26,7 +26,15 @@ pub fn Goal.is_cool(self, efficiency: F64) -> Bool { efficiency >= @least_effici
 pub type Bands = List<Band>
   where it.size > 0 and (every at in 1..it.size { it[at - 1].highest() < it[at].lowest() })
 
-pub data Job { goal: Goal, cables: List<Cable>, bands: Bands }
+pub data Job {
+  goal: Goal,
+  cables: List<Cable>,
+  bands: Bands,
+  loss_limit_at: Hertz,  // the highest edge that she asked for
+}
+
+// The same choice of designs, for one of the bands alone.
+pub fn Job.only(self, wanted: Band) -> Job { Job { ..self, bands: [wanted] } }
 
 pub fn Job.lowest(self) -> Hertz { @bands[0].lowest() }
 
@@ -41,7 +49,7 @@ pub fn Job.is_gap(self, low: Hertz, high: Hertz) -> Bool {
 
 // The longest piece of a cable that's worth trying.
 pub fn Job.longest_piece(self, cable: Size) -> Millimeters {
-  @cables[cable].longest_within(@goal.loss_limit_db, @highest())
+  @cables[cable].longest_within(@goal.loss_limit_db, @loss_limit_at)
 }
 
 pub data Mistake { message: Text }
@@ -96,7 +104,7 @@ fn JobFile.add_line(edit self, content: Str, load: fn(Str) -> List<u8> fails Mis
     fail Mistake { message: "{first} isn't one of {known}" }
   }
 
-  if @seen.has(keyword) and keyword is not (:reading | :sweep | :cable) {
+  if @seen.has(keyword) and keyword is not (:reading | :sweep | :band | :cable) {
     fail Mistake { message: "{first} was already given" }
   }
 
@@ -136,12 +144,25 @@ fn JobFile.add_line(edit self, content: Str, load: fn(Str) -> List<u8> fails Mis
   }
 }
 
+const max_bands = 8
+
 fn JobFile.add_band(edit self, added: Edges) {
   if added.high <= added.low {
     fail Mistake {
       message: "a band's top must be above its bottom, "
         + "but this is {megahertz(added.low)} to {megahertz(added.high)} MHz",
     }
+  }
+
+  if @named.size == max_bands {
+    fail Mistake {
+      message: "there may be only {max_bands} bands, and {added.written()} is one more",
+    }
+  }
+
+  if @named.first_where(other => other.low <= added.high and added.low <= other.high)
+      is some(other) {
+    fail Mistake { message: "the band {added.written()} overlaps or touches {other.written()}" }
   }
 
   @named.push(added)
@@ -188,9 +209,15 @@ const max_wavelengths = 100
 fn Job.refuse_if_too_large(self) {
   (bottom, top) = (@lowest(), @highest())
   if top > max_band_ratio * bottom {
+    (subject, its) = if @bands.size == 1 {
+      ("the band is", "its")
+    } else {
+      ("the bands span", "their")
+    }
+
     fail Mistake {
-      message: "the band is {megahertz(bottom)} to {megahertz(top)} MHz, "
-        + "but its top can't be over {max_band_ratio} times its bottom",
+      message: "{subject} {megahertz(bottom)} to {megahertz(top)} MHz, "
+        + "but {its} top can't be over {max_band_ratio} times {its} bottom",
     }
   }
 
@@ -231,7 +258,7 @@ pub fn JobFile.screened(self) -> Job {
     }
   }
 
-  job = Job { goal: @goal, cables: @cables, bands }
+  job = Job { goal: @goal, cables: @cables, loss_limit_at: bands[bands.size - 1].highest(), bands }
   job.refuse_if_too_large()
   job
 }

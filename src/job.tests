@@ -99,6 +99,34 @@ test "a band's top must be above its bottom" {
   expect mistake_in("band 0 to 7 MHz").starts_with("line 1: a frequency must")
 }
 
+test "there may be eight bands, in any order" {
+  lines =
+    [9, 2, 7, 3, 8, 5, 4, 6].map(mhz => "band {mhz} to {mhz}.999999 MHz\nreading {mhz} MHz 50 0")
+  eight = "{a_cable}\nreading 10 MHz 50 0\n{lines.join("\n")}"
+  expect job_file(eight).screened().bands.map(one => one.lowest() / 1_000_000)
+    == [2, 3, 4, 5, 6, 7, 8, 9]
+  expect mistake_in("{eight}\nband 1 to 1.5 MHz")
+    == "line 19: there may be only 8 bands, and 1.000 to 1.500 MHz is one more"
+}
+
+test "bands that overlap or touch are refused" {
+  edges =
+    each("3.400 to 3.500", "3.600 to 3.800", "3.500 to 3.600", "3.000 to 4.000", "3.510 to 3.520")
+  expect mistake_in("band 3.5 to 3.6 MHz\nband 7 to 7.3 MHz\nband {edges} MHz")
+    == "line 3: the band {edges} MHz overlaps or touches 3.500 to 3.600 MHz"
+}
+
+test "with several bands, the limits apply at the highest edge and the lowest" {
+  bands = [2, 39, 40].map(
+    mhz => "band {mhz} to {mhz}.5 MHz\nreading {mhz} MHz 50 0\nreading {mhz}.5 MHz 50 0"
+  )
+  expect mistake_in("{a_cable}\n{bands[2]}\n{bands[0]}")
+    == "the bands span 2.000 to 40.500 MHz, but their top can't be over 20 times their bottom"
+  expect mistake_in("{reel}\n{bands[1]}\n{bands[0]}").contains("wavelengths long at 39.500 MHz")
+  job = job_file("{a_cable}\n{bands[1]}\n{bands[0]}").screened()
+  expect job.longest_piece(0) == 10_938 and job.only(job.bands[0]).longest_piece(0) == 10_938
+}
+
 test "a band with no reading for an edge is refused, and never narrowed" {
   lines = "{a_cable}\nband 7 to 7.3005 MHz"
   expect mistake_in("{lines}\n{each("", "reading 7 MHz -1 0", a_reading)}")

@@ -183,6 +183,25 @@ test "the worked cases are printed in full" with scenarios {
   })
 }
 
+test "a fault in the bands exits with 2, after the rejections if it depends on them"
+    with scenarios {
+  readings = "{a_cable}\nreading 7.0 MHz 62 -40\nreading 7.2 MHz 68 8\nreading 7.3 MHz -3.5 31\n"
+    + "reading 21.0 MHz 92 -70\nreading 21.45 MHz 99 -25\nband 7.000 to 7.300 MHz\n"
+  (last, stdout) = each(
+    ("band 7.3 to 7.4 MHz", ""),
+    (
+      "band 21.000 to 21.450 MHz",
+      "Rejected the reading at 7.300 MHz: its resistance is negative (-3.5 ohm),\n"
+        + "which no passive antenna can have. Calibrate the analyzer and measure it again.\n\n",
+    ),
+  )
+
+  with_tool(() => {
+    outcome = run_command("", input: readings + last)
+    expect outcome.exit_code == 2 and outcome.stdout == stdout and outcome.stderr.contains("7.300")
+  })
+}
+
 test "a job that's too large exits with 2, and prints nothing" with scenarios {
   (input, figure) = each(
     (vertical.replace("14.350", "14350"), "14350.000"),

@@ -97,9 +97,14 @@ pub fn worst_hundredths(job: Job, design: Design, point: Reading) -> Int {
 
 pub fn hundredths(swr: F64) -> Int { (swr * 100.0 - 1e-7).ceil().to_int_clamped(100, 100_000) }
 
-// The antenna at any frequency in the band, straight from her readings.
+// The position of the band that has this frequency.
+pub fn band_of(job: Job, hertz: Int) -> Size {
+  job.bands.find_where(band => band.lowest() <= hertz <= band.highest()) else panic("it's in a gap")
+}
+
+// The antenna at any frequency in a band, straight from its edges and her readings.
 pub fn point_at(job: Job, hertz: Int) -> Reading {
-  readings = job.bands[0].antenna.readings
+  readings = job.bands[band_of(job, hertz)].antenna.readings
   above = readings.find_where(reading => reading.frequency >= hertz) else panic("it's in the band")
   if above == 0 { return readings[0] }
   (low, high) = (readings[above - 1], readings[above])

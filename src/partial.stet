@@ -1,4 +1,4 @@
-// Looks for the widest stretch that can be matched, when no design covers the whole band.
+// Looks for the widest stretch that can be matched in one band, when no design covers all of it.
 //
 // A stretch can be narrower than a step between the bench's points, so its ends are chosen from far
 // finer marks. The narrower it is, the finer they have to be. So the search starts with the finest,
@@ -31,7 +31,7 @@ fn marks_for(on: Bench, least_hertz: Int) -> List<Reading> {
 }
 
 // A search with one set of marks.
-type Round { on: read Bench, swept: read Sweep, best: Match? = none }
+type Round { on: read Bench, swept: read Sweep, least_hertz: Int, best: Match? = none }
 
 fn Round.best_hertz(self) -> Int { @best?.stretch.hertz else 0 }
 
@@ -57,7 +57,7 @@ fn Round.measure(edit self, cut: Design, first: Size, last: Size) {
 
 // Searches until no design could win, or until the best stretch is `enough` hertz wide.
 fn Round.run(edit self, enough: Int) {
-  narrowest = @on.job.width() / narrowest_part
+  narrowest = max(@on.job.width() / narrowest_part, @least_hertz)
   var open = Frontier(@on, @swept, max(@best_hertz(), narrowest))
   while @best_hertz() < enough and open.next(promise => @would_win(promise)) is some(found) {
     @measure(found.design, found.stretch.first, found.stretch.last)
@@ -65,29 +65,34 @@ fn Round.run(edit self, enough: Int) {
   }
 }
 
-// A design, and the ends of the stretch that it matches.
-pub data Proposal { design: Design, low: Reading, high: Reading }
+// A match, and the ends of its stretch.
+pub data Proposal { found: Match, low: Reading, high: Reading }
 
-// Returns none if no stretch was found.
-pub fn widest(on: Bench) -> Proposal? {
+pub fn Proposal.new(found: Match, marks: [Reading]) -> Proposal {
+  Proposal { found, low: marks[found.stretch.first], high: marks[found.stretch.last] }
+}
+
+// Returns none if no stretch was found. One that's narrower than `least_hertz` isn't looked for.
+pub fn widest(on: Bench, least_hertz: Int) -> Proposal? {
+  require on.job.bands.size == 1
+
   band = on.job.width()
   if band == 0 { return none }  // The only stretch is the whole band.
 
-  var parts = 512, leader = bare_antenna
+  var parts = 512, leader = bare_antenna, known = least_hertz
   loop {
+    while parts > 2 and max(2 * band / parts, 1) <= known { parts /= 2 }
+
     // These marks suit a stretch from one part of the band to two.
     part = band / parts
     enough = if parts == 2 { band + 1 } else { max(2 * band / parts, 1) }
     swept = Sweep(on.job, marks_for(on, part), anchor: part * 7 / 10)
-    var round = Round { on, swept }
+    var round = Round { on, swept, least_hertz }
     for cut in Set.of([bare_antenna, leader]) { round.measure(cut, 0, swept.marks.size - 1) }
     round.run(enough)
 
     best = try round.best
-    (low, high) = (swept.marks[best.stretch.first], swept.marks[best.stretch.last])
-    if best.stretch.hertz < enough { return Proposal { design: best.design, low, high } }
-
-    leader = best.design
-    while parts > 2 and 2 * band / parts <= best.stretch.hertz { parts /= 2 }
+    if best.stretch.hertz < enough { return Proposal(best, swept.marks) }
+    (leader, known) = (best.design, best.stretch.hertz)
   }
 }

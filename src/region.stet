@@ -72,11 +72,9 @@ fn rounded(swr: F64) -> Swr { line.swr_of_reflection(1.0 - 2.0 / (swr + 1.0)) }
 
 // An SWR that each design reaches somewhere in its stretch, as one of its pieces resonates.
 pub fn Region.resonant_swr(self, passages: [Passage], goal: Goal) -> Swr {
-  siemens = max(
-    @line.resonant_siemens(passages[@line.span.cable]),
-    @stub.resonant_siemens(passages[@stub.span.cable]),
-  )
-
+  var siemens = 0.0
+  for leg in passages[@line.span.cable].legs { siemens = max(siemens, @line.resonant_siemens(leg)) }
+  for leg in passages[@stub.span.cable].legs { siemens = max(siemens, @stub.resonant_siemens(leg)) }
   rounded(max(siemens * goal.radio_ohms, 1.0))
 }
 

@@ -55,8 +55,9 @@ fn rounded_inward(low: Hertz, high: Hertz) -> (Hertz, Hertz) {
 }
 
 fn stretch_span(on: Bench, matched: Stretch) -> Text {
-  (low, high) =
-    rounded_inward(on.points[matched.first].frequency, on.points[matched.last].frequency)
+  ends = Edges { low: on.points[matched.first].frequency, high: on.points[matched.last].frequency }
+  if on.job.bands.any(wanted => wanted.edges() == ends) { return ends.written() }
+  (low, high) = rounded_inward(ends.low, ends.high)
   Edges { low, high }.written()
 }
 
@@ -96,7 +97,8 @@ fn verdict(on: Bench, matches: [Match]) -> Text {
 
   before = worst(on.exact_swrs(bare_antenna))
   goal = on.job.goal
-  not_met = "TARGET NOT MET. No stub match within your limits covers the whole band.\n"
+  wanted = if on.job.bands.size == 1 { "the whole band" } else { "every band" }
+  not_met = "TARGET NOT MET. No stub match within your limits covers {wanted}.\n"
     + "Those are loss-limit {goal.loss_limit_db} dB and heat-limit {goal.heat_limit_db} dB.\n"
   winner = matches.first()
     else return "{not_met}No part of it can be matched, so there's nothing to cut.\n"
@@ -196,22 +198,39 @@ fn table_frequencies(of: Band) -> Set<Hertz> {
   )
 }
 
-fn readings_table(on: Bench, chosen: Design) -> Text {
-  var columns: List<(Text, List<Swr>)> = [("Before", on.exact_swrs(bare_antenna))]
-  if chosen != bare_antenna {
-    columns.push(("After", on.exact_swrs(chosen)))
-    columns.push(("If miscut", on.worst_swrs(chosen, on.job.goal.tolerance)))
-  }
-
-  measured = table_frequencies(on.job.bands[0])
-  var rows: List<List<Text>> = [["MHz"] + columns.map(column => column.0)]
-  for at, point in on.points {
-    if measured.has(point.frequency) {
+// Each column has a title, and an SWR for each of the band's points.
+fn readings_table(of: Band, points: [Reading], columns: [(Str, [Swr])]) -> Text {
+  shown = table_frequencies(of)
+  var rows: List<List<Text>> = [["MHz"] + columns.map(column => Text(column.0))]
+  for at, point in points {
+    if shown.has(point.frequency) {
       rows.push([megahertz(point.frequency)] + columns.map(column => ratio(column.1[at])))
     }
   }
 
   unicode.format_table(rows, [:left, :right, :right, :right])
+}
+
+// A chart and a table for each band in turn.
+fn charts_and_tables(on: Bench, chosen: Design) -> List<Text> {
+  goal = on.job.goal
+  (before, after) = (on.exact_swrs(bare_antenna), on.exact_swrs(chosen))
+  miscut = on.worst_swrs(chosen, goal.tolerance)
+  on.job.bands.flat_map(wanted => {
+    from = on.points.partition_point(point => point.frequency < wanted.lowest())
+    to = on.points.partition_point(point => point.frequency <= wanted.highest())
+    var columns: List<(Str, [Swr])> = [("Before", before[from..to])], drawn: [Swr] = []
+    if chosen != bare_antenna {
+      drawn = miscut[from..to]
+      columns.extend([("After", after[from..to]), ("If miscut", drawn)])
+    }
+
+    points = on.points[from..to]
+    [
+      chart.draw(points, before[from..to], drawn, goal.target),
+      readings_table(wanted, points, columns),
+    ]
+  })
 }
 
 // `matches` has the winner first.
@@ -225,15 +244,6 @@ pub fn advice(on: Bench, matches: [Match]) -> Text {
   var sections: List<Text> = [heading(on.job), verdict(on, matches)]
   if matches.first() is some(winner) { sections.push(instructions(on, winner)) }
   if matches.size > 1 { sections.push(ranking_table(on, matches)) }
-  chosen = matches.first()?.design else bare_antenna
-  before = on.exact_swrs(bare_antenna)
-  after: List<Swr> = if chosen == bare_antenna {
-    []
-  } else {
-    on.worst_swrs(chosen, on.job.goal.tolerance)
-  }
-
-  sections.push(chart.draw(on.points, before, after, on.job.goal.target))
-  sections.push(readings_table(on, chosen))
+  sections.append(charts_and_tables(on, matches.first()?.design else bare_antenna))
   sections.join("\n")
 }

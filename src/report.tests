@@ -408,3 +408,31 @@ test "a design that loses over 3 dB doesn't win by its better SWR" {
 
   expect text.contains("TARGET MET") and text.contains("Power lost in the match: up to 2.74 dB.")
 }
+
+const two_bands = """
+  band 7.0005 to 7.2995 MHz
+  band 21 to 21.45 MHz
+  reading 7 MHz 50 0
+  reading 7.3 MHz 50 0
+  reading 21 MHz 50 0
+  """
+
+test "a stretch that's a whole band isn't cut short, and a wider part of another band beats it" {
+  // The bare antenna is within 2:1 until its resistance is 100 ohms.
+  (ohms, stretch) = each((140, "7.0005 to 7.2995 MHz"), (110, "21.000 to 21.375 MHz"))
+  text = advice_for([coax.replace("8 m", "0.02 m"), two_bands, "reading 21.45 MHz {ohms} 0"])
+  expect text.contains("TARGET NOT MET. No stub match within your limits covers every band.\n")
+  expect text.contains("The widest stretch that can be matched is {stretch},")
+}
+
+test "of two whole bands that are as wide, the better match wins, and then the lower" {
+  (ohms, stretch) = each((55, "14.000 to 14.100 MHz"), (60, "7.000 to 7.100 MHz"))
+  text = advice_for([
+    coax.replace("8 m", "0.02 m"),
+    "band 7 to 7.1 MHz\nreading 7 MHz 60 0\nreading 7.1 MHz 60 0",
+    "band 14 to 14.1 MHz\nreading 14 MHz {ohms} 0\nreading 14.1 MHz {ohms} 0",
+    "band 21 to 21.2 MHz\nreading 21 MHz 900 0\nreading 21.2 MHz 900 0",
+  ])
+
+  expect text.contains("The widest stretch that can be matched is {stretch},")
+}

@@ -4,11 +4,12 @@ import ./bench { Bench }
 import ./design { bare_antenna }
 import ./frontier { Frontier }
 import ./job { Job }
-import ./partial
+import ./partial { Proposal }
 import ./ranking { Match, Ranking }
 import ./sweep { Sweep }
 
-// Returns the winner and its runners-up, or nothing if no design meets the target across the band.
+// Returns the winner and its runners-up, or nothing if no design meets the target across every
+// band.
 fn whole_band_matches(on: Bench) -> List<Match> {
   // She has the cable for every design that's returned, even if both cuts run long.
   claim if succeeds {
@@ -22,7 +23,9 @@ fn whole_band_matches(on: Bench) -> List<Match> {
     every found in result { ranking.keeps_promise(on, found) }
   }
 
-  swept = Sweep(on.job, on.points, anchor: on.job.width() / 2)
+  widest = on.job.bands.max_by(wanted => wanted.antenna.width()) else panic("a job has a band")
+  anchor = (widest.lowest() + widest.highest()) / 2 - on.job.lowest()
+  swept = Sweep(on.job, on.points, anchor)
   var best = Ranking.new(on.points.size)
   var hunt = Frontier(on, swept, on.job.width())
   if ranking.judge(on, bare_antenna) is some(bare) { best.offer(bare) }
@@ -36,10 +39,32 @@ fn whole_band_matches(on: Bench) -> List<Match> {
   best.matches.filter(found => found.stretch.is_whole(on.points.size))
 }
 
+// The best stretch inside any one band, given that no design covers them all.
+fn widest_in_one_band(asked: Job) -> Proposal? {
+  var best: Proposal? = none
+
+  // A wide stretch rules out much, so the widest band goes first.
+  for wanted in asked.bands.sorted_by(one => -one.antenna.width()) {
+    least_hertz = best?.found.stretch.hertz else 0
+    if wanted.antenna.width() < least_hertz { break }
+
+    alone = asked.only(wanted)
+    on = Bench.new(alone)
+    whole: List<Match> = if asked.bands.size > 1 { whole_band_matches(on) } else { [] }
+    proposal = whole.first().map(found => Proposal(found, on.points))
+      else partial.widest(on, least_hertz)
+      else continue
+    if best is some(leader) and leader.found.rank() <= proposal.found.rank() { continue }
+    best = proposal
+  }
+
+  best
+}
+
 // The matches' stretches are positions in this bench's points.
 pub data Answer { on: Bench, matches: List<Match> }
 
-// Finds the best designs for the whole band, or else the one with the widest stretch, if any.
+// Finds the best designs for all the bands, or else the one with the widest stretch, if any.
 pub fn answer(asked: Job) -> Answer {
   // The answer is for her job. She has the cable for each design, and each keeps its promise.
   claim if succeeds {
@@ -54,9 +79,10 @@ pub fn answer(asked: Job) -> Answer {
   if not matches.is_empty() { return Answer { on, matches } }
 
   // What's proposed is judged like any other design, once the stretch's ends are points.
-  proposal = partial.widest(on) else return Answer { on, matches: [] }
+  proposal = widest_in_one_band(asked) else return Answer { on, matches: [] }
   on.add_point(proposal.low)
   on.add_point(proposal.high)
-  found = ranking.judge(on, proposal.design) else panic("it meets the target at both new points")
+  found =
+    ranking.judge(on, proposal.found.design) else panic("it meets the target at both new points")
   Answer { on, matches: [found] }
 }

@@ -14,12 +14,15 @@ type Score = (Int, Int, Int, TieBreak)
 
 fn best_run(on: Bench, candidate: Design, swrs: [Int], between: [Int]) -> Score? {
   is_cool = on.points.map(point => model.is_cool(on.job, candidate, point))
+  bands = on.points.map(point => model.band_of(on.job, point.frequency))
   var scores = List<Score>()
   for first in 0..swrs.size {
     var worst = 0
     for last in first..swrs.size {
       worst = max(worst, if last == first { swrs[last] } else { between[last] })
       if worst > on.job.goal.target.units or not is_cool[last] { break }
+      is_every_band = first == 0 and last == swrs.size - 1
+      if bands[first] != bands[last] and not is_every_band { continue }
       width = on.points[last].frequency - on.points[first].frequency
       used = candidate.line.length + candidate.stub.length
       scores.push((-width, worst, used, tie_break(candidate)))
@@ -39,7 +42,9 @@ fn plain_score(on: Bench, candidate: Design) -> Score? {
   hertz = on.points.map(point => point.frequency)
   swrs = hertz.map(at => model.hundredths(model.peak(on.job, candidate, at, at)))
   between = List.filled_by(hertz.size, at => {
-    model.hundredths(model.peak(on.job, candidate, hertz[max(at - 1, 0)], hertz[at]))
+    from = hertz[max(at - 1, 0)]
+    if model.band_of(on.job, from) != model.band_of(on.job, hertz[at]) { return swrs[at] }
+    model.hundredths(model.peak(on.job, candidate, from, hertz[at]))
   })
 
   best_run(on, candidate, swrs, between)
@@ -94,7 +99,7 @@ fn plain_layout(of: Design) -> (Int, Int, End) {
 }
 
 // The scores that NOTES.md says are listed: the best of all, and then the best of up to two other
-// layouts that cover the band, with nothing below the bare antenna.
+// layouts that cover every band, with nothing below the bare antenna.
 fn plain_ranking(on: Bench, designs: [Design]) -> List<Score> {
   layouts = Set.of(designs.map(one => plain_layout(one)))
   bests =
@@ -149,6 +154,43 @@ test "the winner and the runners-up are the best of every design that she could 
     "cable b {lengths.1}e-3 m 93 ohm 0.84 vf 0 dB/100m at 3400 MHz",
     "reading 3400 MHz {low.0} {low.1}",
     "reading 3400.000004 MHz {high.0} {high.1}",
+  ]))
+}
+
+// Each band is a few hertz wide, so that every hertz of it is a point.
+test "with several bands, they're the best for them all, or else for the widest stretch of one" (
+  readings: [(u8, i8); 3],
+  widths: [Few; 3],
+  lengths: (Short, Short),
+  tolerance: Few,
+  target: Few,
+  is_strict: Bool,
+) {
+  bands = List.filled_by(3, at => {
+    (low, (r, x)) = ([1100, 2300, 3400][at], readings[at])
+    high = "{low}.00000{widths[at] + 1}"
+    "band {low} to {high} MHz\nreading {low} MHz {r} {x}\nreading {high} MHz {r / 2 + 20} {x / 2}"
+  })
+
+  expect_best_of_all(job_of([
+    "target {[1.5, 3.0, 8.0][target]}",
+    "tolerance {tolerance} mm",
+    if is_strict { "loss-limit 0.2 dB\nheat-limit 0.3 dB" } else { "" },
+    "cable a {lengths.0}e-3 m 50 ohm 0.66 vf 900 dB/100m at 3400 MHz",
+    "cable b {lengths.1}e-3 m 93 ohm 0.84 vf 0 dB/100m at 3400 MHz",
+    bands[each(0, 1)..].join("\n"),
+  ]))
+}
+
+test "the winner is the best of every design on two wide bands, with a resonance between" {
+  set_time_limit(120s)
+  expect_best_of_all(job_of([
+    "target {each(1.7, 3.0)}",
+    "tolerance 1 mm",
+    "cable a 0.055 m 50 ohm 0.66 vf 200 dB/100m at 3400 MHz",
+    "band 1150 to 1200 MHz\nband 3400 to 3500 MHz",
+    "reading 1140 MHz 30 -15\nreading 1210 MHz 34 2\nreading 2000 MHz 0 0",
+    "reading 3400 MHz 74 2\nreading 3500 MHz 87 21",
   ]))
 }
 

@@ -2,6 +2,9 @@
 //
 // A mark is a frequency at which a stretch may start or end. A reflection's lag is minus its angle,
 // so it grows with the cable's length.
+//
+// With several bands, the only stretch is all of them. There are no marks in the gaps, so nothing
+// is demanded of a design there.
 
 import math { tau }
 import ./affine { Affine }
@@ -44,7 +47,7 @@ data Sample {
 // A reflection that's any smaller is lost in rounding.
 const least_reflection = 1e-16
 
-fn samples_of(coax: Cable, marks: [Reading]) -> List<Sample> {
+fn samples_of(asked: Job, coax: Cable, marks: [Reading]) -> List<Sample> {
   var samples = List<Sample>(), lag = 0.0
   for at, mark in marks {
     (back, forward) = (mark.impedance - one * coax.ohms, mark.impedance + one * coax.ohms)
@@ -52,7 +55,8 @@ fn samples_of(coax: Cable, marks: [Reading]) -> List<Sample> {
     wrapped = forward.angle() - back.angle()
     lag = wrapped + ((lag - wrapped) / tau).round() * tau
 
-    before = marks[max(at - 1, 0)]
+    starts_band = at == 0 or asked.is_gap(marks[at - 1].frequency, mark.frequency)
+    before = if starts_band { mark } else { marks[at - 1] }
     step = (mark.impedance - before.impedance).magnitude()
     least_size = max(back.magnitude() - step, 0.0) / (forward.magnitude() + step)
     samples.push(Sample {
@@ -99,7 +103,7 @@ data Trace {
 }
 
 fn Trace.new(asked: Job, coax: Cable, marks: [Reading], anchor: Int) -> Trace {
-  (samples, top) = (samples_of(coax, marks), asked.highest())
+  (samples, top) = (samples_of(asked, coax, marks), asked.highest())
   Trace {
     ohms: coax.ohms,
     errors: telling_errors(asked, coax),
@@ -122,13 +126,19 @@ fn rooms_of(marks: [Reading]) -> List<Int> {
   rooms
 }
 
-pub type Sweep { pub readonly marks: List<Reading>, rooms: List<Int>, traces: List<Trace> }
+pub type Sweep {
+  pub readonly marks: List<Reading>,
+  pub readonly bands: List<(Int, Int)>,  // how many hertz each one's edges are above the lowest
+  rooms: List<Int>,
+  traces: List<Trace>,
+}
 
 // The marks are in rising order. Pieces are grouped by their lag at the anchor, which is so many
 // hertz into the stretch. They drift apart on both sides of it, so the middle is best.
 pub fn Sweep.new(asked: Job, take marks: List<Reading>, anchor: Int) -> Sweep {
   traces = asked.cables.map(coax => Trace(asked, coax, marks, anchor))
-  Sweep { rooms: rooms_of(marks), marks, traces }
+  bands = asked.bands.map(band => (band.lowest() - asked.lowest(), band.highest() - asked.lowest()))
+  Sweep { rooms: rooms_of(marks), marks, bands, traces }
 }
 
 pub fn Sweep.hertz_between(self, low: Size, high: Size) -> Int {
@@ -201,28 +211,51 @@ pub fn Sweep.waves(self, starts: Starts, hertz: Int) -> List<Wave> {
   @traces.map(each_trace => each_trace.wave(first, places, reached))
 }
 
-// One cable, from one end of the stretch to the other.
-pub data Passage {
-  drift: Interval,       // what the antenna adds to a line's lag
-  lag_per_mm: Interval,  // at the anchor
-  least_size: F64,       // of the antenna's reflection, or 0 if its lag may have skipped
+// One cable, along the part of the stretch that's in one band.
+pub data Leg {
+  least_size: F64,  // of the antenna's reflection, or 0 if its lag may have skipped
   start: Wave,
   end: Wave,
 }
 
-// A passage for each cable, through a stretch that's `hertz` wide.
-pub fn Sweep.passages(self, starts: Starts, hertz: Int) -> List<Passage> {
-  (beginnings, ends) = (@waves(starts, 0), @waves(starts, hertz))
-  count = starts.last - starts.first + 1
+// A leg for each cable, between these two distances into the stretch.
+fn Sweep.legs(self, starts: Starts, from: Int, to: Int) -> List<Leg> {
+  (beginnings, ends) = (@waves(starts, from), @waves(starts, to))
+  (first, last) = (@mark_past(starts.first, from), @mark_past(starts.last, to))
   List.filled_by(ends.size, cable => {
-    traced = @traces[cable]
-    passed = traced.samples[starts.first..@mark_past(starts.last, hertz) + 1]
-    Passage {
-      drift: Interval.over(count, at => traced.drifts[starts.first + at]),
-      lag_per_mm: Interval.over(count, at => passed[at].per_mm.imaginary + traced.to_anchor),
+    passed = @traces[cable].samples[first..last + 1]
+    Leg {
       least_size: Interval.over(passed.size, at => passed[at].least_size).low,
       start: beginnings[cable],
       end: ends[cable],
     }
   })
+}
+
+// One cable, from one end of the stretch to the other.
+pub data Passage {
+  drift: Interval,       // what the antenna adds to a line's lag
+  lag_per_mm: Interval,  // at the anchor
+  legs: List<Leg>,
+}
+
+// A passage for each cable, through a stretch that's `hertz` wide.
+pub fn Sweep.passages(self, starts: Starts, hertz: Int) -> List<Passage> {
+  require @bands.size == 1 or hertz == @hertz_between(0, @marks.size - 1)
+
+  count = starts.last - starts.first + 1
+  var passages = @traces.map(traced => Passage {
+    drift: Interval.over(count, at => traced.drifts[starts.first + at]),
+    lag_per_mm: Interval.over(
+      count,
+      at => traced.samples[starts.first + at].per_mm.imaginary + traced.to_anchor,
+    ),
+    legs: [],
+  })
+
+  for (from, to) in @bands {
+    for cable, leg in take @legs(starts, from, min(to, hertz)) { passages[cable].legs.push(leg) }
+  }
+
+  passages
 }
