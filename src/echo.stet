@@ -62,11 +62,11 @@ pub fn Echo.patch(self, middle: Complex, blur: F64) -> Patch? {
 
   slope = (one - y * y) / 2.0
   strays = 2.0 * (tangent - reach + tangent * share / (1.0 - share))
+  off = Complex { real: @nepers.error, imaginary: @lag.error }.magnitude() + blur
   Patch {
     center: y,
     real: @nepers.slopes * slope.real - @lag.slopes * slope.imaginary,
     imaginary: @nepers.slopes * slope.imaginary + @lag.slopes * slope.real,
-    error: slope.magnitude() * (strays + @nepers.error + @lag.error + blur)
-      + rounding_allowance * (1.0 + size * size),
+    error: slope.magnitude() * (strays + off) + rounding_allowance * (1.0 + size * size),
   }
 }

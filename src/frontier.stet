@@ -27,14 +27,16 @@ data Queued { order: (Bool, F64, Int), lead: Box<Lead> }
 
 fn is_before(a: Queued, b: Queued) -> Bool { a.order < b.order }
 
-// What all the regions with the same starts and width share. `probes` has the waves at each share.
+// What all the regions with the same starts and width share. `probes` has the waves at each share,
+// and then at each pin. A pin has none unless every one of these stretches includes it.
 data Window { starts: Starts, passages: List<Passage>, probes: List<List<Wave>> = [] }
 
 pub type Frontier {
   job: read Job,
   swept: read Sweep,
-  hertz: Int,         // the least width that's wanted
-  shares: List<F64>,  // how far into the stretch each probe is
+  hertz: Int,             // the least width that's wanted
+  shares: List<F64>,      // how far into the stretch each probe is
+  pins: List<Size> = [],  // the marks where a design did worse than its probes showed
   windows: Map<(Starts, Int), Window?> = Map(),
   queue: Heap<Queued> = Heap(),
   offered: Set<(Design, Size)> = Set(),  // with the first mark of each one's stretch
@@ -61,13 +63,18 @@ fn Window.new(swept: Sweep, rough: Starts, hertz: Int) -> Window? {
   Window { starts, passages: swept.passages(starts, hertz) }
 }
 
-// Makes sure that `windows` has this one, with a probe for each share.
+// Makes sure that `windows` has this one, with a probe for each share and pin.
 fn Frontier.recall(edit self, starts: Starts, hertz: Int) {
   edit found = @windows.get_or_insert_by((starts, hertz), () => Window.new(@swept, starts, hertz))
   edit window = found else return
-  for share in @shares[window.probes.size..] {
+  for share in @shares[min(window.probes.size, @shares.size)..] {
     offset = (share * F64(hertz)).round().to_int() else panic("it's within the stretch")
     window.probes.push(@swept.waves(window.starts, offset))
+  }
+
+  for mark in @pins[window.probes.size - @shares.size..] {
+    is_shared = window.starts.last <= mark <= @swept.mark_past(window.starts.first, hertz)
+    window.probes.push(if is_shared { @swept.waves_at(window.starts, mark) } else { [] })
   }
 }
 
@@ -126,13 +133,9 @@ fn Frontier.consider(edit self, within: Region, parent: Lead, is_wanted: fn(Matc
   @add(lead)
 }
 
-fn Frontier.waves_at(self, single: Region, mark: Size) -> List<Wave> {
-  @swept.waves(single.starts, @swept.hertz_between(single.starts.first, mark))
-}
-
 // A design's SWR at any mark is at least this. It's none if it can't match there.
 fn Frontier.swr_at(self, single: Region, mark: Size) -> Swr? {
-  probes = [@waves_at(single, mark)]
+  probes = [@swept.waves_at(single.starts, mark)]
   picks = Picks { swr: [Spot(single, probes, 0, Inputs {}, @job.goal).pick], heat: [0] }
   single.outlook(probes, picks, 1, @job.goal)?.swr
 }
@@ -141,12 +144,10 @@ fn Frontier.swr_at(self, single: Region, mark: Size) -> Swr? {
 fn Frontier.recheck(edit self, single: Lead, mark: Size) -> Swr {
   hoped = single.promise.stretch
   swr = @swr_at(single.within, mark) else off_scale
-  offset = @swept.hertz_between(hoped.first, mark)
 
-  // If the probes made it look better than it is, they'll do the same for its neighbors.
-  if swr > hoped.worst and 0 < offset < hoped.hertz {
-    _ = @shares.push_unique(F64(offset) / F64(hoped.hertz))
-  }
+  // If the probes made it look better than it is, they'll do the same for its neighbors. The new
+  // one stays at this mark wherever they start, since the cause is often one noisy reading.
+  if swr > hoped.worst and hoped.first < mark < hoped.last { _ = @pins.push_unique(mark) }
 
   max(swr, hoped.worst)
 }
@@ -155,7 +156,13 @@ fn Frontier.recheck(edit self, single: Lead, mark: Size) -> Swr {
 fn Frontier.candidate(edit self, single: Lead) -> Match? {
   var first = single.promise.stretch.first, last = single.promise.stretch.last
   spots = List.filled_by(last - first + 1, at => {
-    Spot(single.within, [@waves_at(single.within, first + at)], 0, Inputs {}, @job.goal)
+    Spot(
+      single.within,
+      [@swept.waves_at(single.within.starts, first + at)],
+      0,
+      Inputs {},
+      @job.goal,
+    )
   })
 
   highest = spots.find_max_by(spot => spot.swr) else panic("a stretch has a mark")

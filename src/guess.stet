@@ -44,6 +44,7 @@ fn quick_spots(
   var spots = List<Spot>(), is_far = false
   for probe in 0..probes.size {
     if probe == first_shares.size { is_far = not spots.all(tried => is_near(tried, goal)) }
+    if probes[probe].is_empty() { continue }
     if not is_far or before.has_for_swr(probe) or before.heat.has(probe) {
       spots.push(Spot(within, probes, probe, place, goal, stride: 4))
     }
@@ -110,7 +111,13 @@ fn doubts(piece: Branch, passages: [Passage], weights: Weights) -> Inputs {
 
   // The bounds follow a straight line exactly, so what counts is how far it bends.
   reach = min((echo.lag.reach() + echo.nepers.reach()) / 2.0, 1.5)
-  slopes * (0.02 + weights.bend * reach + reach * reach)
+  bending = slopes * (0.02 + weights.bend * reach + reach * reach)
+  if arc.span.role != :line { return bending }
+
+  // Noise in her readings follows no line at all, and only fewer starts have less of it.
+  antenna = piece.wave.antenna
+  noise = antenna.nepers.error * weights.nepers + antenna.lag.error * weights.lag
+  bending + Inputs { start: 0.15 * noise }
 }
 
 pub data Guess {

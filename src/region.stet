@@ -89,8 +89,9 @@ fn Region.circuit(self, waves: [Wave]) -> Circuit {
   }
 }
 
-// A probe is some distance into the stretch, and has a wave for each cable. A pick is a probe to
-// try a region at, with a telling error for each piece. All three are positions in their lists.
+// A probe is a mark, or some distance into the stretch, and has a wave for each cable. A pick is a
+// probe to try a region at, with a telling error for each piece. All three are positions in their
+// lists.
 pub data Pick { probe: Size, line_error: Size = 0, stub_error: Size = 0 }
 
 // Where the SWR is tried, and the probes where the heat is. Any would be sound.

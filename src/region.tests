@@ -61,8 +61,8 @@ test "no region's bounds rule out one of its designs, or are above its SWR by th
 
   swept = Sweep(asked, on.points, anchor: 400_000)
   picks = Picks {
-    swr: [0, 1, 2].map(probe => Pick { probe, line_error: errors.0, stub_error: errors.1 }),
-    heat: [0, 1, 2],
+    swr: [0, 1, 2, 3].map(probe => Pick { probe, line_error: errors.0, stub_error: errors.1 }),
+    heat: [0, 1, 2, 3],
   }
 
   all_starts = swept.trimmed(Starts { first: 0, last: 60 }, hertz) else panic("the band has room")
@@ -71,7 +71,8 @@ test "no region's bounds rule out one of its designs, or are above its SWR by th
     rough = parts.first_where(part => part.has(cut, swept, start)) else panic("the design was lost")
     passages = swept.passages(rough.starts, hertz)
     within = rough.trimmed(passages) else panic("the design was trimmed away")
-    probes = [0, hertz / 3, hertz].map(offset => swept.waves(within.starts, offset))
+    var probes = [0, hertz / 3, hertz].map(offset => swept.waves(within.starts, offset))
+    probes.push(swept.waves_at(within.starts, start + marks.1 / 2))
     expect within.resonant_swr(passages, goal).units <= peak
     expect within.outlook(probes, picks, 1, goal) is some(found) and found.swr.units <= peak
 

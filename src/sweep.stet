@@ -202,13 +202,23 @@ fn Trace.wave(self, first: Size, places: [F64], reached: [Size]) -> Wave {
   }
 }
 
-// A wave for each cable, at the first mark that's at least `hertz` into the stretch.
-pub fn Sweep.waves(self, starts: Starts, hertz: Int) -> List<Wave> {
+// A wave for each cable, at the mark that each start leads to.
+fn Sweep.waves_by(self, starts: Starts, mark_for: fn(Size) -> Size) -> List<Wave> {
   (first, count) = (starts.first, starts.last - starts.first + 1)
   width = F64(max(@hertz_between(first, starts.last), 1))
   places = List.filled_by(count, at => 2.0 * F64(@hertz_between(first, first + at)) / width - 1.0)
-  reached: List<Size> = List.filled_by(count, at => @mark_past(first + at, hertz))
+  reached: List<Size> = List.filled_by(count, at => mark_for(first + at))
   @traces.map(each_trace => each_trace.wave(first, places, reached))
+}
+
+// A wave for each cable, at the first mark that's at least `hertz` into the stretch.
+pub fn Sweep.waves(self, starts: Starts, hertz: Int) -> List<Wave> {
+  @waves_by(starts, start => @mark_past(start, hertz))
+}
+
+// A wave for each cable, at the same mark wherever the stretch starts.
+pub fn Sweep.waves_at(self, starts: Starts, mark: Size) -> List<Wave> {
+  @waves_by(starts, _ => mark)
 }
 
 // One cable, along the part of the stretch that's in one band.

@@ -16,28 +16,64 @@ CABLES = [("RG-58", 50, 0.66, 4.6), ("RG-213", 50, 0.66, 2.0), ("LMR-400", 50, 0
           ("RG-62", 93, 0.84, 2.8), ("LDF4", 50, 0.88, 0.67)]
 
 
-def drawn_job(draw):
-    """One amateur band, up to three cables of up to 30 m, and an antenna with one resonance."""
-    low, high = draw.choice(BANDS)
-    job = [f"target {draw.choice([1.2, 1.5, 2, 2, 3])}",
-           f"tolerance {draw.choice([0, 1, 2, 5, 10, 20, 50])} mm",
-           f"radio {draw.choice([50, 50, 75])} ohm",
-           f"loss-limit {draw.choice([0.5, 1, 1, 1, 3, 100])} dB"]
+def drawn_goal(draw):
+    return [f"target {draw.choice([1.2, 1.5, 2, 2, 3])}",
+            f"tolerance {draw.choice([0, 1, 2, 5, 10, 20, 50])} mm",
+            f"radio {draw.choice([50, 50, 75])} ohm"]
+
+
+def drawn_cables(draw, high):
+    """Up to three, of up to 30 m."""
+    lines = []
     for name, ohms, vf, db in draw.sample(CABLES, draw.randint(1, 3)):
         meters = draw.uniform(0.3, min(30, 29_979 * vf / high))  # Over 100 wavelengths are refused.
-        job.append(f"cable {name} {meters:.3f} m {ohms} ohm {vf} vf {db} dB/100m at 10 MHz")
+        lines.append(f"cable {name} {meters:.3f} m {ohms} ohm {vf} vf {db} dB/100m at 10 MHz")
+    return lines
 
+
+def drawn_antenna(draw, low, high):
+    """The impedance at each frequency, with one resonance."""
     resonance = draw.uniform(low, high)
     q = math.exp(draw.uniform(1, 5.5))
     ohms = math.exp(draw.uniform(0.5, 8.5))
-    steps = draw.choice([1, 3, 10])
-    for step in range(steps + 1):
-        mhz = low + (high - low) * step / steps
+
+    def impedance(mhz):
         detuned = complex(1, q * (mhz / resonance - resonance / mhz))
-        z = ohms * detuned if ohms < 200 else ohms / detuned
-        job.append(f"reading {mhz:.3f} MHz {z.real:.1f} {z.imag:.1f}")
+        return ohms * detuned if ohms < 200 else ohms / detuned
+    return impedance
+
+
+def spread(low, high, steps):
+    return [low + (high - low) * step / steps for step in range(steps + 1)]
+
+
+def drawn_readings(draw, low, high):
+    impedance = drawn_antenna(draw, low, high)
+    return [f"reading {mhz:.3f} MHz {impedance(mhz).real:.1f} {impedance(mhz).imag:.1f}"
+            for mhz in spread(low, high, draw.choice([1, 3, 10]))]
+
+
+def drawn_job(draw):
+    """One amateur band, with any limits."""
+    low, high = draw.choice(BANDS)
+    job = drawn_goal(draw) + [f"loss-limit {draw.choice([0.5, 1, 1, 1, 3, 100])} dB"]
+    job += drawn_cables(draw, high) + drawn_readings(draw, low, high)
     job.append(f"heat-limit {draw.choice([0, 0.1, 0.5, 1, 3, 3, 3, 6, 100, 100])} dB")
     return "\n".join(job)
+
+
+def noisy_job(seed):
+    """A sweep of 401 rows, with noise of 0.002 in each part of S."""
+    draw = random.Random(seed)
+    low, high = draw.choice(BANDS)
+    job = drawn_goal(draw) + drawn_cables(draw, high)
+    impedance = drawn_antenna(draw, low, high)
+    with open(f"{seed}.s1p", "w") as sweep:
+        print("# MHz RI", file=sweep)
+        for mhz in spread(low, high, 400):
+            s = (impedance(mhz) - 50) / (impedance(mhz) + 50)
+            print(mhz, s.real + draw.gauss(0, 0.002), s.imag + draw.gauss(0, 0.002), file=sweep)
+    return "\n".join(job + [f"sweep {seed}.s1p"])
 
 
 def advice(job):
@@ -51,6 +87,8 @@ def advice(job):
 
 with ThreadPoolExecutor(min(3, os.cpu_count())) as pool:
     list(pool.map(advice, [drawn_job(random.Random(seed)) for seed in range(200)]))
+    # Seeds 83, 155 and 173 once took over 20 s.
+    list(pool.map(advice, [noisy_job(seed) for seed in range(80, 180)]))
 
 assert "No part of it can be matched" in advice("""tolerance 5 mm
 heat-limit 100 dB
