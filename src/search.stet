@@ -23,9 +23,8 @@ fn whole_band_matches(on: Bench) -> List<Match> {
     every found in result { ranking.keeps_promise(on, found) }
   }
 
-  widest = on.job.bands.max_by(wanted => wanted.antenna.width()) else panic("a job has a band")
-  anchor = (widest.lowest() + widest.highest()) / 2 - on.job.lowest()
-  swept = Sweep(on.job, on.points, anchor)
+  // Lags at the lowest band say something of the higher ones too, but not the other way round.
+  swept = Sweep(on.job, on.points, anchor: on.job.bands[0].antenna.width() / 2)
   var best = Ranking.new(on.points.size)
   var hunt = Frontier(on, swept, on.job.width())
   if ranking.judge(on, bare_antenna) is some(bare) { best.offer(bare) }
