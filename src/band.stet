@@ -39,7 +39,10 @@ pub fn Band.named(screened: Antenna, edges: Edges) -> Band {
   // It's never narrowed.
   claim if succeeds { result.edges() == edges }
 
-  used = screened.used_for(edges.low, edges.high)
+  Band.of_used(screened.used_for(edges.low, edges.high), edges)
+}
+
+fn Band.of_used(used: Antenna, edges: Edges) -> Band {
   for (edge, outside) in [
     (edges.low, edges.low - used.lowest()),
     (edges.high, used.highest() - edges.high),
@@ -51,6 +54,19 @@ pub fn Band.named(screened: Antenna, edges: Edges) -> Band {
     antenna: used.clipped(edges.low, edges.high),
     readings_used: used.readings.size,
     is_named: true,
+  }
+}
+
+// Readings that a band doesn't use make no difference to it.
+pub proof fn unused_readings_are_ignored(a: Antenna, b: Antenna, edges: Edges) {
+  require edges.low < edges.high
+  require identical(
+    a.readings.filter(reading => antenna.is_used(reading, a.readings, edges.low, edges.high)),
+    b.readings.filter(reading => antenna.is_used(reading, b.readings, edges.low, edges.high)),
+  )
+
+  claim if Band.named(a, edges) returns one and Band.named(b, edges) returns other {
+    identical(one, other)
   }
 }
 

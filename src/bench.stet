@@ -43,7 +43,13 @@ fn max_step_in(job: Job, wanted: Band) -> Int {
 
 pub fn Bench.new(job: Job) -> Bench {
   var points = List<Reading>()
-  for wanted in job.bands {
+  for at, wanted in job.bands {
+    invariant is_rising(points) and (at == 0) == points.is_empty()
+    invariant if at > 0 {
+      points[0].frequency == job.lowest()
+        and points[points.size - 1].frequency == job.bands[at - 1].highest()
+    }
+
     points.append(wanted.antenna.sweep(max_step_in(job, wanted)))
   }
 

@@ -22,16 +22,17 @@ pub fn Goal.least_efficiency(self) -> F64 { 10.0.pow(-(@heat_limit_db + 1e-9) / 
 
 pub fn Goal.is_cool(self, efficiency: F64) -> Bool { efficiency >= @least_efficiency() }
 
-// From the lowest up, and none touches the next.
-pub type Bands = List<Band>
-  where it.size > 0 and (every at in 1..it.size { it[at - 1].highest() < it[at].lowest() })
-
-pub data Job {
-  goal: Goal,
-  cables: List<Cable>,
-  bands: Bands,
+pub type Job {
+  pub goal: Goal,
+  pub cables: List<Cable>,
+  pub readonly bands: List<Band>,
   loss_limit_at: Hertz,  // the highest edge that she asked for
 }
+  // The bands run from the lowest up, and no two touch.
+  claim @bands.size > 0
+  claim every low in 0..@bands.size {
+    every high in low + 1..@bands.size { @bands[low].highest() < @bands[high].lowest() }
+  }
 
 // The same choice of designs, for one of the bands alone.
 pub fn Job.only(self, wanted: Band) -> Job { Job { ..self, bands: [wanted] } }
@@ -95,6 +96,11 @@ pub type JobFile {
   named: List<Edges> = [],
   seen: Set<Keyword> = Set(),
 }
+  // The bands run from the lowest up, and no two touch.
+  claim every edges in @named { edges.low < edges.high }
+  claim every low in 0..@named.size {
+    every high in low + 1..@named.size { @named[low].high < @named[high].low }
+  }
 
 fn JobFile.add_line(edit self, content: Str, load: fn(Str) -> List<u8> fails Mistake) {
   words = content.words().list()
@@ -165,7 +171,7 @@ fn JobFile.add_band(edit self, added: Edges) {
     fail Mistake { message: "the band {added.written()} overlaps or touches {other.written()}" }
   }
 
-  @named.push(added)
+  @named.insert(@named.find_where(other => other.low > added.high) else @named.size, added)
 }
 
 fn JobFile.add_cable(edit self, take added: Cable) {
@@ -233,20 +239,26 @@ fn Job.refuse_if_too_large(self) {
 }
 
 fn JobFile.bands(self) -> List<Band> {
-  named = @named.sorted_by(edges => edges.low)
   screened = Antenna.screened(@measured) catch :no_readings {
-    lowest = named.first() else fail Unusable.no_readings
+    lowest = @named.first() else fail Unusable.no_readings
     fail Unmeasured { band: lowest, edge: lowest.low }
   }
 
-  if named.is_empty() {
+  if @named.is_empty() {
     [Band.of_all(screened)]
   } else {
-    named.map(edges => Band.named(screened, edges))
+    @named.map(edges => Band.named(screened, edges))
   }
 }
 
 pub fn JobFile.screened(self) -> Job {
+  // Every band that she named is in the job, from edge to edge.
+  claim if succeeds {
+    every edges in @named {
+      any wanted in result.bands { wanted.edges() == edges }
+    }
+  }
+
   if @cables.is_empty() { fail Mistake { message: "there's no cable to cut" } }
   bands = @bands() catch e {
     fail Mistake {

@@ -47,19 +47,20 @@ pub spec fn holds_across(on: Bench, cut: Design, low: Int, high: Int, limit: Swr
   }
 }
 
-// The steps from point to point leave out no frequency.
-pub proof fn promise_has_no_gaps(on: Bench, found: Match, last: Size) {
+// The steps from point to point leave out no frequency of any band.
+pub proof fn promise_has_no_gaps(on: Bench, found: Match, last: Size, band: Size) {
   require keeps_promise(on, found), found.stretch.first <= last <= found.stretch.last
+  require band < on.job.bands.size
   claim holds_across(
     on,
     found.design,
-    on.points[found.stretch.first].frequency,
-    on.points[last].frequency,
+    max(on.points[found.stretch.first].frequency, on.job.bands[band].lowest()),
+    min(on.points[last].frequency, on.job.bands[band].highest()),
     found.stretch.worst,
   )
   decreases last
 
-  if last > found.stretch.first { promise_has_no_gaps(on, found, last - 1) }
+  if last > found.stretch.first { promise_has_no_gaps(on, found, last - 1, band) }
 }
 
 // Returns none if she can't cut the design, or if it matches nowhere.

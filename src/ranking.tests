@@ -1,5 +1,4 @@
 import ./design { Piece, no_piece }
-import ./job { Job }
 import ./model { job_of }
 
 // A stub at the antenna, on a band of ten points.
@@ -76,13 +75,12 @@ test "a design is judged with the miscuts between whole millimeters" {
 test "a design covers every band whatever it does between them, or else a stretch of one" {
   // The stub is an odd number of quarter waves in each band, and shorts the tee between them.
   (top_ohms, expected) = each((50, (99, 501)), (500, (298, 302)))
-  jobs = [(99, 101, 50), (298, 302, 50), (499, 501, top_ohms)].map(((low, high, ohms)) => job_of([
-    "tolerance 0 mm",
-    "cable ideal 1 m 50 ohm 1 vf 0 dB/100m at 10 MHz",
-    "reading {low} MHz 50 0\nreading {high} MHz {ohms} 0",
-  ]))
+  bands = [(99, 101, 50), (298, 302, 50), (499, 501, top_ohms)].map(((low, high, ohms)) => {
+    "band {low} to {high} MHz\nreading {low} MHz 50 0\nreading {high} MHz {ohms} 0"
+  })
 
-  asked = Job { ..jobs[0], bands: jobs.map(one => one.bands[0]) }
+  asked =
+    job_of(["tolerance 0 mm", "cable ideal 1 m 50 ohm 1 vf 0 dB/100m at 10 MHz", bands.join("\n")])
   on = Bench.new(asked)
   expect on.points.size == 3 * 61
   shorted = Design { line: no_piece, stub: Piece { cable: 0, length: 749 }, end: :shorted }

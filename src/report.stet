@@ -64,11 +64,13 @@ fn stretch_span(on: Bench, matched: Stretch) -> Text {
 pub fn is_target_met(on: Bench, matches: [Match]) -> Bool {
   proved require every found in matches { keeps_promise(on, found) }
 
-  // It's met only if the winner is within the target from her lowest reading to her highest.
+  // It's met only if the winner is within the target from edge to edge of every band.
   claim if result {
     matches.first() is some(winner)
       and winner.stretch.worst <= on.job.goal.target
-      and holds_across(on, winner.design, on.job.lowest(), on.job.highest(), winner.stretch.worst)
+      and every wanted in on.job.bands {
+        holds_across(on, winner.design, wanted.lowest(), wanted.highest(), winner.stretch.worst)
+      }
   }
 
   // And a winner whose stretch has every point is never said to miss it.
@@ -78,11 +80,15 @@ pub fn is_target_met(on: Bench, matches: [Match]) -> Bool {
     result
   }
 
-  proof if matches.size > 0 {
-    ranking.promise_has_no_gaps(on, matches[0], matches[0].stretch.last)
+  winner = matches.first() else return false
+  if not winner.stretch.is_whole(on.points.size) { return false }
+  prove every at, wanted in on.job.bands {
+    holds_across(on, winner.design, wanted.lowest(), wanted.highest(), winner.stretch.worst)
+  } by {
+    ranking.promise_has_no_gaps(on, winner, winner.stretch.last, at)
   }
 
-  matches.first() is some(winner) and winner.stretch.is_whole(on.points.size)
+  true
 }
 
 fn verdict(on: Bench, matches: [Match]) -> Text {
