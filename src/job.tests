@@ -206,3 +206,14 @@ test "a job is refused just if it's too large, and any other has few enough poin
     expect Bench.new(accepted).points.size <= 9001
   }
 }
+
+test "a reading that no band uses is no part of the job" (mhz: u16, resistance: u8, reactance: i8) {
+  lines = [
+    a_cable,
+    "band 144 to 146 MHz\nreading 143 MHz 21 -16\nreading 147 MHz 23 -6",
+    "band 430 to 440 MHz\nreading 430 MHz 88 22\nreading 440 MHz 101 37",
+  ].join("\n")
+
+  at = each(1 + mhz % 142, 148 + mhz % 282, 441 + Int(mhz))
+  expect model.job_of([lines, "reading {at} MHz {resistance} {reactance}"]) == model.job_of([lines])
+}

@@ -26,7 +26,32 @@ type Length = Int where 11 <= it <= 9000
 type Mark = Int where 0 <= it <= 30
 type Error = Int where 0 <= it <= 3
 
-// It follows one design down through the regions that hold it, halving along each axis in turn.
+// Follows one design down through the regions that hold it, halving along each axis in turn.
+fn follow(
+  on: Bench,
+  swept: Sweep,
+  cut: Design,
+  start: Size,
+  hertz: Int,
+  first_turn: u8,
+  check: fn(Region, [Passage]),
+) {
+  all_starts = swept.trimmed(Starts { first: 0, last: swept.marks.size - 1 }, hertz)
+    else panic("the band has room")
+  var parts = whole_regions(on, all_starts), turn = Int(first_turn)
+  loop {
+    rough = parts.first_where(part => part.has(cut, swept, start)) else panic("the design was lost")
+    passages = swept.passages(rough.starts, hertz)
+    within = rough.trimmed(passages) else panic("the design was trimmed away")
+    check(within, passages)
+
+    axes = within.open_axes()
+    if axes.is_empty() { break }
+    parts = within.halves(axes[turn % axes.size])
+    turn += 1
+  }
+}
+
 test "no region's bounds rule out one of its designs, or are above its SWR by the plain model" (
   readings: ((u8, i8), (u8, i8)),
   line_mm: Length?,
@@ -65,20 +90,53 @@ test "no region's bounds rule out one of its designs, or are above its SWR by th
     heat: [0, 1, 2, 3],
   }
 
-  all_starts = swept.trimmed(Starts { first: 0, last: 60 }, hertz) else panic("the band has room")
-  var parts = whole_regions(on, all_starts), turn = Int(first_turn)
-  loop {
-    rough = parts.first_where(part => part.has(cut, swept, start)) else panic("the design was lost")
-    passages = swept.passages(rough.starts, hertz)
-    within = rough.trimmed(passages) else panic("the design was trimmed away")
+  follow(on, swept, cut, start, hertz, first_turn, (within, passages) => {
     var probes = [0, hertz / 3, hertz].map(offset => swept.waves(within.starts, offset))
     probes.push(swept.waves_at(within.starts, start + marks.1 / 2))
     expect within.resonant_swr(passages, goal).units <= peak
     expect within.outlook(probes, picks, 1, goal) is some(found) and found.swr.units <= peak
+  })
+}
 
-    axes = within.open_axes()
-    if axes.is_empty() { break }
-    parts = within.halves(axes[turn % axes.size])
-    turn += 1
-  }
+test "nor do they with two bands, whatever the design does between them" (
+  readings: [(u8, i8); 4],
+  line_mm: Length?,
+  stub_mm: Length,
+  end: End,
+  first_turn: u8,
+) {
+  typed = List.filled_by(4, at => {
+    "reading {[144, 146, 430, 433][at]} MHz {Int(readings[at].0) + 1} {readings[at].1}"
+  })
+
+  asked = job_of([
+    "target 100",
+    "loss-limit 100 dB",
+    "cable a 9.01 m 50 ohm 0.66 vf 4.6 dB/100m at 10 MHz",
+    "cable b 9.01 m 75.5 ohm 0.83 vf 0.5 dB/100m at 10 MHz",
+    "band 144 to 146 MHz\nband 430 to 433 MHz",
+    typed.join("\n"),
+  ])
+
+  on = Bench.new(asked)
+  from_line = if line_mm is some(length) { Piece { cable: 1, length } } else { no_piece }
+  cut = Design { line: from_line, stub: Piece { cable: 0, length: stub_mm }, end }
+  peak = model.hundredths(
+    max(
+      model.peak(asked, cut, 144_000_000, 146_000_000),
+      model.peak(asked, cut, 430_000_000, 433_000_000),
+    )
+  )
+
+  if peak > 10_000 { return }
+  lost = on.points.map(point => model.loss_db(asked, cut, point)).max() else panic("it has a point")
+  goal = Goal { ..asked.goal, heat_limit_db: lost }
+
+  swept = Sweep(asked, on.points, anchor: 1_000_000)
+  picks = Picks { swr: [0, 1, 2, 3].map(probe => Pick { probe }), heat: [0, 1, 2, 3] }
+  follow(on, swept, cut, 0, asked.width(), first_turn, (within, passages) => {
+    probes = [0, 2, 286, 289].map(mhz => swept.waves(within.starts, mhz * 1_000_000))
+    expect within.resonant_swr(passages, goal).units <= peak
+    expect within.outlook(probes, picks, 1, goal) is some(found) and found.swr.units <= peak
+  })
 }

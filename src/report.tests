@@ -261,8 +261,9 @@ test "a stretch doesn't stop at the last point that's matched" {
 
 // How far the design stays matched from this frequency, by the plain model, going in these steps.
 fn matched_hertz(asked: Job, cut: Design, from: Int, step: Int) -> Int {
+  band = asked.bands[model.band_of(asked, from)]
   var reached = from
-  while asked.lowest() <= reached + step <= asked.highest()
+  while band.lowest() <= reached + step <= band.highest()
       and model.peak(asked, cut, reached + step, reached + step) <= F64(asked.goal.target)
       and model.is_cool(asked, cut, model.point_at(asked, reached + step)) {
     reached += step
@@ -281,6 +282,7 @@ fn expect_planted_stretch(
   place: u16,
   sharpness: Sharpness,
   heat_db: F64,
+  other_band: Str = "",
 ) {
   settings = "{coax}\ntolerance 2 mm\nheat-limit {heat_db} dB"
   planted = Design {
@@ -295,9 +297,9 @@ fn expect_planted_stretch(
     "reading {hertz}e-6 MHz {r} {x + F64(hertz - center) * [0.001, 0.004, 0.02, 0.1][sharpness]}"
   })
 
-  asked = job_of([settings, readings.join("\n")])
+  asked = job_of([settings, readings.join("\n"), other_band])
   known = matched_hertz(asked, planted, center, -50) + matched_hertz(asked, planted, center, 50)
-  text = advice_for([settings, readings.join("\n")])
+  text = advice_for([settings, readings.join("\n"), other_band])
   may_be_missed = known < 1000  // That's a 500th of the band.
   if may_be_missed and text.contains("No part of it can be matched") { return }
   expect text.contains("SWR is at most")
@@ -322,6 +324,12 @@ test "the stretch is as wide as a planted design's, wherever that lies" (
 
 test "a planted stretch is found at the band's edge, and well inside it" {
   expect_planted_stretch(each((100, 100), (3100, 2400)), each(69, 41_000), each(0, 1, 2, 3), 100.0)
+}
+
+test "a planted stretch is found as accurately beside a far wider band" {
+  // Only a few kHz of the wide band can be matched, and the planted stretches are wider than that.
+  wide = "band 3.5 to 4 MHz\nband 2 to 3 MHz\nreading 2 MHz 50 -20000\nreading 3 MHz 50 20000"
+  expect_planted_stretch(each((100, 100), (3100, 2400)), 41_000, each(0, 1), 3.0, wide)
 }
 
 const readme: Str = embed "../README.md"

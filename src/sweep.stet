@@ -251,7 +251,7 @@ pub data Passage {
 
 // A passage for each cable, through a stretch that's `hertz` wide.
 pub fn Sweep.passages(self, starts: Starts, hertz: Int) -> List<Passage> {
-  require @bands.size == 1 or hertz == @hertz_between(0, @marks.size - 1)
+  require @bands.size == 1 or starts.last == 0
 
   count = starts.last - starts.first + 1
   var passages = @traces.map(traced => Passage {
@@ -264,6 +264,7 @@ pub fn Sweep.passages(self, starts: Starts, hertz: Int) -> List<Passage> {
   })
 
   for (from, to) in @bands {
+    if from > hertz { break }
     for cable, leg in take @legs(starts, from, min(to, hertz)) { passages[cable].legs.push(leg) }
   }
 

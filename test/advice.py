@@ -2,7 +2,7 @@
 """Follows the built program's printed advice, as she would, and checks what it promised.
 
 The SWR is worked out afresh from the text, at frequencies and miscuts that lie between the ones
-that the program tries. The last jobs are large: a 1,601-point sweep, and long cables on 70 cm.
+that the program tries. The last jobs are large: long sweeps, and long cables on 70 cm.
 """
 import cmath
 import math
@@ -34,11 +34,24 @@ def admittance(cable, meters, mhz, reflection):
     return (1 - echo) / (1 + echo) / ohms
 
 
-def check(readings, cables, tolerance_mm, target, expected_code):
+def save_sweep(readings):
+    with open("sweep.s1p", "w") as sweep:
+        print("# kHz S MA R 75", file=sweep)
+        for mhz, z in readings:
+            s = (z - 75) / (z + 75)
+            print(mhz * 1000, abs(s), math.degrees(cmath.phase(s)), file=sweep)
+
+
+def check(readings, cables, tolerance_mm, target, expected_code, bands=()):
+    """If any bands are named, the readings are given as a sweep."""
     job = [f"target {target}", f"tolerance {tolerance_mm} mm"]
     job += [f"cable {name} {m} m {ohms} ohm {vf} vf {db} dB/100m at 10 MHz"
             for name, (m, ohms, vf, db) in cables.items()]
-    job += [f"reading {mhz} MHz {z.real} {z.imag}" for mhz, z in readings]
+    if bands:
+        save_sweep(readings)
+        job += ["sweep sweep.s1p"] + [f"band {low} to {high} MHz" for low, high in bands]
+    else:
+        job += [f"reading {mhz} MHz {z.real} {z.imag}" for mhz, z in readings]
     run = subprocess.run([os.environ["PROGRAM"]], input="\n".join(job), text=True, capture_output=True)
     text = run.stdout
     assert run.returncode == expected_code, text + run.stderr
@@ -46,8 +59,13 @@ def check(readings, cables, tolerance_mm, target, expected_code):
     line_m, line_name = re.search(r"Run (\S+) m of (\S+) from the antenna", text).groups()
     stub_m, stub_name = re.search(r"Cut a stub, (\S+) m of (\S+),", text).groups()
     promised = float(re.search(r"SWR is at most (\d+\.\d\d)", text)[1])
-    span = r"Band: +(\S+) to (\S+) MHz" if expected_code == 0 else r"matched is (\S+) to (\S+) MHz"
-    low, high = map(float, re.search(span, text).groups())
+    wanted = bands or [(readings[0][0], readings[-1][0])]
+    printed = [tuple(map(float, edges)) for edges in re.findall(r"Band: +(\S+) to (\S+) MHz", text)]
+    assert printed == sorted(wanted), text
+    spans = wanted
+    if expected_code == 1:
+        spans = [tuple(map(float, re.search(r"matched is (\S+) to (\S+) MHz", text).groups()))]
+        assert any(low <= spans[0][0] <= spans[0][1] <= high for low, high in wanted), text
 
     for name, cable in cables.items():
         pieces = [m for m, of in [(line_m, line_name), (stub_m, stub_name)] if of == name]
@@ -56,8 +74,7 @@ def check(readings, cables, tolerance_mm, target, expected_code):
     line, stub = cables[line_name], cables[stub_name]
     errors = [tolerance_mm / 1000 * step / 7 for step in range(-7, 8)]
     worst = 1
-    for step in range(212):
-        mhz = low + (high - low) * step / 211
+    for mhz in [low + (high - low) * step / 211 for low, high in spans for step in range(212)]:
         z = impedance_at(readings, mhz)
         lines = [admittance(line, float(line_m) + e, mhz, (z - line[1]) / (z + line[1])) for e in errors]
         stubs = [admittance(stub, float(stub_m) + e, mhz, 1 if "OPEN" in text else -1) for e in errors]
@@ -75,3 +92,10 @@ check([(3.5, 86.8 - 226.9j), (3.75, 84.4 + 19.8j), (4, 70.7 + 196.7j)], {"RG-58"
 check(tuned_antenna(144, 148, 5, 20, 8), CABLES, 5, 1.5, 0)
 check(tuned_antenna(7, 7.3, 1601, 25, 12), CABLES, 10, 2, 0)
 check(tuned_antenna(420, 450, 6, 25, 6), CABLES, 3, 2, 0)
+
+# One sweep for several bands, whose edges lie between its rows.
+TRIBANDER = tuned_antenna(13.9, 14.5, 8, 24, 8) + tuned_antenna(20.9, 21.6, 9, 80, 6) + tuned_antenna(27.9, 29.8, 12, 35, 5)
+check(TRIBANDER, CABLES, 10, 2.5, 0, [(28, 29.7), (14, 14.35), (21, 21.45)])
+check(TRIBANDER, CABLES, 10, 1.2, 1, [(28, 29.7), (14, 14.35), (21, 21.45)])
+# As many bands as she may name, in a sweep of 10,001 rows.
+check(tuned_antenna(130, 170, 10_001, 25, 1.5), CABLES, 5, 2, 0, [(134.001 + 4 * at, 136 + 4 * at) for at in range(8)])
