@@ -67,14 +67,28 @@ fn Window.new(swept: Sweep, rough: Starts, hertz: Int) -> Window? {
 fn Frontier.recall(edit self, starts: Starts, hertz: Int) {
   edit found = @windows.get_or_insert_by((starts, hertz), () => Window.new(@swept, starts, hertz))
   edit window = found else return
+  if window.probes.size == @shares.size + @pins.size { return }
+
+  // All of these stretches include the marks from `low` to `high`.
+  (first, low) = (window.starts.first, window.starts.last)
+  high = @swept.mark_past(first, hertz)
+
+  // Noisy readings blur a probe that moves with the start, so then only the two ends do.
+  at_start = window.passages[0].legs[0].start.antenna.nepers
+  is_fixed = low < high and at_start.error > at_start.slopes.reach()
   for share in @shares[min(window.probes.size, @shares.size)..] {
     offset = (share * F64(hertz)).round().to_int() else panic("it's within the stretch")
-    window.probes.push(@swept.waves(window.starts, offset))
+    window.probes.push(
+      if is_fixed and 0.0 < share < 1.0 {
+        @swept.waves_at(window.starts, @swept.mark_past((first + low) / 2, offset).clamp(low, high))
+      } else {
+        @swept.waves(window.starts, offset)
+      }
+    )
   }
 
   for mark in @pins[window.probes.size - @shares.size..] {
-    is_shared = window.starts.last <= mark <= @swept.mark_past(window.starts.first, hertz)
-    window.probes.push(if is_shared { @swept.waves_at(window.starts, mark) } else { [] })
+    window.probes.push(if low <= mark <= high { @swept.waves_at(window.starts, mark) } else { [] })
   }
 }
 
