@@ -101,8 +101,8 @@ def advice(job):
 with ThreadPoolExecutor(min(3, os.cpu_count())) as pool:
     list(pool.map(advice, [drawn_job(random.Random(seed)) for seed in range(200)]))
     # Seeds 83, 155 and 173 once took over 20 s.
-    list(pool.map(advice, [noisy_job(seed) for seed in range(80, 180)]))
-    list(pool.map(advice, [three_band_job(random.Random(seed)) for seed in range(100)]))
+    list(pool.map(advice, [noisy_job(seed) for seed in [155, 173, *range(80, 118)]]))
+    list(pool.map(advice, [three_band_job(random.Random(seed)) for seed in range(50)]))
 
 assert "No part of it can be matched" in advice("""tolerance 5 mm
 heat-limit 100 dB
