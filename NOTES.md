@@ -1,9 +1,9 @@
 # Notes
 
 ## Open questions about the spec
-- Should a faulty reading that no band uses be overlooked? For now, today's rules cover every
-  reading: two usable ones at one frequency, or a number that's out of range, have the job refused
-  wherever they lie. So two sweeps can't share an end frequency.
+- Should a reading whose resistance only turns negative when the lead is taken out end the run? It
+  may mean that the lead's loss is overstated, which would skew the other readings too. For now it's
+  rejected and the job goes on, as it would if she had measured that at the feed point.
 
 ## Rules that must always hold
 1. I'm never told to cut more cable than I own, even if both of my cuts run long.
@@ -17,9 +17,12 @@
    for.
 8. A band that I name is never narrowed.
 9. A reading that no band uses never changes which design I'm advised to cut.
+10. If I measure through a lead, my advice is what I'd get by measuring at the feed point itself.
+11. The lead is never counted as cable that I can cut.
 
 ## Other rules that a user would notice
-- Between two readings, resistance and reactance are taken to change in a straight line.
+- Between two readings, resistance and reactance are taken to change in a straight line at the feed
+  point.
 - The promised SWR covers every whole hertz of the bands or the stretch, and every miscut in whole
   micrometers. If a peak is too flat to place within a hundredth, the promise errs on the high side.
 - Each band is checked at its own points: its edges, the readings in it, and steps between. There are
@@ -32,12 +35,20 @@
   above all that they show. The power lost is the most at any point of the stretch, with exact cuts.
 - The heat limit applies to that power, unrounded, and allows a billionth of a dB. A stretch ends
   where the target or the heat limit fails. If under half of her power arrives, she's also warned.
-- One bad computed value ends the run, since skipping the designs that it touches could change the
-  winner.
+- One bad value from C, or computed for a design, ends the run, since skipping the designs that it
+  touches could change the winner.
 - A line with no stub isn't offered, even if it would meet the target.
 - A rejected reading is treated as if it weren't in the file, so one at the edge narrows a band that
   isn't named. It's reported even if no band would have used it.
-- A resistance of exactly 0 is accepted. Two usable readings at one frequency are a mistake.
+- A resistance of exactly 0 is accepted. Through a lead with any loss it works back to a negative
+  one, and is rejected.
+- Two usable readings at one frequency, or a number that's out of range, have the job refused even
+  where no band uses them. So two sweeps can't share an end frequency.
+- With a lead, a reading has to be in range both as measured and at the feed point. One that works
+  back out of range is refused before any rejections are printed, even if its resistance is negative.
+- A resistance that's negative as measured is rejected as it stands, and isn't worked back. One that
+  turns negative is shown as it is at the feed point, to three digits, and she's told to check the
+  lead.
 - A sweep's name may start with `..` or `/`. Its option line is required, and gives nothing twice.
   Its R is above 0, and no size is negative. A frequency that ends in half a hertz is rounded up.
 - A row whose S is exactly 1 is refused, since its reactance is out of range.
