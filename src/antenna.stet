@@ -18,6 +18,10 @@ pub fn megahertz(frequency: Hertz) -> Text {
 // A passive antenna can't give back more power than it gets, so its resistance isn't negative.
 pub fn Reading.is_possible(self) -> Bool { @impedance.real >= 0.0 }
 
+pub fn Reading.is_in_range(self) -> Bool {
+  @impedance.real.abs() <= max_ohms and @impedance.imaginary.abs() <= max_ohms
+}
+
 pub type Unusable = no_readings | repeated(Hertz)
 
 pub spec fn is_rising(points: [Reading]) -> Bool {

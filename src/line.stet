@@ -59,6 +59,17 @@ pub fn Load.admittance_through(self, cable_ohms: F64, tanh: Complex) -> Admittan
   Admittance.checked(power / voltage.magnitude_squared())
 }
 
+// The impedance at the far end, if the near end has `seen`. Going back along a cable negates its
+// tanh. The result isn't finite for an open end, and its resistance may be negative.
+pub fn impedance_beyond(seen: Complex, cable_ohms: F64, tanh: Complex) -> Complex {
+  // A match looks the same through any cable, even one so lossy that its tanh rounds to 1.
+  if seen == one * cable_ohms { return seen }
+
+  voltage = seen - tanh * cable_ohms
+  current = one - seen * tanh / cable_ohms
+  voltage * current.conjugate() / current.magnitude_squared()
+}
+
 // The share of the power going into the cable that reaches the load.
 pub fn Load.efficiency_through(self, cable_ohms: F64, tanh: Complex) -> F64 {
   if @power() == 0.0 { return 0.0 }

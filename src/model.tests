@@ -4,6 +4,7 @@
 import math { pi }
 import ./antenna { Reading }
 import ./cable { Cable }
+import ./complex { Complex }
 import ./design { Design }
 import ./job { Job, JobFile }
 
@@ -32,6 +33,15 @@ fn admittance(coax: Cable, hertz: Int, mm: F64, reflection: (F64, F64)) -> (F64,
   angle = reflection.1.atan2(reflection.0) - 4.0 * pi * meters / wavelength
   (x, y) = (size * angle.cos(), size * angle.sin())
   divide((1.0 - x, -y), (coax.ohms * (1.0 + x), coax.ohms * y))
+}
+
+// What her analyzer reads through the whole of this cable, if the antenna is at its far end.
+pub fn read_through(coax: Cable, point: Reading) -> Reading {
+  (r, x) = (point.impedance.real, point.impedance.imaginary)
+  antenna = divide((r - coax.ohms, x), (r + coax.ohms, x))
+  (real, imaginary) =
+    divide((1.0, 0.0), admittance(coax, point.frequency, F64(coax.length), antenna))
+  Reading { ..point, impedance: Complex { real, imaginary } }
 }
 
 // The SWR at one point, with the line and the stub off by these many millimeters.

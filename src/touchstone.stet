@@ -109,7 +109,7 @@ fn Options.reading(self, row: Str) -> Reading {
   }
 
   var found = Reading { frequency, impedance: reflection.impedance(@ohms) }
-  if not (found.impedance.real.abs() <= max_ohms and found.impedance.imaginary.abs() <= max_ohms) {
+  if not found.is_in_range() {
     fail Mistake { message: "a resistance and a reactance must be from {-max_ohms} to {max_ohms}" }
   }
 
