@@ -4,6 +4,7 @@ import ./antenna { Antenna, Hertz, Reading, Unusable, max_ohms, megahertz }
 import ./band { Band, Edges, Unmeasured }
 import ./cable { Cable, Millimeters, meters }
 import ./complex { Complex }
+import ./lead
 import ./line { Swr }
 import ./touchstone
 
@@ -26,7 +27,8 @@ pub type Job {
   pub goal: Goal,
   pub cables: List<Cable>,
   pub readonly bands: List<Band>,
-  loss_limit_at: Hertz,  // the highest edge that she asked for
+  pub lead_length: Millimeters?,  // only for the report, since it's out of the readings already
+  loss_limit_at: Hertz,           // the highest edge that she asked for
 }
   // The bands run from the lowest up, and no two touch.
   claim @bands.size > 0
@@ -76,6 +78,20 @@ fn frequency(word: Str) -> Hertz { exact_units<Megahertz>(word, "a frequency", 0
 
 fn impedance(word: Str) -> F64 { number(word, "an impedance", 1.0, 10_000.0) }
 
+// Reads the numbers of a cable or a lead. It's none if the words have another shape.
+fn read_coax(name: Str, words: [Str]) -> Cable? {
+  [length, "m", ohms, "ohm", factor, "vf", loss, "dB/100m", "at", at, "MHz"] =
+    words else return none
+  Cable {
+    name,
+    length: exact_units<Meters>(length, "a length", 0, 10_000),
+    ohms: impedance(ohms),
+    velocity_factor: number(factor, "a velocity factor", 0.1, 1.0),
+    loss_db_per_100m: number(loss, "a loss", 0.0, 10_000.0),
+    rated_at: frequency(at),
+  }
+}
+
 table Keyword | word: Str    | example: Str {
   reading     | "reading"    | "reading 7.100 MHz 32.5 -41"
   sweep       | "sweep"      | "sweep vertical.s1p"
@@ -86,13 +102,16 @@ table Keyword | word: Str    | example: Str {
   tolerance   | "tolerance"  | "tolerance 10 mm"
   loss_limit  | "loss-limit" | "loss-limit 1 dB"
   heat_limit  | "heat-limit" | "heat-limit 3 dB"
+  lead        | "lead"       | "lead 2.4 m 50 ohm 0.66 vf 4.6 dB/100m at 10 MHz"
 }
 
 // What the file says, before its readings are screened.
 pub type JobFile {
   goal: Goal = Goal {},
   cables: List<Cable> = [],
+  lead: Cable? = none,
   measured: List<Reading> = [],
+  at_feed_point: List<Reading> = [],  // the same readings, with any lead taken out
   named: List<Edges> = [],
   seen: Set<Keyword> = Set(),
 }
@@ -131,16 +150,8 @@ fn JobFile.add_line(edit self, content: Str, load: fn(Str) -> List<u8> fails Mis
     }
     ["band", low, "to", high, "MHz"] =>
       @add_band(Edges { low: frequency(low), high: frequency(high) })
-    ["cable", name, length, "m", ohms, "ohm", factor, "vf", loss, "dB/100m", "at", at, "MHz"] => {
-      @add_cable(Cable {
-        name,
-        length: exact_units<Meters>(length, "a length", 0, 10_000),
-        ohms: impedance(ohms),
-        velocity_factor: number(factor, "a velocity factor", 0.1, 1.0),
-        loss_db_per_100m: number(loss, "a loss", 0.0, 10_000.0),
-        rated_at: frequency(at),
-      })
-    }
+    ["cable", name, ..] if read_coax(name, words[2..]) is some(coax) => @add_cable(coax)
+    ["lead", ..] if read_coax("lead", words[1..]) is some(coax) => @lead = coax
     ["radio", ohms, "ohm"] => @goal.radio_ohms = impedance(ohms)
     ["target", swr] => @goal.target = Swr.units(exact_units<Swr>(swr, "the target", 1, 100))
     ["tolerance", mm, "mm"] => @goal.tolerance = exact_units<Whole>(mm, "the tolerance", 0, 1000)
@@ -198,14 +209,20 @@ pub fn JobFile.read(text: Str, load: fn(Str) -> List<u8> fails Mistake) -> JobFi
     }
   }
 
+  file.at_feed_point = if file.lead is some(coax) {
+    lead.taken_out(coax, file.measured)
+  } else {
+    file.measured
+  }
+
   file
 }
 
 pub fn JobFile.rejected(self) -> List<Reading> {
   // She's told of each reading that screening leaves out, and no other.
-  claim identical(result, @measured.filter(reading => not (reading.impedance.real >= 0.0)))
+  claim identical(result, @at_feed_point.filter(reading => not (reading.impedance.real >= 0.0)))
 
-  @measured.filter(reading => not reading.is_possible())
+  @at_feed_point.filter(reading => not reading.is_possible())
 }
 
 const max_band_ratio = 20
@@ -239,7 +256,7 @@ fn Job.refuse_if_too_large(self) {
 }
 
 fn JobFile.bands(self) -> List<Band> {
-  screened = Antenna.screened(@measured) catch :no_readings {
+  screened = Antenna.screened(@at_feed_point) catch :no_readings {
     lowest = @named.first() else fail Unusable.no_readings
     fail Unmeasured { band: lowest, edge: lowest.low }
   }
@@ -270,7 +287,14 @@ pub fn JobFile.screened(self) -> Job {
     }
   }
 
-  job = Job { goal: @goal, cables: @cables, loss_limit_at: bands[bands.size - 1].highest(), bands }
+  job = Job {
+    goal: @goal,
+    cables: @cables,
+    lead_length: @lead?.length,
+    loss_limit_at: bands[bands.size - 1].highest(),
+    bands,
+  }
+
   job.refuse_if_too_large()
   job
 }

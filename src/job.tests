@@ -5,7 +5,7 @@ const a_cable = "cable RG-58 12.5 m 50 ohm 0.66 vf 4.6 dB/100m at 10 MHz"
 const a_reading = "reading 7.1 MHz 32.5 -41"
 
 fn mistake_in(text: Str) -> Text {
-  _ = job_file(text).screened() catch e { return e.message }
+  _ = job_file(text).screened() catch Mistake(e) { return e.message }
   "none"
 }
 
@@ -67,7 +67,7 @@ test "the heat limit allows a billionth of a dB, and never all of the power" {
 
 test "a mistake is named, with its line" {
   expect mistake_in("\nswr 2")
-    == "line 2: swr isn't one of reading, sweep, band, cable, radio, target, tolerance, loss-limit, heat-limit"
+    == "line 2: swr isn't one of reading, sweep, band, cable, radio, target, tolerance, loss-limit, heat-limit, lead"
   expect mistake_in("tolerance 1 cm") == "line 1: expected a line like: tolerance 10 mm"
   expect mistake_in("target 2\ntarget 3") == "line 2: target was already given"
   expect mistake_in("{a_cable}\n{a_cable}").starts_with("line 2: there's already a cable named")
@@ -216,4 +216,69 @@ test "a reading that no band uses is no part of the job" (mhz: u16, resistance: 
 
   at = each(1 + mhz % 142, 148 + mhz % 282, 441 + Int(mhz))
   expect model.job_of([lines, "reading {at} MHz {resistance} {reactance}"]) == model.job_of([lines])
+}
+
+const a_lead = "lead 12.5 m 50 ohm 0.66 vf 4.6 dB/100m at 10 MHz"
+
+test "a lead's numbers are read and refused as a cable's are" {
+  (good, other) = each(
+    ("12.5", each("0", "10000", "10000.001", "-1", "1.0001")),
+    ("50", each("1", "0.9", "10001")),
+    ("0.66", each("1", "66", "0.09")),
+    ("4.6", each("0", "-4.6", "nan")),
+    ("10 M", each("0.001 M", "0 M", "100001 M")),
+  )
+
+  (as_cable, as_lead) = (a_cable.replace(good, other), a_lead.replace(good, other))
+  owned = job_file(as_cable).cables[0] catch Mistake(e) {
+    expect mistake_in(as_lead) == e.message
+    return
+  }
+
+  expect job_file(as_lead).lead == Cable { ..owned, name: "lead" }
+}
+
+test "a lead has no name, and is given once" {
+  expect mistake_in(each("lead", "lead 2.4 m", a_cable.replace("cable", "lead"), "{a_lead} x"))
+    == "line 1: expected a line like: lead 2.4 m 50 ohm 0.66 vf 4.6 dB/100m at 10 MHz"
+  expect mistake_in("{a_lead}\n{a_cable}\n{a_lead}") == "line 3: lead was already given"
+}
+
+test "a lead is no cable to cut, and a cable named lead is no lead" {
+  expect mistake_in("{a_lead}\n{a_reading}") == "there's no cable to cut"
+  lines = "{a_cable.replace("RG-58", "lead")}\n{a_reading}"
+  without = job_file(lines).screened()
+  expect without.lead_length is none
+  expect job_file("{a_lead}\n{lines}").screened().cables == without.cables
+}
+
+test "no limit applies to a lead" {
+  lines = "loss-limit 0.1 dB\nheat-limit 0 dB\n{a_cable}\nreading 435 MHz 50 0"
+  expect job_file("{lines}\n{a_lead.replace("12.5", "10000")}").screened()
+    == Job { ..job_file(lines).screened(), lead_length: 10_000_000 }
+}
+
+test "wherever the lead stands, the job is the one that she'd get at the feed point" {
+  others = [a_cable, "reading 7.1 MHz 62 -9", "sweep a", "band 7.15 to 7.18 MHz"]
+  at = each(0..=others.size)
+  job = model.job_of(others[..at] + [a_lead] + others[at..])
+
+  // The model confirms what they work back to, and the band's edges lie on the line between those.
+  file = job_file("{a_lead}\n{others.join("\n")}")
+  var typed: List<Text> = [a_cable, others[3]]
+  for row, found in file.at_feed_point[..2] {
+    seen = model.read_through(job.cables[0], found)
+    expect (seen.impedance - file.measured[row].impedance).magnitude() < 1e-9
+    (real, imaginary) = (found.impedance.real, found.impedance.imaginary)
+    typed.push("reading {megahertz(found.frequency)} MHz {real} {imaginary}")
+  }
+
+  expect job == Job { ..job_file(typed.join("\n")).screened(), lead_length: 12_500 }
+}
+
+test "a reading that works back out of range is refused, even where no band uses it" {
+  lines = "lead 0.25 m 50 ohm 1 vf 0 dB/100m at 10 MHz\n{a_cable}\nband 7 to 7.2 MHz\n"
+    + "reading 7 MHz 50 0\nreading 7.2 MHz 50 0"
+  expect mistake_in(lines) == "none"
+  expect mistake_in("{lines}\nreading 299.792458 MHz 0.001 0").contains(" at 299.792458 MHz ")
 }

@@ -22,9 +22,11 @@ claim never uses hyperbolic.Libm except [hyperbolic.tanh_each]
 //   reading 7.100 MHz 32.5 -41
 //   sweep vertical.s1p
 //   band 7.000 to 7.200 MHz
+//   lead 2.4 m 50 ohm 0.66 vf 4.6 dB/100m at 10 MHz
 //
 // A reading gives the resistance and then the reactance at the antenna, in ohms. A sweep is a
 // one-port Touchstone file of more readings. With no band line, the band is all that was measured.
+// A lead is coax that you measured through, and is taken out of every reading.
 data Options { file: cli.File? }
 
 Options is cli.Cli { file as "FILE" }

@@ -202,6 +202,33 @@ test "a fault in the bands exits with 2, after the rejections if it depends on t
   })
 }
 
+test "a faulty lead, or a reading that it puts out of range, exits with 2 and prints nothing"
+    with scenarios {
+  job = "cable RG-213 8 m 50 ohm 0.66 vf 2.0 dB/100m at 10 MHz\n"
+    + "reading 14 MHz 30 25\nreading 14.35 MHz 41 33\n"
+  (input, message) = each(
+    (
+      "lead 1 m 50 ohm 0.66 vf 4.6 dB/100m at 10 MHz\n{job}"
+        + "lead 2 m 50 ohm 0.66 vf 2.0 dB/100m at 10 MHz\n",
+      "line 5: lead was already given",
+    ),
+    (
+      "{job}lead 1 m 50 ohm 66 vf 4.6 dB/100m at 10 MHz\n",
+      "line 4: a velocity factor must be a number from 0.1 to 1, but is 66",
+    ),
+    (
+      "{job}reading 14.1 MHz -1 0\nreading 14.2 MHz 0 0\nlead 5.278 m 50 ohm 1 vf 0 dB/100m at 1 MHz",
+      "with the lead taken out, the reading at 14.200 MHz "
+        + "has a resistance or a reactance that isn't from -1000000 to 1000000",
+    ),
+  )
+
+  with_tool(() => {
+    expect run_command("", input: input)
+      == CommandResult { exit_code: 2, stderr: "coaxcut: {message}\n" }
+  })
+}
+
 test "a job that's too large exits with 2, and prints nothing" with scenarios {
   (input, figure) = each(
     (vertical.replace("14.350", "14350"), "14350.000"),

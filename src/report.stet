@@ -28,6 +28,10 @@ fn heading(asked: Job) -> Text {
 
   text += "Target: SWR {goal.target} on {goal.radio_ohms} ohm, "
   text += "with each cut off by up to {goal.tolerance} mm\n"
+  if asked.lead_length is some(length) {
+    text += "Lead:   {meters(length)}, taken out of the readings\n"
+  }
+
   for at, coax in asked.cables {
     longest = asked.longest_piece(at)
     if longest < coax.length {
