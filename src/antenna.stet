@@ -15,6 +15,14 @@ pub fn megahertz(frequency: Hertz) -> Text {
   "{frequency / 1_000_000}.{fraction[..3]}{fraction[3..].trim_end_chars("0")}"
 }
 
+// Rounds a computed resistance for showing.
+pub fn three_digits(number: F64) -> F64 {
+  (digits, exponent) = number.decimal_digits() else panic("it's finite")
+  dropped = max("{digits.abs()}".size - 3, 0)
+  kept = digits.mul_div(1, 10.pow(dropped), :half_up) else panic("it's no larger")
+  F64.from_decimal(kept, exponent + dropped)
+}
+
 // A passive antenna can't give back more power than it gets, so its resistance isn't negative.
 pub fn Reading.is_possible(self) -> Bool { @impedance.real >= 0.0 }
 

@@ -218,11 +218,24 @@ pub fn JobFile.read(text: Str, load: fn(Str) -> List<u8> fails Mistake) -> JobFi
   file
 }
 
-pub fn JobFile.rejected(self) -> List<Reading> {
-  // She's told of each reading that screening leaves out, and no other.
-  claim identical(result, @at_feed_point.filter(reading => not (reading.impedance.real >= 0.0)))
+// It's worked back if its resistance only turned negative when the lead was taken out.
+pub data Rejection { reading: Reading, is_worked_back: Bool }
 
-  @at_feed_point.filter(reading => not reading.is_possible())
+pub fn JobFile.rejected(self) -> List<Rejection> {
+  // She's told of each reading that screening leaves out, and no other.
+  claim identical(
+    result.map(rejection => rejection.reading),
+    @at_feed_point.filter(reading => not (reading.impedance.real >= 0.0)),
+  )
+
+  var found = List<Rejection>()
+  for at, reading in @at_feed_point {
+    if not reading.is_possible() {
+      found.push(Rejection { reading, is_worked_back: @measured[at].is_possible() })
+    }
+  }
+
+  found
 }
 
 const max_band_ratio = 20

@@ -66,7 +66,7 @@ fn run(options: Options) -> Exit {
   claim if succeeds and result != :target_met { report.is_target_met returned false }
 
   job_file = read_job_file(options.file)
-  for reading in job_file.rejected() { print(report.rejection(reading)) }
+  for rejected in job_file.rejected() { print(report.rejection(rejected)) }
   screened = job_file.screened()
   Answer { on, matches } = search.answer(screened)
   print(report.advice(on, matches))

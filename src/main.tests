@@ -35,6 +35,23 @@ test "a negative resistance is rejected with a reason, and changes nothing else"
   })
 }
 
+const a_lead = "lead 8 m 50 ohm 0.66 vf 4.6 dB/100m at 10 MHz"
+
+test "a resistance that works back to a negative one is rejected too, and changes nothing else"
+    with scenarios {
+  (at, ohms) =
+    each(("13.900", "-1.63"), ("14.100", "-1.66"), ("14.175", "-1.67"), ("14.500", "-1.73"))
+  with_tool(() => {
+    reason = "which no passive antenna can have. Calibrate the analyzer and measure it again.\n"
+    notices = "Rejected the reading at {at} MHz: its resistance is negative ({ohms} ohm),\n{reason}"
+      + "That's with the lead taken out, so check its figures too.\n\n"
+      + "Rejected the reading at 14.200 MHz: its resistance is negative (-3.1416 ohm),\n{reason}\n"
+    job = "{vertical}{a_lead}\n"
+    expect run_command("", input: "{job}reading {at} MHz 1 20\nreading 14.2 MHz -3.1416 20")
+      == CommandResult { stdout: notices + run_command("", input: job).stdout }
+  })
+}
+
 test "if every reading is rejected, there are reasons and no advice" with scenarios {
   with_tool(() => {
     outcome = run_command("", input: vertical.replace("MHz 1", "MHz -1").replace("MHz 2", "MHz -2"))
@@ -154,8 +171,10 @@ FaultyLibm is Libm {
 fn FaultyLibm.fail_after(edit self, calls: Int) { @calls_left = calls }
 
 test "a negative resistance from C, in any call, gives a reason and no advice" with scenarios {
+  input = vertical + each("", a_lead)
   with Libm = FaultyLibm { calls_left: 0 } {
     with_tool(() => {
+      write_file("vertical", input)
       expect run_command("vertical").exit_code == 0
       calls = -Libm.calls_left
       expect calls >= 5

@@ -1,21 +1,28 @@
 // Words the results for the person with the wire cutters.
 
 import unicode
-import ./antenna { Hertz, Reading, megahertz }
+import ./antenna { Hertz, Reading, megahertz, three_digits }
 import ./band { Band, Edges }
 import ./bench { Bench }
 import ./cable { meters }
 import ./chart
 import ./design { Design, Piece, bare_antenna }
-import ./job { Job }
+import ./job { Job, Rejection }
 import ./line { Swr }
 import ./ranking { Match, holds_across, keeps_promise }
 import ./stretch { Stretch }
 
-pub fn rejection(reading: Reading) -> Text {
-  "Rejected the reading at {megahertz(reading.frequency)} MHz: its resistance is negative "
-    + "({reading.impedance.real} ohm),\nwhich no passive antenna can have. "
-    + "Calibrate the analyzer and measure it again.\n\n"
+pub fn rejection(rejected: Rejection) -> Text {
+  Reading { frequency, impedance } = rejected.reading
+  (ohms, hint) = if rejected.is_worked_back {
+    (three_digits(impedance.real), "That's with the lead taken out, so check its figures too.\n")
+  } else {
+    (impedance.real, "")
+  }
+
+  "Rejected the reading at {megahertz(frequency)} MHz: its resistance is negative "
+    + "({ohms} ohm),\nwhich no passive antenna can have. "
+    + "Calibrate the analyzer and measure it again.\n{hint}\n"
 }
 
 fn heading(asked: Job) -> Text {

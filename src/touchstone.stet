@@ -1,6 +1,6 @@
 // Reads an analyzer's sweep, which is a one-port Touchstone file. README.md describes the format.
 
-import ./antenna { Hertz, Reading, max_ohms }
+import ./antenna { Hertz, Reading, max_ohms, three_digits }
 import ./complex { Complex }
 import ./job { Mistake }
 
@@ -86,13 +86,6 @@ fn Reflection.of_size(size: F64, degrees: F64) -> Reflection {
 fn Reflection.impedance(self, ohms: F64) -> Complex {
   Complex { real: @absorbed, imaginary: 2.0 * @value.imaginary } * ohms
     / (complex.one - @value).magnitude_squared()
-}
-
-fn three_digits(number: F64) -> F64 {
-  (digits, exponent) = number.decimal_digits() else panic("it's finite")
-  dropped = max("{digits.abs()}".size - 3, 0)
-  kept = digits.mul_div(1, 10.pow(dropped), :half_up) else panic("it's no larger")
-  F64.from_decimal(kept, exponent + dropped)
 }
 
 fn Options.reading(self, row: Str) -> Reading {
