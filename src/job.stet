@@ -122,6 +122,9 @@ pub type JobFile {
   }
 
 fn JobFile.add_line(edit self, content: Str, load: fn(Str) -> List<u8> fails Mistake) {
+  // Only a cable line gives her anything to cut.
+  claim content.words().list().first() == "cable" or identical(@cables, old @cables)
+
   words = content.words().list()
   first = words.first() else return
   keyword = Keyword.all.first_where(each_one => each_one.word == first) else {
@@ -201,6 +204,15 @@ fn JobFile.add_cable(edit self, take added: Cable) {
 
 // `load` gives the contents of the sweep with that name.
 pub fn JobFile.read(text: Str, load: fn(Str) -> List<u8> fails Mistake) -> JobFile {
+  // Any lead is taken out of all her readings, wherever its line stands.
+  claim if succeeds {
+    if result.lead is some(coax) {
+      lead.is_taken_out(coax, result.measured, result.at_feed_point)
+    } else {
+      identical(result.at_feed_point, result.measured)
+    }
+  }
+
   var file = JobFile {}
   for index, whole_line in text.lines() {
     (content, _) = whole_line.cut('#')
@@ -289,6 +301,9 @@ pub fn JobFile.screened(self) -> Job {
     }
   }
 
+  // The search may cut her cables, and nothing else.
+  claim if succeeds { identical(result.cables, @cables) }
+
   if @cables.is_empty() { fail Mistake { message: "there's no cable to cut" } }
   bands = @bands() catch e {
     fail Mistake {
@@ -310,4 +325,14 @@ pub fn JobFile.screened(self) -> Job {
 
   job.refuse_if_too_large()
   job
+}
+
+// A lead, and what she read through it, only matter by what that says of the feed point.
+pub proof fn only_the_feed_point_matters(through: JobFile, direct: JobFile) {
+  require identical(direct, JobFile { ..through, lead: none, measured: through.at_feed_point })
+
+  claim (through.screened() returns _) == (direct.screened() returns _)
+  claim if through.screened() returns one and direct.screened() returns other {
+    identical(Job { ..one, lead_length: none }, other)
+  }
 }
