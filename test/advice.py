@@ -42,16 +42,20 @@ def save_sweep(readings):
             print(mhz * 1000, abs(s), math.degrees(cmath.phase(s)), file=sweep)
 
 
-def check(readings, cables, tolerance_mm, target, expected_code, bands=()):
-    """If any bands are named, the readings are given as a sweep."""
+def check(readings, cables, tolerance_mm, target, expected_code, bands=(), lead=None):
+    """If any bands are named, the readings are given as a sweep. They're taken through any lead."""
     job = [f"target {target}", f"tolerance {tolerance_mm} mm"]
     job += [f"cable {name} {m} m {ohms} ohm {vf} vf {db} dB/100m at 10 MHz"
             for name, (m, ohms, vf, db) in cables.items()]
+    measured = readings
+    if lead:
+        job.append("lead {} m {} ohm {} vf {} dB/100m at 10 MHz".format(*lead))
+        measured = [(mhz, 1 / admittance(lead, lead[0], mhz, (z - lead[1]) / (z + lead[1]))) for mhz, z in readings]
     if bands:
-        save_sweep(readings)
+        save_sweep(measured)
         job += ["sweep sweep.s1p"] + [f"band {low} to {high} MHz" for low, high in bands]
     else:
-        job += [f"reading {mhz} MHz {z.real} {z.imag}" for mhz, z in readings]
+        job += [f"reading {mhz} MHz {z.real} {z.imag}" for mhz, z in measured]
     run = subprocess.run([os.environ["PROGRAM"]], input="\n".join(job), text=True, capture_output=True)
     text = run.stdout
     assert run.returncode == expected_code, text + run.stderr
@@ -99,3 +103,9 @@ check(TRIBANDER, CABLES, 10, 2.5, 0, [(28, 29.7), (14, 14.35), (21, 21.45)])
 check(TRIBANDER, CABLES, 10, 1.2, 1, [(28, 29.7), (14, 14.35), (21, 21.45)])
 # As many bands as she may name, in a sweep of 10,001 rows.
 check(tuned_antenna(130, 170, 10_001, 25, 1.5), CABLES, 5, 2, 0, [(134.001 + 4 * at, 136 + 4 * at) for at in range(8)])
+
+# Through a lead that turns the readings a long way from one to the next.
+check(tuned_antenna(144, 148, 3, 20, 8), CABLES, 5, 1.5, 0, lead=CABLES["RG-6"])
+check(TRIBANDER, CABLES, 10, 1.2, 1, [(28, 29.7), (14, 14.35), (21, 21.45)], lead=CABLES["RG-213"])
+# The longest lead, of over 5,000 wavelengths and 35 dB, with a sweep of 100,001 rows.
+check(tuned_antenna(130, 170, 100_001, 25, 1.5), CABLES, 5, 2, 0, [(144, 146)], lead=(10_000, 50, 0.66, 0.1))
