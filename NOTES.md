@@ -45,7 +45,8 @@
 - Two usable readings at one frequency, or a number that's out of range, have the job refused even
   where no band uses them. So two sweeps can't share an end frequency.
 - With a lead, a reading has to be in range both as measured and at the feed point. One that works
-  back out of range is refused before any rejections are printed, even if its resistance is negative.
+  back out of range is refused before any rejections are printed, even if its resistance is
+  negative.
 - A resistance that's negative as measured is rejected as it stands, and isn't worked back. One that
   turns negative is shown as it is at the feed point, to three digits, and she's told to check the
   lead.

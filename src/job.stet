@@ -121,9 +121,12 @@ pub type JobFile {
     every high in low + 1..@named.size { @named[low].high < @named[high].low }
   }
 
+spec fn is_cable_line(content: Str) -> Bool { content.words().list().first() == "cable" }
+
 fn JobFile.add_line(edit self, content: Str, load: fn(Str) -> List<u8> fails Mistake) {
   // Only a cable line gives her anything to cut.
-  claim content.words().list().first() == "cable" or identical(@cables, old @cables)
+  claim is_cable_line(content) or identical(@cables, old @cables)
+  claim if succeeds and is_cable_line(content) { @cables.size == (old @cables).size + 1 }
 
   words = content.words().list()
   first = words.first() else return
@@ -202,6 +205,10 @@ fn JobFile.add_cable(edit self, take added: Cable) {
   @cables.push(added)
 }
 
+spec fn cable_count(lines: [Str]) -> Int {
+  lines.count(whole_line => is_cable_line(whole_line.cut('#').0))
+}
+
 // `load` gives the contents of the sweep with that name.
 pub fn JobFile.read(text: Str, load: fn(Str) -> List<u8> fails Mistake) -> JobFile {
   // Any lead is taken out of all her readings, wherever its line stands.
@@ -213,8 +220,13 @@ pub fn JobFile.read(text: Str, load: fn(Str) -> List<u8> fails Mistake) -> JobFi
     }
   }
 
+  // There's a cable for each cable line, and so none for the lead.
+  claim if succeeds { result.cables.size == cable_count(text.lines()) }
+
   var file = JobFile {}
   for index, whole_line in text.lines() {
+    invariant file.cables.size == cable_count(text.lines()[..index])
+
     (content, _) = whole_line.cut('#')
     file.add_line(content, load) catch e {
       fail Mistake { message: "line {index + 1}: {e.message}" }
