@@ -78,3 +78,87 @@ This Python prints long.s1p:
   were cut short, listed twice, binary, a folder, or had huge or tiny numbers. A job reached through
   a link, one with a byte order mark and CR LF, and the report piped back in. Each was answered or
   refused with a reason.
+
+## 2027-01-07, a second look at the same program
+Two more bugs were found, and both need an unusual job. The two above are still open.
+
+### Bugs
+**3. A piece that's exactly at the loss limit can be ruled out, so owning more cable loses a match.**
+
+    target 1.6
+    tolerance 0 mm
+    loss-limit 0.02 dB
+    cable A 10 m 50 ohm 0.66 vf 8 dB/100m at 144 MHz
+    cable B 0.2 m 50 ohm 0.66 vf 1 dB/100m at 144 MHz
+    reading 144 MHz 300 116
+
+- Right: TARGET MET at 1.60, with a line of 0.250 m of A and a shorted stub of 0.113 m of B. That
+  line is rated at exactly 0.02 dB, and the limit is the most that a piece may have. The program
+  gives this very answer if she lists only 0.25 m of A.
+- Seen: "no piece of A over 0.249 m", TARGET NOT MET, "No part of it can be matched" and exit code
+  1. With `target 3` and 300 + j113, the winner has 1.60 where 1.58 can be cut, against rule 6 in
+  NOTES.md.
+- It happens at the default limit too. At 30 MHz, 30 m of a cable of 4 dB/100m at 30 MHz is limited
+  to 24.999 m, though 25 m of it is allowed whole. Only that millimeter is lost, so it seldom matters.
+
+**4. A wide tolerance with a long, clean sweep takes minutes, even when the target is met.**
+
+    tolerance 1000 mm
+    cable RG-213 30 m 50 ohm 0.66 vf 2.0 dB/100m at 10 MHz
+    sweep clean.s1p
+
+This Python prints clean.s1p:
+
+    print("# MHz RI")
+    for i in range(10001):
+        z = complex(20, i / 500 - 10)
+        s = (z - 50) / (z + 50)
+        print(1.8 + i / 50000, s.real, s.imag)
+
+- Right: an answer in seconds. It's one amateur band and one cable, the tolerance is in range, and
+  it's none of the slow jobs that README.md names. With `tolerance 10 mm` it takes 0.3 s.
+- Seen: 512 s and 1.2 GB, and then TARGET MET at 1.94. The same antenna in 1,601 rows took 80 s.
+- A meter is the most that's allowed. 300 mm, a foot on these 10 m pieces, took 47 s. On a like
+  antenna, 100 mm took 7 s.
+
+### Gaps that could hurt, for the owner to decide
+- **A stretch can be promised where nothing was measured.** Take 10 m of RG-213, with 25 + j10 at 14,
+  27 + j40 at 14.35, 90 - j70 at 21 and 95 - j40 at 21.45 MHz, and no `band` line, as when she lists
+  a sweep for each of two bands. She's told that 14.240 to 21.450 MHz can be matched to 2.00, with no
+  warning that 6.65 MHz of it is a guess. Naming 18.068 to 18.168 MHz is refused for want of readings.
+  The straight line can mislead inside one band too. With 30 m of RG-213, 56 + j90 at 3.5 and 56 - j90
+  at 4 MHz, she's promised 2.00 up to 3.763 MHz. If the antenna peaks at 200 ohm between them (a Q of
+  12), she gets 3.29. Should the report warn when neighboring readings are far apart?
+- **"No part of it can be matched" can be false for a wide sweep.** Take `target 1.5`, 30 m of RG-213,
+  and 401 readings from 1.8 to 30 MHz of an 8 ohm antenna with a Q of 400 at 3.75 MHz. It prints that
+  sentence. Add `band 3.5 to 4 MHz`, and it matches 6 kHz. The owner allowed a stretch under a 500th
+  of the band to be missed, but the report doesn't say so. Should it suggest naming a band?
+- **Real coax isn't a pure resistance, and thin coax on the low bands shows it.** Take `target 1.5`,
+  `tolerance 5 mm`, 15 m of RG-6, 10 m of RG-174, 200 - j206 at 3.5 and 200 + j246 at 4 MHz. She's
+  promised 1.44. With the reactance that the cables' loss gives their impedance, exact cuts give 1.74.
+  Of 730 drawn designs that met the target, 3 missed it in that model.
+- **A cable's velocity factor is taken as exact too,** which README.md says only of the lead. Take
+  `target 1.5`, `tolerance 1 mm`, 30 m of RG-58, 200 - j186 at 50 and 200 + j186 at 52 MHz. If the
+  factor is 0.665, not 0.66, a promised 1.31 is 1.60. An error of 0.005 had 30 of 1,076 drawn designs
+  miss the target.
+
+The cables' figures are as in test/prompt.py.
+
+### What was tried
+- 600 drawn jobs with one to three bands, cables of up to 3 m and their lines shuffled, against a
+  separate program that tries every design. In all 309 that met the target, the winner and the
+  runners-up were the same to the millimeter, ties included. No match was missed in 274 others. In 221
+  of those every stretch was tried too, and none was wider by more than README.md and the rounding to
+  a kHz allow. The other 17 were too slow to try in full. In all 600, the tables had the right rows
+  and figures.
+- Over 4,000 jobs with one reading, very narrow bands, up to eight bands, near-perfect or very short
+  antennas, high targets or tight heat limits, each run again with less cable. More cable never did
+  worse, and none panicked. Nine took over 10 s, and the longest 53 s. Four were noisy sweeps with
+  `target 1` and `tolerance 0 mm`, and five were taken through a feed line that had no `lead` line.
+- 400 bands wider than an amateur's but under an octave, of which the longest took 12 s. 24 cables in
+  one job took 3 s.
+- Sweeps with signs, tabs, bare points, `inf`, `nan`, control characters and a size a hair over 1.
+  A sweep on standard input, a job that names itself, `..` from a linked folder, and the program run
+  through a link or without its C library. Each was answered or refused with a reason. Killing the C
+  library's process ends the run with a message, no advice and exit code 101, which README.md doesn't
+  list.
