@@ -444,3 +444,53 @@ test "of two whole bands that are as wide, the better match wins, and then the l
 
   expect text.contains("The widest stretch that can be matched is {stretch},")
 }
+
+// The lowest of the widest gaps, in kHz, by the ticket's words. `usable` is in rising order.
+fn plain_gap(usable: [Int], bands: [(Int, Int)]) -> (Int, Int)? {
+  var found: (Int, Int)? = none
+  for at in 1..usable.size {
+    (low, high) = (usable[at - 1], usable[at])
+    is_used = bands.any(((bottom, top)) => low < top and bottom < high)
+    widest = if found is some((from, to)) { to - from } else { 0 }
+    if is_used and 20 * (high - low) > low and high - low > widest { found = (low, high) }
+  }
+
+  found
+}
+
+// In tens of kHz. From 2 MHz up, these lie on both sides of 5%, and often tie.
+type Step = Int where 8 <= it <= 15
+
+test "she's warned just if a band rests on readings over 5% apart, of the widest such gap" (
+  rows: [(Step, u8); 8],
+  edges: [u8; 4],
+  band_count: u8,
+  is_matched: Bool,
+) {
+  var khz = 2000, usable: List<Int> = [2000], lines: List<Text> = [coax.replace("8 m", "0.02 m")]
+  ohms = if is_matched { 50 } else { 500 }
+  lines.push("reading 2 MHz {ohms} 0")
+  for (step, luck) in rows {
+    khz += 10 * step
+    is_rejected = luck % 8 == 7
+    lines.push("reading {khz}e-3 MHz {if is_rejected { -1 } else { ohms }} 0")
+    if not is_rejected { usable.push(khz) }
+  }
+
+  ends = edges.map(edge => 2000 + 10 * (Int(edge) % 64)).sorted()
+  named = [(ends[0], ends[1]), (ends[2] + 10, ends[3] + 20)].first_items(Int(band_count) % 3)
+  for (low, high) in named { lines.push("band {low}e-3 to {high}e-3 MHz") }
+  text = advice_for([lines.join("\n")]) catch job.Mistake(_) { return }
+
+  (low, high) = plain_gap(usable, if named.is_empty() { [(2000, khz)] } else { copy named }) else {
+    expect not text.contains("WARNING")
+    return
+  }
+
+  expect text.count("WARNING") == 1
+  expect text.contains(
+    "\n\nWARNING: there's no usable reading between {megahertz(low * 1000)} and "
+      + "{megahertz(high * 1000)} MHz.\n"
+      + "All that follows is a guess there. Add readings, or name narrower bands.\n\nTARGET "
+  )
+}
