@@ -19,6 +19,7 @@
 9. A reading that no band uses never changes which design I'm advised to cut.
 10. If I measure through a lead, my advice is what I'd get by measuring at the feed point itself.
 11. The lead is never counted as cable that I can cut.
+12. I'm warned whenever a band rests on neighboring readings that are over 5% apart.
 
 ## Other rules that a user would notice
 - Between two readings, resistance and reactance are taken to change in a straight line at the feed

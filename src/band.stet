@@ -14,11 +14,35 @@ pub fn Edges.written(self) -> Text {
 }
 
 // `antenna` has the band's edges and the readings between them. The search is given no others.
-pub data Band { antenna: Antenna, readings_used: Size, is_named: Bool }
+pub data Band { antenna: Antenna, readings_used: Size, guesses: List<Edges>, is_named: Bool }
+
+// How far apart two neighboring readings may be, as a share of the lower, before she's warned.
+const spacing_percent = 5
+
+// The neighbors that are so far apart that the line between them is only a guess.
+fn guesses_in(used: Antenna) -> List<Edges> {
+  claim every at in 1..used.readings.size {
+    (low, high) = (used.readings[at - 1].frequency, used.readings[at].frequency)
+    if 20 * high > 21 * low { result.has(Edges { low, high }) }
+  }
+
+  readings = used.readings
+  List
+    .filled_by(readings.size - 1, at => Edges {
+      low: readings[at].frequency,
+      high: readings[at + 1].frequency,
+    })
+    .filter(gap => 100 * (gap.high - gap.low) > spacing_percent * gap.low)
+}
 
 // With no band named, it runs from her lowest reading to her highest.
 pub fn Band.of_all(take screened: Antenna) -> Band {
-  Band { readings_used: screened.readings.size, antenna: screened, is_named: false }
+  Band {
+    readings_used: screened.readings.size,
+    guesses: guesses_in(screened),
+    antenna: screened,
+    is_named: false,
+  }
 }
 
 // How far outside an edge its reading may be, as a share of the edge's frequency.
@@ -53,6 +77,7 @@ fn Band.of_used(used: Antenna, edges: Edges) -> Band {
   Band {
     antenna: used.clipped(edges.low, edges.high),
     readings_used: used.readings.size,
+    guesses: guesses_in(used),
     is_named: true,
   }
 }

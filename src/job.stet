@@ -50,6 +50,13 @@ pub fn Job.is_gap(self, low: Hertz, high: Hertz) -> Bool {
   low < high and @bands.all(wanted => high <= wanted.lowest() or wanted.highest() <= low)
 }
 
+// The widest gap in the readings that any band rests on, or the lowest of those that tie.
+pub fn Job.widest_guess(self) -> Edges? {
+  claim (result is none) == every wanted in @bands { wanted.guesses.is_empty() }
+
+  @bands.flat_map(wanted => wanted.guesses).min_by(gap => (gap.low - gap.high, gap.low))
+}
+
 // The longest piece of a cable that's worth trying.
 pub fn Job.longest_piece(self, cable: Size) -> Millimeters {
   @cables[cable].longest_within(@goal.loss_limit_db, @loss_limit_at)

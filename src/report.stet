@@ -50,6 +50,11 @@ fn heading(asked: Job) -> Text {
   text
 }
 
+fn guess_warning(gap: Edges) -> Text {
+  "WARNING: there's no usable reading between {megahertz(gap.low)} and {megahertz(gap.high)} MHz.\n"
+    + "All that follows is a guess there. Add readings, or name narrower bands.\n"
+}
+
 fn ratio(swr: Swr) -> Text {
   if swr >= line.off_scale { "1000+" } else { swr.text() }
 }
@@ -258,7 +263,9 @@ pub fn advice(on: Bench, matches: [Match]) -> Text {
       and keeps_promise(on, found)
   }
 
-  var sections: List<Text> = [heading(on.job), verdict(on, matches)]
+  var sections: List<Text> = [heading(on.job)]
+  if on.job.widest_guess() is some(gap) { sections.push(guess_warning(gap)) }
+  sections.push(verdict(on, matches))
   if matches.first() is some(winner) { sections.push(instructions(on, winner)) }
   if matches.size > 1 { sections.push(ranking_table(on, matches)) }
   sections.append(charts_and_tables(on, matches.first()?.design else bare_antenna))
