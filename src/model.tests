@@ -62,18 +62,36 @@ pub fn swr(job: Job, design: Design, point: Reading, errors: (F64, F64)) -> F64 
   if reflection < 1.0 { (1.0 + reflection) / (1.0 - reflection) } else { F64.infinity() }
 }
 
-// The decibels that are lost between the tee and the antenna, if both cuts are exact.
-pub fn loss_db(job: Job, design: Design, point: Reading) -> F64 {
+// The decibels that are lost between the tee and the antenna, with the line and the stub off by
+// these many millimeters.
+pub fn loss_db(job: Job, design: Design, point: Reading, errors: (F64, F64) = (0.0, 0.0)) -> F64 {
+  (line_mm, stub_mm) = (F64(design.line.length) + errors.0, F64(design.stub.length) + errors.1)
   line = job.cables[design.line.cable]
   (r, x) = (point.impedance.real, point.impedance.imaginary)
   antenna = divide((r - line.ohms, x), (r + line.ohms, x))
   end = (if design.end == :open { 1.0 } else { -1.0 }, 0.0)
-  a = admittance(line, point.frequency, F64(design.line.length), antenna)
-  b = admittance(job.cables[design.stub.cable], point.frequency, F64(design.stub.length), end)
-  one_way = 10.0.pow(-rated_db(line, point.frequency, F64(design.line.length)) / 10.0)
+  a = admittance(line, point.frequency, line_mm, antenna)
+  b = admittance(job.cables[design.stub.cable], point.frequency, stub_mm, end)
+  one_way = 10.0.pow(-rated_db(line, point.frequency, line_mm) / 10.0)
   reflected = antenna.0 * antenna.0 + antenna.1 * antenna.1
   through_line = one_way * (1.0 - reflected) / (1.0 - one_way * one_way * reflected)
   -10.0 * (through_line * a.0 / (a.0 + b.0)).log10()
+}
+
+// The most that's lost at any of these points, over every miscut in whole millimeters.
+pub fn worst_loss_db(job: Job, design: Design, points: [Reading]) -> F64 {
+  line_slack = if design.line.length > 0 { job.goal.tolerance } else { 0 }
+  stub_slack = if design.stub.length > 0 { job.goal.tolerance } else { 0 }
+  var worst = 0.0
+  for point in points {
+    for line_error in -line_slack..=line_slack {
+      for stub_error in -stub_slack..=stub_slack {
+        worst = max(worst, loss_db(job, design, point, (F64(line_error), F64(stub_error))))
+      }
+    }
+  }
+
+  worst
 }
 
 // Whether the power that's lost is within her heat limit. With no resistance, all of it is lost.

@@ -494,3 +494,39 @@ test "she's warned just if a band rests on readings over 5% apart, of the widest
       + "All that follows is a guess there. Add readings, or name narrower bands.\n\nTARGET "
   )
 }
+
+type Slack = Int where 0 <= it <= 12
+
+// On 23 cm a few millimeters are a large part of a wave, and a high target leaves room for heat.
+test "she's warned just if a miscut takes the winner over 0.5 dB past her heat limit" (
+  readings: [(u8, i8); 2],
+  tolerance: Slack,
+  limit_tenths: u8,
+  target: u8,
+) {
+  limit = F64(limit_tenths % 40 + 1) / 10.0
+  asked = job_of([
+    "target {target % 4 + 3}",
+    "tolerance {tolerance} mm",
+    "heat-limit {limit} dB",
+    "cable a 0.5 m 75 ohm 0.83 vf 20 dB/100m at 10 MHz",
+    "reading 1296 MHz {300 + Int(readings[0].0)} {readings[0].1}",
+    "reading 1297 MHz {300 + 4 * Int(readings[1].0)} {readings[1].1}",
+  ])
+
+  Answer { on, matches } = search.answer(asked)
+  text = advice(on, matches)
+  winner = matches.first() else return
+  offered = on.points[winner.stretch.first..winner.stretch.last + 1]
+  lost = model.worst_loss_db(asked, winner.design, offered)
+  if lost <= limit + 0.5 {
+    expect not text.contains("if the cuts are off, it can lose")
+    return
+  }
+
+  before = if text.contains("as little as") { "flatters the SWR." } else { " dB." }
+  expect text.contains(
+    "{before}\n  WARNING: if the cuts are off, it can lose {lost.to_fixed(2)} dB, "
+      + "over your heat limit.\n\n"
+  )
+}
