@@ -20,6 +20,7 @@
 10. If I measure through a lead, my advice is what I'd get by measuring at the feed point itself.
 11. The lead is never counted as cable that I can cut.
 12. I'm warned whenever a band rests on neighboring readings that are over 5% apart.
+13. I'm warned whenever a miscut takes the winner over 0.5 dB past my heat limit.
 
 ## Other rules that a user would notice
 - Between two readings, resistance and reactance are taken to change in a straight line at the feed

@@ -266,3 +266,21 @@ pub fn Bench.efficiencies(self, design: Design, points: [Reading]) -> List<F64> 
     at => efficiency_of(points[at], coax.ohms, tanhs[at], lines[at][0], stubs[at][0]),
   )
 }
+
+// The least efficiency at any of these points, over every way to miscut both pieces.
+pub fn Bench.worst_efficiency(self, design: Design, points: [Reading]) -> F64 {
+  (coax, tolerance) = (@job.cables[design.line.cable], @job.goal.tolerance)
+
+  // However the line is cut, the stub with the most conductance takes the most power.
+  stubs = @admittances(:stub(design.end), design.stub.cable, design.stub.miscuts(tolerance), points)
+    .map(row => row.max_by(seen => seen.siemens.real) else panic("a piece has a length"))
+  lengths = design.line.miscuts(tolerance)
+  var least = 1.0
+  for place, tanh in hyperbolic.tanh_each(tanh_arguments(coax, points, lengths)) {
+    at = place / lengths.size
+    from_line = Role.line.load_at(points[at]).admittance_through(coax.ohms, tanh)
+    least = min(least, efficiency_of(points[at], coax.ohms, tanh, from_line, stubs[at]))
+  }
+
+  least
+}

@@ -83,3 +83,28 @@ test "the worst SWRs agree with the plain model" (
   expect bench.worst_swrs(both, 3).map(swr => swr.units)
     == bench.points.map(point => model.worst_hundredths(two_cables, both, point))
 }
+
+test "the most that a miscut loses agrees with the plain model" (
+  resistance: u8,
+  reactance: i8,
+  line_mm: Length?,
+  stub_mm: Length,
+  end: End,
+) {
+  two_cables = job_of([
+    "tolerance 3 mm",
+    "cable a 6 m 50 ohm 0.66 vf 4.6 dB/100m at 10 MHz",
+    "cable b 6 m 75 ohm 0.82 vf 6 dB/100m at 100 MHz",
+    "reading 1240 MHz {Int(resistance) + 1} {reactance}",
+    "reading 1300 MHz 40 25",
+  ])
+
+  bench = Bench.new(two_cables)
+  from_line = if line_mm is some(length) { Piece { cable: 1, length } } else { no_piece }
+  both = Design { line: from_line, stub: Piece { cable: 0, length: stub_mm }, end }
+  points = bench.points[..9]
+  expect (-10.0 * bench.worst_efficiency(both, points).log10()).is_near(
+    model.worst_loss_db(two_cables, both, points),
+    1e-8,
+  )
+}

@@ -145,10 +145,13 @@ fn piece_text(asked: Job, piece: Piece) -> Text {
   }
 }
 
+fn offered_points(on: Bench, found: Match) -> [Reading] {
+  on.points[found.stretch.first..found.stretch.last + 1]
+}
+
 // The least share of her power that reaches the antenna, anywhere in the stretch.
 fn least_efficiency(on: Bench, found: Match) -> F64 {
-  on.efficiencies(found.design, on.points[found.stretch.first..found.stretch.last + 1]).min()
-    else panic("a stretch has a point")
+  on.efficiencies(found.design, offered_points(on, found)).min() else panic("a stretch has a point")
 }
 
 fn loss(efficiency: F64) -> Text {
@@ -161,6 +164,14 @@ fn loss_lines(efficiency: F64) -> Text {
   if efficiency >= 0.5 { return text }
   "{text}  WARNING: as little as {(efficiency * 100.0).to_fixed(1)}% of your power reaches the antenna.\n"
     + "  The rest heats the coax, which flatters the SWR.\n"
+}
+
+// How far past her heat limit a miscut may take the winner before she's warned.
+const miscut_margin_db = 0.5
+
+fn miscut_warning(efficiency: F64, heat_limit_db: F64) -> Text {
+  if -10.0 * efficiency.log10() <= heat_limit_db + miscut_margin_db { return "" }
+  "  WARNING: if the cuts are off, it can lose {loss(efficiency)}, over your heat limit.\n"
 }
 
 fn instructions(on: Bench, winner: Match) -> Text {
@@ -189,7 +200,9 @@ fn instructions(on: Bench, winner: Match) -> Text {
     }
   }
 
-  text + loss_lines(least_efficiency(on, winner))
+  if_miscut = on.worst_efficiency(chosen, offered_points(on, winner))
+  text += loss_lines(least_efficiency(on, winner))
+  text + miscut_warning(if_miscut, on.job.goal.heat_limit_db)
 }
 
 fn ranking_table(on: Bench, matches: [Match]) -> Text {

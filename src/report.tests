@@ -56,6 +56,19 @@ test "the warning starts where half of her power is lost" {
   expect loss_lines(0.49).contains("WARNING: as little as 49.0% of your power reaches the antenna.")
 }
 
+test "the warning of a miscut starts 0.5 dB past her heat limit, before any rounding" {
+  expect miscut_warning(0.1, 9.5) == ""
+  expect miscut_warning(0.1, 9.499)
+    == "  WARNING: if the cuts are off, it can lose 10.00 dB, over your heat limit.\n"
+}
+
+test "the warning of a miscut follows the warning that half of her power is lost" {
+  expect advice_for([
+    "target 3\nheat-limit 3.5 dB\ncable RG-6 10 m 75 ohm 0.83 vf 2.0 dB/100m at 10 MHz",
+    "reading 1296 MHz 439 -135",
+  ]).contains("which flatters the SWR.\n  WARNING: if the cuts are off, it can lose ")
+}
+
 test "her radio's impedance is used, and the bare antenna's worst is at either end" {
   text = advice_for([coax, "radio 75 ohm", "reading 14 MHz 30 0", "reading 14.35 MHz 25 0"])
   expect text.contains("With no stub it reaches 3.00.\n")
