@@ -1,9 +1,7 @@
 # Notes
 
 ## Open questions about the spec
-- Should a reading whose resistance only turns negative when the lead is taken out end the run? It
-  may mean that the lead's loss is overstated, which would skew the other readings too. For now it's
-  rejected and the job goes on, as it would if she had measured that at the feed point.
+None.
 
 ## Rules that must always hold
 1. I'm never told to cut more cable than I own, even if both of my cuts run long.
@@ -21,6 +19,7 @@
 11. The lead is never counted as cable that I can cut.
 12. I'm warned whenever a band rests on neighboring readings that are over 5% apart.
 13. I'm warned whenever a miscut takes the winner over 0.5 dB past my heat limit.
+14. A piece within my loss limit is allowed, however much more of that cable I own.
 
 ## Other rules that a user would notice
 - Between two readings, resistance and reactance are taken to change in a straight line at the feed
@@ -51,7 +50,7 @@
   negative.
 - A resistance that's negative as measured is rejected as it stands, and isn't worked back. One that
   turns negative is shown as it is at the feed point, to three digits, and she's told to check the
-  lead.
+  lead. The job goes on without it.
 - A sweep's name may start with `..` or `/`. Its option line is required, and gives nothing twice.
   Its R is above 0, and no size is negative. A frequency that ends in half a hertz is rounded up.
 - A row whose S is exactly 1 is refused, since its reactance is out of range.
@@ -59,7 +58,8 @@
 - A ninth band, one that's upside down, bands that overlap or touch, and a faulty sweep are refused
   before any rejections are printed. Missing readings and a job that's too large come after them.
 - Rated loss is scaled by the square root of the frequency. The loss limit applies at the highest
-  edge, even to a design that's only offered for a lower band.
+  edge, even to a design that's only offered for a lower band. It allows one part in 10^14 for
+  rounding.
 - The line and the stub are each one piece, with no splices. They may come from the same cable.
 - A piece is longer than the tolerance. A tee right at the antenna needs no line, so only the stub
   can be miscut.

@@ -40,9 +40,13 @@ pub fn Cable.millimeters_in(self, wavelengths: Int, frequency: Hertz) -> Int {
   (at_one_hertz.round().to_int() else panic("no cable is faster than light")) / frequency
 }
 
+// Several times the share of a loss that rounding can add, which would rule out a piece that's
+// exactly at her limit.
+const rounding_allowance = 1e-14
+
 // The longest piece of this cable whose rated loss is within the limit.
 pub fn Cable.longest_within(self, loss_limit_db: F64, frequency: Hertz) -> Millimeters {
-  db_per_mm = @db_per_mm(frequency)
+  db_per_mm = @db_per_mm(frequency) * (1.0 - rounding_allowance)
   if db_per_mm * F64(@length) <= loss_limit_db { return @length }
   (loss_limit_db / db_per_mm).to_int(0, @length) else panic("it's less than the whole cable")
 }

@@ -20,7 +20,7 @@ test "four times the frequency doubles the loss" {
 }
 
 test "a piece is limited by its loss, or else by what she owns" {
-  expect rg58.longest_within(0.50001, 10_000_000) == 12_500
+  expect rg58.longest_within(0.5, 10_000_000) == 12_500
   expect rg58.longest_within(5.0, 10_000_000) == 30_000
   expect Cable { ..rg58, loss_db_per_100m: 0.0 }.longest_within(0.0, 10_000_000) == 30_000
 }

@@ -68,7 +68,7 @@ fn every_design(small: Job) -> List<Design> {
   var pieces = List<Piece>(), designs: List<Design> = [bare_antenna]
   for cable, coax in small.cables {
     for length in tolerance + 1..=coax.length - tolerance {
-      if model.rated_db(coax, small.highest(), F64(length)) <= small.goal.loss_limit_db {
+      if model.rated_db(coax, small.highest(), F64(length)) <= small.goal.loss_limit_db + 1e-14 {
         pieces.push(Piece { cable, length })
       }
     }
