@@ -1,0 +1,41 @@
+"""Draws the parts of a realistic job, for the scripts that time the built program."""
+import math
+
+BANDS = [(1.8, 2), (3.5, 4), (7, 7.3), (10.1, 10.15), (14, 14.35), (21, 21.45), (28, 29.7),
+         (50, 54), (144, 148), (222, 225), (430, 440), (420, 450), (902, 928), (1240, 1300)]
+
+# Each has an impedance, a velocity factor and dB per 100 m at 10 MHz.
+CABLES = [("RG-58", 50, 0.66, 4.6), ("RG-213", 50, 0.66, 2.0), ("LMR-400", 50, 0.85, 1.3),
+          ("RG-174", 50, 0.66, 10.8), ("RG-59", 75, 0.66, 3.6), ("RG-6", 75, 0.83, 2.0),
+          ("RG-62", 93, 0.84, 2.8), ("LDF4", 50, 0.88, 0.67)]
+
+
+def drawn_goal(draw):
+    return [f"target {draw.choice([1.2, 1.5, 2, 2, 3])}",
+            f"tolerance {draw.choice([0, 1, 2, 5, 10, 20, 50])} mm",
+            f"radio {draw.choice([50, 50, 75])} ohm"]
+
+
+def drawn_cables(draw, high):
+    """Up to three, of up to 30 m."""
+    lines = []
+    for name, ohms, vf, db in draw.sample(CABLES, draw.randint(1, 3)):
+        meters = draw.uniform(0.3, min(30, 29_979 * vf / high))  # Over 100 wavelengths are refused.
+        lines.append(f"cable {name} {meters:.3f} m {ohms} ohm {vf} vf {db} dB/100m at 10 MHz")
+    return lines
+
+
+def drawn_antenna(draw, low, high, is_mild=False):
+    """The impedance at each frequency, with one resonance."""
+    resonance = draw.uniform(low, high)
+    q = math.exp(draw.uniform(1, 3.5 if is_mild else 5.5))
+    ohms = math.exp(draw.uniform(2.5, 5.3) if is_mild else draw.uniform(0.5, 8.5))
+
+    def impedance(mhz):
+        detuned = complex(1, q * (mhz / resonance - resonance / mhz))
+        return ohms * detuned if ohms < 200 else ohms / detuned
+    return impedance
+
+
+def spread(low, high, steps):
+    return [low + (high - low) * step / steps for step in range(steps + 1)]
