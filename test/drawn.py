@@ -1,5 +1,9 @@
 """Draws the parts of a realistic job, for the scripts that time the built program."""
+import cmath
 import math
+import random
+
+from timed import reflection
 
 BANDS = [(1.8, 2), (3.5, 4), (7, 7.3), (10.1, 10.15), (14, 14.35), (21, 21.45), (28, 29.7),
          (50, 54), (144, 148), (222, 225), (430, 440), (420, 450), (902, 928), (1240, 1300)]
@@ -39,3 +43,19 @@ def drawn_antenna(draw, low, high, is_mild=False):
 
 def spread(low, high, steps):
     return [low + (high - low) * step / steps for step in range(steps + 1)]
+
+
+def stray_sweep(seed):
+    """A job and its rows, of which one is a little off, or anywhere at all."""
+    draw = random.Random(seed)
+    low, high = draw.choice(BANDS)
+    job = drawn_goal(draw) + drawn_cables(draw, high)
+    flat = complex(draw.uniform(25, 90), draw.uniform(-20, 20))
+    impedance = draw.choice([lambda _: flat, drawn_antenna(draw, low, high, True), drawn_antenna(draw, low, high)])
+    steps = draw.choice([4, 10, 20, 100, 100, 100, 400, 1600, 10_000])
+    rows = [(mhz, reflection(impedance(mhz))) for mhz in spread(low, high, steps)]
+    at = draw.randrange(len(rows))
+    mhz = rows[at][0]
+    nearby = reflection(impedance(mhz) * draw.uniform(0.5, 2) + 1j * draw.gauss(0, 20))
+    rows[at] = (mhz, draw.choice([nearby, cmath.rect(draw.uniform(0, 0.98), draw.uniform(0, math.tau))]))
+    return job, rows

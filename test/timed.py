@@ -7,6 +7,7 @@ import subprocess
 import tempfile
 import threading
 from collections import namedtuple
+from concurrent.futures import ThreadPoolExecutor
 
 Run = namedtuple("Run", "seconds megabytes text")
 
@@ -72,3 +73,16 @@ def expect_stretch(job, rows, low, high):
     assert seconds < 10 and megabytes < 500, f"{seconds:.0f} s and {megabytes:.0f} MB for {job}"
     found = stretch(text)
     assert found[1] - found[0] >= 0.99 * (high - low) - 0.002 and found[0] < high and low < found[1], text
+
+
+def expect_prompt(drawn, seeds):
+    """Each is answered in under a minute, and all but one in a hundred in under 10 s and 500 MB."""
+    with ThreadPoolExecutor(min(3, os.cpu_count())) as pool:
+        runs = dict(zip(seeds, pool.map(lambda seed: run(*drawn(seed)), seeds)))
+    times = sorted(one.seconds for one in runs.values())
+    slow = [seed for seed, one in runs.items() if one.seconds >= 10 or one.megabytes >= 500]
+    summary = (f"{drawn.__name__}: of {len(times)}, half took under {times[len(times) // 2]:.1f} s, "
+               f"9 in 10 under {times[len(times) * 9 // 10]:.1f} s, and the longest {times[-1]:.1f} s. "
+               f"The most memory was {max(one.megabytes for one in runs.values()):.0f} MB. Slow seeds: {slow}")
+    print(summary)
+    assert len(slow) <= len(times) // 100, summary
