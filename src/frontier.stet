@@ -9,11 +9,14 @@ import ./design { Design }
 import ./guess { Guess }
 import ./job { Job }
 import ./line { Swr, off_scale }
+import ./pins { Pins }
 import ./ranking { Match }
-import ./region { Picks, Region }
+import ./region { Picks, Probe, Probes, Region }
+import ./sketch { Sketch }
 import ./spot { Spot }
 import ./stretch { Stretch }
-import ./sweep { Passage, Starts, Sweep, Wave }
+import ./sweep { Starts, Sweep }
+import ./window { Window }
 
 data Lead {
   within: Region,
@@ -27,16 +30,12 @@ data Queued { order: (Bool, F64, Int), lead: Box<Lead> }
 
 fn is_before(a: Queued, b: Queued) -> Bool { a.order < b.order }
 
-// What all the regions with the same starts and width share. `probes` has the waves at each share,
-// and then at each pin. A pin has none unless every one of these stretches includes it.
-data Window { starts: Starts, passages: List<Passage>, probes: List<List<Wave>> = [] }
-
 pub type Frontier {
   job: read Job,
   swept: read Sweep,
-  hertz: Int,             // the least width that's wanted
-  shares: List<F64>,      // how far into the stretch each probe is
-  pins: List<Size> = [],  // the marks where a design did worse than its probes showed
+  hertz: Int,         // the least width that's wanted
+  shares: List<F64>,  // how far into the stretch each probe is
+  pins: Pins = Pins(),
   windows: Map<(Starts, Int), Window?> = Map(),
   queue: Heap<Queued> = Heap(),
   offered: Set<(Design, Size)> = Set(),  // with the first mark of each one's stretch
@@ -58,59 +57,47 @@ pub fn Frontier.widen(edit self, hertz: Int) {
   @windows.clear()
 }
 
-fn Window.new(swept: Sweep, rough: Starts, hertz: Int) -> Window? {
-  starts = try swept.trimmed(rough, hertz)
-  Window { starts, passages: swept.passages(starts, hertz) }
-}
-
-// Makes sure that `windows` has this one, with a probe for each share and pin.
-fn Frontier.recall(edit self, starts: Starts, hertz: Int) {
-  edit found = @windows.get_or_insert_by((starts, hertz), () => Window.new(@swept, starts, hertz))
-  edit window = found else return
-  if window.probes.size == @shares.size + @pins.size { return }
-
-  // All of these stretches include the marks from `low` to `high`.
-  (first, low) = (window.starts.first, window.starts.last)
-  high = @swept.mark_past(first, hertz)
-
-  // Noisy readings blur a probe that moves with the start, so then only the two ends do.
-  at_start = window.passages[0].legs[0].start.antenna.nepers
-  is_fixed = low < high and at_start.error > at_start.slopes.reach()
-  for share in @shares[min(window.probes.size, @shares.size)..] {
-    offset = (share * F64(hertz)).round().to_int() else panic("it's within the stretch")
-    window.probes.push(
-      if is_fixed and 0.0 < share < 1.0 {
-        @swept.waves_at(window.starts, @swept.mark_past((first + low) / 2, offset).clamp(low, high))
-      } else {
-        @swept.waves(window.starts, offset)
-      }
-    )
-  }
-
-  for mark in @pins[window.probes.size - @shares.size..] {
-    window.probes.push(if low <= mark <= high { @swept.waves_at(window.starts, mark) } else { [] })
-  }
+// The worst that a sketch does at the pins that only some of a window's stretches include.
+fn hidden_swr(pinned: Pins, drawn: Sketch, seen: Window) -> F64 {
+  below = pinned.between(drawn.first, min(seen.starts.last - 1, drawn.last))
+  above = pinned.between(max(seen.first_end + 1, seen.starts.last), drawn.last)
+  max(drawn.worst_of(below)?.swr else 1.0, drawn.worst_of(above)?.swr else 1.0)
 }
 
 // It's none if none of the region's designs can be cut, or can match a stretch that's so wide. None
 // of them does better than `known`.
 fn Frontier.lead(edit self, rough: Region, hertz: Int, known: Swr, picks: Picks) -> Lead? {
   goal = @job.goal
-  @recall(rough.starts, hertz)
-  window = try @windows[(rough.starts, hertz)]
-  within = try Region { ..rough, starts: window.starts }.trimmed(window.passages)
+  edit found = @windows.get_or_insert_by(
+    (rough.starts, hertz),
+    () => Window.new(@swept, rough.starts, hertz, @shares),
+  )
+
+  edit seen = found else return none
+  within = try Region { ..rough, starts: seen.starts }.trimmed(seen.passages)
   if not within.shortest().fits(@job.cables, goal.tolerance) { return none }
 
-  least = max(known, within.resonant_swr(window.passages, goal))
-  outlook = try within.outlook(window.probes, picks, least, goal)
-  (first, last) = (window.starts.first, @swept.mark_past(window.starts.last, hertz))
+  for pick in picks.swr { seen.prepare(@swept, pick.probe) }
+  for probe in picks.heat { seen.prepare(@swept, probe) }
+  least = max(known, within.resonant_swr(seen.passages, goal))
+  outlook = try within.outlook(seen.probes, picks, least, goal)
+
+  place = guess.likely_place(outlook.place)
+  drawn = Sketch(within, @swept, hertz, place, goal)
+  suspect = drawn.worst_of(@pins.between(seen.starts.last, seen.first_end))
+    .map(snag => Probe.mark(snag.mark))
+  if suspect is some(probe) { seen.prepare(@swept, probe) }
+  var guessed = Guess(within, seen, picks, suspect, place, goal)
+  if guessed.swr <= F64(goal.target) { @pins.look_along(drawn, guessed.swr) }
+  guessed.allow_for(hidden_swr(@pins, drawn, seen))
+
   Lead {
     within,
     promise: Match {
       design: within.shortest(),
-      stretch: Stretch { first, last, hertz, worst: outlook.swr },
+      stretch: Stretch { first: seen.starts.first, last: seen.last_end, hertz, worst: outlook.swr },
     },
-    guess: Guess(within, window.probes, window.passages, picks, outlook.place, goal),
+    guess: guessed,
     may_be_wider: hertz < @job.width(),
   }
 }
@@ -149,41 +136,24 @@ fn Frontier.consider(edit self, within: Region, parent: Lead, is_wanted: fn(Matc
 
 // A design's SWR at any mark is at least this. It's none if it can't match there.
 fn Frontier.swr_at(self, single: Region, mark: Size) -> Swr? {
-  probes = [@swept.waves_at(single.starts, mark)]
-  picks = Picks { swr: [Spot(single, probes, 0, Inputs {}, @job.goal).pick], heat: [0] }
+  probe = Probe.mark(mark)
+  probes: Probes = Map.of_pairs([(probe, @swept.waves_at(single.starts, mark))])
+  picks = Picks { swr: [Spot(single, probes, probe, Inputs {}, @job.goal).pick], heat: [probe] }
   single.outlook(probes, picks, 1, @job.goal)?.swr
 }
 
-// Tries a lead with one design and one start at a mark, and returns an SWR that it reaches.
-fn Frontier.recheck(edit self, single: Lead, mark: Size) -> Swr {
-  hoped = single.promise.stretch
-  swr = @swr_at(single.within, mark) else off_scale
-
-  // If the probes made it look better than it is, they'll do the same for its neighbors. The new
-  // one stays at this mark wherever they start, since the cause is often one noisy reading.
-  if swr > hoped.worst and hoped.first < mark < hoped.last { _ = @pins.push_unique(mark) }
-
-  max(swr, hoped.worst)
-}
-
-// The design of such a lead, on the longest run of marks that it may match.
+// The design of a lead with one design and one start, on the longest run of marks that it may
+// match.
 fn Frontier.candidate(edit self, single: Lead) -> Match? {
-  var first = single.promise.stretch.first, last = single.promise.stretch.last
-  spots = List.filled_by(last - first + 1, at => {
-    Spot(
-      single.within,
-      [@swept.waves_at(single.within.starts, first + at)],
-      0,
-      Inputs {},
-      @job.goal,
-    )
-  })
+  hoped = single.promise.stretch
+  mark = Sketch(single.within, @swept, hoped.hertz, Inputs {}, @job.goal).worst_in_stretch().mark
+  worst = max(hoped.worst, @swr_at(single.within, mark) else off_scale)
 
-  highest = spots.find_max_by(spot => spot.swr) else panic("a stretch has a mark")
-  hottest = spots.find_min_by(spot => spot.efficiency) else panic("a stretch has a mark")
-  worst = max(@recheck(single, first + highest), @recheck(single, first + hottest))
+  // If the probes made it look better than it is, they'll do the same for its neighbors.
+  if worst > hoped.worst { @pins.add(mark) }
   if worst > @job.goal.target { return none }
 
+  var first = hoped.first, last = hoped.last
   while first > 0 and @swr_at(single.within, first - 1) is not none { first -= 1 }
   while last + 1 < @swept.marks.size and @swr_at(single.within, last + 1) is not none { last += 1 }
   Match {
@@ -200,7 +170,7 @@ pub fn Frontier.next(edit self, is_wanted: fn(Match) -> Bool) -> Match? {
     lead = queued.lead
     if lead.promise.stretch.hertz < @hertz or not is_wanted(lead.promise) {
       @consider(lead.within, lead, is_wanted)
-    } else if lead.guess.axis is some(axis) {
+    } else if lead.guess.axis(lead.within) is some(axis) {
       for half in lead.within.halves(axis) { @consider(half, lead, is_wanted) }
     } else if @candidate(lead) is some(found) and is_wanted(found) {
       // Several starts may lead to the same stretch.

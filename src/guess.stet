@@ -6,9 +6,10 @@
 import ./affine { Axis, Inputs }
 import ./complex { one }
 import ./job { Goal }
-import ./region { Pick, Picks, Region }
+import ./region { Pick, Picks, Probe, Probes, Region }
 import ./spot { Branch, Spot }
-import ./sweep { Passage, Sweep, Wave }
+import ./sweep { Passage, Sweep }
+import ./window { Window }
 
 // How far into each band's part of the stretch the first probes are. After its ends, they're places
 // that a long piece's turns are unlikely to keep in step with.
@@ -23,8 +24,8 @@ pub fn first_probes(swept: Sweep) -> List<F64> {
 }
 
 pub const first_picks = Picks {
-  swr: [Pick { probe: 0 }, Pick { probe: 1 }, Pick { probe: 2 }],
-  heat: [0, 1],
+  swr: [Pick { probe: :share(0) }, Pick { probe: :share(1) }, Pick { probe: :share(2) }],
+  heat: [:share(0), :share(1)],
 }
 
 const max_swr_picks = 4
@@ -33,21 +34,28 @@ const max_heat_picks = 2
 // Fine detail doesn't matter to a place that's far from a match.
 fn is_near(tried: Spot, goal: Goal) -> Bool { tried.swr <= 1.1 * F64(goal.target) }
 
-// A quick look at the first probes and those that were picked, or at all if the place is near.
+// A quick look at the first shares, the suspect and what was picked, and at the other shares too if
+// the place is near.
 fn quick_spots(
   within: Region,
-  probes: [List<Wave>],
+  probes: Probes,
   before: Picks,
+  suspect: Probe?,
   place: Inputs,
   goal: Goal,
 ) -> List<Spot> {
-  var spots = List<Spot>(), is_far = false
-  for probe in 0..probes.size {
-    if probe == first_shares.size { is_far = not spots.all(tried => is_near(tried, goal)) }
-    if probes[probe].is_empty() { continue }
-    if not is_far or before.has_for_swr(probe) or before.heat.has(probe) {
-      spots.push(Spot(within, probes, probe, place, goal, stride: 4))
-    }
+  var tried = List<Probe>(), spots = List<Spot>()
+  while probes.has(:share(spots.size))
+      and (spots.size != first_shares.size or spots.all(each_spot => is_near(each_spot, goal))) {
+    spots.push(Spot(within, probes, :share(spots.size), place, goal, stride: 4))
+  }
+
+  for pick in before.swr { tried.push(pick.probe) }
+  tried.extend(before.heat)
+  if suspect is some(probe) { tried.push(probe) }
+  for probe in tried {
+    if spots.any(each_spot => each_spot.pick.probe == probe) { continue }
+    spots.push(Spot(within, probes, probe, place, goal, stride: 4))
   }
 
   spots
@@ -57,7 +65,7 @@ fn quick_spots(
 fn repicked(
   spots: [Spot],
   count: Size,
-  was_picked: fn(Size) -> Bool,
+  was_picked: fn(Probe) -> Bool,
   badness: fn(Spot) -> F64,
 ) -> List<Spot> {
   worst = spots.max_by(badness)?.pick.probe
@@ -122,22 +130,25 @@ fn doubts(piece: Branch, passages: [Passage], weights: Weights) -> Inputs {
 
 pub data Guess {
   picks: Picks,
-  axis: Axis?,  // none if the region can't be halved
-  swr: F64,     // what it seems to offer, which is over the target if it seems too hot
+  in_doubt: Inputs,  // how much halving along each axis would help
+  swr: F64,          // what it seems to offer, which is over the target if it seems too hot
 }
 
 // `best` is the place that the bounds think is the best. That's often a corner, where they're least
 // sure, so the guess is made part of the way there.
+pub fn likely_place(best: Inputs) -> Inputs { best * 0.7 }
+
+// The suspect is a probe that may be worse than any of those that were picked before.
 pub fn Guess.new(
   within: Region,
-  probes: [List<Wave>],
-  passages: [Passage],
+  seen: Window,
   before: Picks,
-  best: Inputs,
+  suspect: Probe?,
+  place: Inputs,
   goal: Goal,
 ) -> Guess {
-  place = best * 0.4
-  spots = quick_spots(within, probes, before, place, goal)
+  probes = seen.probes
+  spots = quick_spots(within, probes, before, suspect, place, goal)
   var highest = repicked(spots, max_swr_picks, at => before.has_for_swr(at), tried => tried.swr)
   if goal.tolerance > 0 and is_near(highest[0], goal) {
     for edit tried in highest { tried = Spot(within, probes, tried.pick.probe, place, goal) }
@@ -145,22 +156,36 @@ pub fn Guess.new(
   }
 
   hottest = repicked(spots, max_heat_picks, at => before.heat.has(at), tried => -tried.efficiency)
-  overheating = hottest[0].efficiency.ln() / goal.least_efficiency().ln()
-  is_hot = overheating > max(highest[0].swr / F64(goal.target), 1.0)
+  heat = spot.heat_as_swr(hottest[0].efficiency, goal)
+  is_hot = heat > highest[0].swr
   worst = if is_hot { hottest[0] } else { highest[0] }
   var in_doubt = Inputs {}
   for (arc, error) in [(within.line, worst.pick.line_error), (within.stub, worst.pick.stub_error)] {
     piece = Branch(arc, probes[worst.pick.probe], place, goal)
     weights = if is_hot { heat_weights(piece, worst.stub_share) } else { swr_weights(piece, error) }
-    in_doubt += doubts(piece, passages, weights)
+    in_doubt += doubts(piece, seen.passages, weights)
   }
 
+  // If it seems to match with room to spare, only a start that's worse can rule any of it out.
+  swr = max(heat, highest[0].swr)
+  in_doubt.start += 0.05 * max(F64(goal.target) / swr, 1.0).ln()
   Guess {
     picks: Picks {
       swr: highest.map(tried => tried.pick),
       heat: hottest.map(tried => tried.pick.probe),
     },
-    axis: within.open_axes().max_by(axis => in_doubt.dot(axis.unit)),
-    swr: if is_hot { F64(goal.target) * overheating } else { worst.swr },
+    in_doubt,
+    swr,
   }
+}
+
+// Takes in an SWR that only some of the region's stretches have, or that its probes can't be sure
+// of. With fewer starts, they can.
+pub fn Guess.allow_for(edit self, hidden_swr: F64) {
+  if hidden_swr > @swr { @in_doubt.start += 0.2 * (hidden_swr / @swr).ln() }
+}
+
+// What to halve the region along. It's none if it's one design with one start.
+pub fn Guess.axis(self, within: Region) -> Axis? {
+  within.open_axes().max_by(axis => @in_doubt.dot(axis.unit))
 }

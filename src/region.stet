@@ -89,27 +89,26 @@ fn Region.circuit(self, waves: [Wave]) -> Circuit {
   }
 }
 
-// A probe is a mark, or some distance into the stretch, and has a wave for each cable. A pick is a
-// probe to try a region at, with a telling error for each piece. All three are positions in their
-// lists.
-pub data Pick { probe: Size, line_error: Size = 0, stub_error: Size = 0 }
+// A probe is either one of the shares of the way into a stretch, which moves with its start, or a
+// mark that every stretch includes.
+pub type Probe = share(Size) | mark(Size)
+
+// Each has a wave for each cable.
+pub type Probes = Map<Probe, List<Wave>>
+
+// A probe to try a region at, with the position of a telling error for each piece.
+pub data Pick { probe: Probe, line_error: Size = 0, stub_error: Size = 0 }
 
 // Where the SWR is tried, and the probes where the heat is. Any would be sound.
-pub data Picks { swr: List<Pick>, heat: List<Size> }
+pub data Picks { swr: List<Pick>, heat: List<Probe> }
 
-pub fn Picks.has_for_swr(self, probe: Size) -> Bool { @swr.any(pick => pick.probe == probe) }
+pub fn Picks.has_for_swr(self, probe: Probe) -> Bool { @swr.any(pick => pick.probe == probe) }
 
 // None of a region's designs does better than `swr`, and this place in it seems to do best.
 pub data Outlook { swr: Swr, place: Inputs }
 
 // It's none if no design matches at every pick. None of them does better than `known`.
-pub fn Region.outlook(
-  self,
-  probes: [List<Wave>],
-  picks: Picks,
-  known: Swr,
-  goal: Goal,
-) -> Outlook? {
+pub fn Region.outlook(self, probes: Probes, picks: Picks, known: Swr, goal: Goal) -> Outlook? {
   var swr = known, tees = List<Tee>()
   for pick in picks.swr {
     waves = probes[pick.probe]

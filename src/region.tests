@@ -22,6 +22,12 @@ fn Region.has(self, cut: Design, swept: Sweep, start: Size) -> Bool {
     and has_piece(@stub, cut.stub, swept, start)
 }
 
+const four: List<Probe> = [:share(0), :share(1), :share(2), :share(3)]
+
+fn probes_of(waves: [List<Wave>]) -> Probes {
+  Map.of_pairs(List.filled_by(waves.size, at => (four[at], waves[at])))
+}
+
 type Length = Int where 11 <= it <= 9000
 type Mark = Int where 0 <= it <= 30
 type Error = Int where 0 <= it <= 3
@@ -86,13 +92,14 @@ test "no region's bounds rule out one of its designs, or are above its SWR by th
 
   swept = Sweep(asked, on.points, anchor: 400_000)
   picks = Picks {
-    swr: [0, 1, 2, 3].map(probe => Pick { probe, line_error: errors.0, stub_error: errors.1 }),
-    heat: [0, 1, 2, 3],
+    swr: four.map(probe => Pick { probe, line_error: errors.0, stub_error: errors.1 }),
+    heat: four,
   }
 
   follow(on, swept, cut, start, hertz, first_turn, (within, passages) => {
-    var probes = [0, hertz / 3, hertz].map(offset => swept.waves(within.starts, offset))
-    probes.push(swept.waves_at(within.starts, start + marks.1 / 2))
+    var waves = [0, hertz / 3, hertz].map(offset => swept.waves(within.starts, offset))
+    waves.push(swept.waves_at(within.starts, start + marks.1 / 2))
+    probes = probes_of(waves)
     expect within.resonant_swr(passages, goal).units <= peak
     expect within.outlook(probes, picks, 1, goal) is some(found) and found.swr.units <= peak
   })
@@ -133,9 +140,9 @@ test "nor do they with two bands, whatever the design does between them" (
   goal = Goal { ..asked.goal, heat_limit_db: lost }
 
   swept = Sweep(asked, on.points, anchor: 1_000_000)
-  picks = Picks { swr: [0, 1, 2, 3].map(probe => Pick { probe }), heat: [0, 1, 2, 3] }
+  picks = Picks { swr: four.map(probe => Pick { probe }), heat: four }
   follow(on, swept, cut, 0, asked.width(), first_turn, (within, passages) => {
-    probes = [0, 2, 286, 289].map(mhz => swept.waves(within.starts, mhz * 1_000_000))
+    probes = probes_of([0, 2, 286, 289].map(mhz => swept.waves(within.starts, mhz * 1_000_000)))
     expect within.resonant_swr(passages, goal).units <= peak
     expect within.outlook(probes, picks, 1, goal) is some(found) and found.swr.units <= peak
   })

@@ -157,6 +157,30 @@ test "the winner and the runners-up are the best of every design that she could 
   ]))
 }
 
+type Row = Int where 0 <= it <= 11
+
+// The rows are a hertz apart, so that each is a point, and the widest stretch is known exactly.
+test "with a stray reading, the winner is still the best of every design" (
+  usual: (u8, i8),
+  stray: (u8, i8),
+  stray_at: Row,
+  length: Short,
+  tolerance: Few,
+  is_strict: Bool,
+) {
+  rows = List.filled_by(12, at => {
+    (r, x) = if at == stray_at { stray } else { (usual.0 / 2 + 15, usual.1 / 2) }
+    "reading {3_400_000_000 + at}e-6 MHz {r} {x}"
+  })
+
+  expect_best_of_all(job_of([
+    "tolerance {tolerance} mm",
+    "heat-limit {if is_strict { 0.3 } else { 3.0 }} dB",
+    "cable a {length}e-3 m 50 ohm 0.66 vf 400 dB/100m at 3400 MHz",
+    rows.join("\n"),
+  ]))
+}
+
 // Each band is a few hertz wide, so that every hertz of it is a point.
 test "with several bands, they're the best for them all, or else for the widest stretch of one" (
   readings: [(u8, i8); 3],

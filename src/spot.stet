@@ -6,7 +6,7 @@ import ./affine { Affine, Inputs }
 import ./arc { Arc }
 import ./complex { Complex, one }
 import ./job { Goal }
-import ./region { Pick, Region }
+import ./region { Pick, Probe, Probes, Region }
 import ./sweep { Wave }
 
 // One of the two pieces.
@@ -53,17 +53,30 @@ pub data Spot {
 const max_reflection = 0.999_999
 const min_efficiency = 1e-30
 
+// From the square of the reflection's size.
+pub fn rough_swr(squared: F64) -> F64 {
+  reflection = min(squared.sqrt(), max_reflection)
+  (1.0 + reflection) / (1.0 - reflection)
+}
+
+// An SWR that misses her target by as much as this misses her heat limit, or 0 if it doesn't.
+pub fn heat_as_swr(efficiency: F64, goal: Goal) -> F64 {
+  overheating = efficiency.max_ignoring_nan(min_efficiency).ln() / goal.least_efficiency().ln()
+  if overheating > 1.0 { F64(goal.target) * overheating } else { 0.0 }
+}
+
 // A longer `stride` skips some of the telling errors.
 pub fn Spot.new(
   within: Region,
-  probes: [List<Wave>],
-  probe: Size,
+  probes: Probes,
+  probe: Probe,
   place: Inputs,
   goal: Goal,
   stride: Size = 1,
 ) -> Spot {
-  from_line = Branch(within.line, probes[probe], place, goal)
-  stub = Branch(within.stub, probes[probe], place, goal)
+  waves = probes[probe]
+  from_line = Branch(within.line, waves, place, goal)
+  stub = Branch(within.stub, waves, place, goal)
   stubs = stub.miscuts(stride)
   var squared = 0.0, pick = Pick { probe }
   for (line_error, a) in from_line.miscuts(stride) {
@@ -75,14 +88,13 @@ pub fn Spot.new(
     }
   }
 
-  reflection = min(squared.sqrt(), max_reflection)
   arriving = (-from_line.wave.per_mm.nepers.at(place) * within.line.lengths().at(place)).exp()
   returning = from_line.reflection.magnitude_squared()
   through_line = (arriving - returning / arriving) / (1.0 - returning)
   stub_share = stub.conductance() / (from_line.conductance() + stub.conductance())
   Spot {
     pick,
-    swr: (1.0 + reflection) / (1.0 - reflection),
+    swr: rough_swr(squared),
     efficiency: (through_line * (1.0 - stub_share)).max_ignoring_nan(min_efficiency),
     stub_share,
   }

@@ -36,12 +36,13 @@ pub fn mark_from(marks: [Reading], hertz: Int) -> Size {
   marks.partition_point(mark => mark.frequency < hertz)
 }
 
-// One cable at one mark. Each Complex is nepers plus j times a lag.
-data Sample {
-  per_mm: Complex,   // along a millimeter and back
-  antenna: Complex,  // of its reflection, with no jump of a whole turn from the mark before
-  least_size: F64,   // of that reflection since then, or 0 if its lag may have skipped
-  absorbed: F64,     // the share of a wave's power that the antenna takes
+// One cable at one mark. The first two are nepers plus j times a lag.
+pub data Sample {
+  per_mm: Complex,       // along a millimeter and back
+  antenna: Complex,      // of its reflection, with no jump of a whole turn from the mark before
+  least_size: F64,       // of that reflection since then, or 0 if its lag may have skipped
+  absorbed: F64,         // the share of a wave's power that the antenna takes
+  longest_cut: Complex,  // what that multiplies a reflection by
 }
 
 // A reflection that's any smaller is lost in rounding.
@@ -59,13 +60,15 @@ fn samples_of(asked: Job, coax: Cable, marks: [Reading]) -> List<Sample> {
     before = if starts_band { mark } else { marks[at - 1] }
     step = (mark.impedance - before.impedance).magnitude()
     least_size = max(back.magnitude() - step, 0.0) / (forward.magnitude() + step)
+    per_mm = coax.propagation(mark.frequency) * 2.0
     samples.push(Sample {
-      per_mm: coax.propagation(mark.frequency) * 2.0,
+      per_mm,
       antenna: Complex { real: -size.ln(), imaginary: lag },
 
       // Nothing is promised between one hertz and the next.
       least_size: if mark.frequency == before.frequency + 1 { 0.0 } else { least_size },
       absorbed: 4.0 * mark.impedance.real * coax.ohms / forward.magnitude_squared(),
+      longest_cut: (per_mm * -F64(asked.goal.tolerance)).exp(),
     })
   }
 
@@ -94,7 +97,7 @@ fn drifts_of(samples: [Sample], marks: [Reading], anchor: Int) -> List<F64> {
 }
 
 // One cable at every mark.
-data Trace {
+pub data Trace {
   ohms: F64,
   errors: List<F64>,
   samples: List<Sample>,
@@ -129,8 +132,8 @@ fn rooms_of(marks: [Reading]) -> List<Int> {
 pub type Sweep {
   pub readonly marks: List<Reading>,
   pub readonly bands: List<(Int, Int)>,  // how many hertz each one's edges are above the lowest
+  pub readonly traces: List<Trace>,
   rooms: List<Int>,
-  traces: List<Trace>,
 }
 
 // The marks are in rising order. Pieces are grouped by their lag at the anchor, which is so many
