@@ -59,3 +59,15 @@ def stray_sweep(seed):
     nearby = reflection(impedance(mhz) * draw.uniform(0.5, 2) + 1j * draw.gauss(0, 20))
     rows[at] = (mhz, draw.choice([nearby, cmath.rect(draw.uniform(0, 0.98), draw.uniform(0, math.tau))]))
     return job, rows
+
+
+def noisy_sweep(seed):
+    """A job and its 401 to 10,001 rows, with noise of 0.0005 to 0.01 in each part of S."""
+    draw = random.Random(seed)
+    low, high = draw.choice(BANDS)
+    job = drawn_goal(draw) + drawn_cables(draw, high)
+    impedance = drawn_antenna(draw, low, high, draw.random() < 0.4)
+    steps = draw.choice([400, 1600, 4000, 10_000, 10_000, 10_000])
+    noise = draw.choice([0.0005, 0.002, 0.002, 0.002, 0.005, 0.01])
+    return job, [(mhz, reflection(impedance(mhz)) + complex(draw.gauss(0, noise), draw.gauss(0, noise)))
+                 for mhz in spread(low, high, steps)]
