@@ -76,21 +76,26 @@ fn samples_of(asked: Job, coax: Cable, marks: [Reading]) -> List<Sample> {
 }
 
 // For each start, how far the antenna's lag across the stretch has moved since the first start. Any
-// figures would be sound. These go by its larger reflections, since a small one's lag is erratic.
+// figures would be sound. These go by its larger reflections, since a small one's lag is erratic,
+// and go straight for many marks at a time, since any noise in them would blur every probe.
 fn drifts_of(samples: [Sample], marks: [Reading], anchor: Int) -> List<F64> {
+  (step, top) = (max(anchor / 4, 1), marks.size - 1)
   var drifts: List<F64> = [0.0]
-  for at in 1..marks.size {
+  while drifts.size < marks.size {
+    (hertz, drift) = (marks[drifts.size - 1].frequency, drifts[drifts.size - 1])
     var weighted = 0.0, total = 0.0
     for offset in [0, anchor, 2 * anchor] {
-      to = min(mark_from(marks, marks[at].frequency + offset), marks.size - 1)
-      lag = samples[to].antenna.imaginary - samples[to - 1].antenna.imaginary
-      weight = (-4.0 * samples[to].antenna.real).exp()
-      weighted += weight * lag / F64(marks[to].frequency - marks[to - 1].frequency)
+      to = min(mark_from(marks, hertz + offset + step), top)
+      from = min(mark_from(marks, marks[to].frequency - step), to - 1)
+      (low, high) = (samples[from].antenna, samples[to].antenna)
+      weight = (-2.0 * (low.real + high.real)).exp()
+      weighted += weight * (high - low).imaginary / F64(marks[to].frequency - marks[from].frequency)
       total += weight
     }
 
-    hertz = marks[at].frequency - marks[at - 1].frequency
-    drifts.push(drifts[at - 1] + weighted / total * F64(hertz))
+    for at in drifts.size..=min(mark_from(marks, hertz + step), top) {
+      drifts.push(drift + weighted / total * F64(marks[at].frequency - hertz))
+    }
   }
 
   drifts
