@@ -88,7 +88,8 @@ fn Frontier.lead(edit self, rough: Region, hertz: Int, known: Swr, picks: Picks)
     .map(snag => Probe.mark(snag.mark))
   if suspect is some(probe) { seen.prepare(@swept, probe) }
   var guessed = Guess(within, seen, picks, suspect, place, goal)
-  if guessed.swr <= F64(goal.target) { @pins.look_along(drawn, guessed.swr) }
+  hoped = max(guessed.swr, guessed.blurred_swr)
+  if hoped <= F64(goal.target) { @pins.look_along(drawn, hoped) }
   guessed.allow_for(hidden_swr(@pins, drawn, seen))
 
   Lead {

@@ -119,18 +119,13 @@ fn doubts(piece: Branch, passages: [Passage], weights: Weights) -> Inputs {
 
   // The bounds follow a straight line exactly, so what counts is how far it bends.
   reach = min((echo.lag.reach() + echo.nepers.reach()) / 2.0, 1.5)
-  bending = slopes * (0.02 + weights.bend * reach + reach * reach)
-  if arc.span.role != :line { return bending }
-
-  // Noise in her readings follows no line at all, and only fewer starts have less of it.
-  antenna = piece.wave.antenna
-  noise = antenna.nepers.error * weights.nepers + antenna.lag.error * weights.lag
-  bending + Inputs { start: 0.15 * noise }
+  slopes * (0.02 + weights.bend * reach + reach * reach)
 }
 
 pub data Guess {
   picks: Picks,
   in_doubt: Inputs,  // how much halving along each axis would help
+  blurred_swr: F64,  // what it would seem to offer if the bounds saw through noise
   swr: F64,          // what it seems to offer, which is over the target if it seems too hot
 }
 
@@ -175,6 +170,8 @@ pub fn Guess.new(
       heat: hottest.map(tried => tried.pick.probe),
     },
     in_doubt,
+    blurred_swr: spots.map(tried => tried.swr * (1.0 + tried.blur)).max()
+      else panic("it has a share"),
     swr,
   }
 }
@@ -182,7 +179,7 @@ pub fn Guess.new(
 // Takes in an SWR that only some of the region's stretches have, or that its probes can't be sure
 // of. With fewer starts, they can.
 pub fn Guess.allow_for(edit self, hidden_swr: F64) {
-  if hidden_swr > @swr { @in_doubt.start += 0.2 * (hidden_swr / @swr).ln() }
+  @in_doubt.start += 0.2 * max(max(hidden_swr, @blurred_swr) / @swr, 1.0).ln()
 }
 
 // What to halve the region along. It's none if it's one design with one start.

@@ -97,7 +97,7 @@ test "no region's bounds rule out one of its designs, or are above its SWR by th
   }
 
   follow(on, swept, cut, start, hertz, first_turn, (within, passages) => {
-    var waves = [0, hertz / 3, hertz].map(offset => swept.waves(within.starts, offset))
+    var waves = [0, hertz / 3, hertz].map(offset => swept.calm_waves(within.starts, offset, hertz))
     waves.push(swept.waves_at(within.starts, start + marks.1 / 2))
     probes = probes_of(waves)
     expect within.resonant_swr(passages, goal).units <= peak

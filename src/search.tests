@@ -160,17 +160,19 @@ test "the winner and the runners-up are the best of every design that she could 
 type Row = Int where 0 <= it <= 11
 
 // The rows are a hertz apart, so that each is a point, and the widest stretch is known exactly.
-test "with a stray reading, the winner is still the best of every design" (
+test "with a stray reading or noisy ones, the winner is still the best of every design" (
   usual: (u8, i8),
   stray: (u8, i8),
   stray_at: Row,
+  noise: [(i8, i8); 12]?,
   length: Short,
   tolerance: Few,
   is_strict: Bool,
 ) {
   rows = List.filled_by(12, at => {
     (r, x) = if at == stray_at { stray } else { (usual.0 / 2 + 15, usual.1 / 2) }
-    "reading {3_400_000_000 + at}e-6 MHz {r} {x}"
+    (more_r, more_x) = noise.map(each_row => each_row[at]) else (0, 0)
+    "reading {3_400_000_000 + at}e-6 MHz {Int(r) + Int(more_r).abs() / 4} {Int(x) + more_x / 8}"
   })
 
   expect_best_of_all(job_of([

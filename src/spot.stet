@@ -44,13 +44,15 @@ fn Branch.conductance(self) -> F64 { @reflection.flipped().real * @scale }
 
 pub data Spot {
   pick: Pick,  // with the errors that give `swr`
-  swr: F64,
+  swr: F64,    // less what the noise in the probe may hide from the bounds
+  blur: F64,   // the share of it that that is
   efficiency: F64,
   stub_share: F64,  // of the power at the tee
 }
 
 // These keep the figures finite at a resonance.
 const max_reflection = 0.999_999
+const max_blur = 10.0
 const min_efficiency = 1e-30
 
 // From the square of the reflection's size.
@@ -92,9 +94,15 @@ pub fn Spot.new(
   returning = from_line.reflection.magnitude_squared()
   through_line = (arriving - returning / arriving) / (1.0 - returning)
   stub_share = stub.conductance() / (from_line.conductance() + stub.conductance())
+  antenna = from_line.wave.antenna
+  noise = Complex { real: antenna.nepers.error, imaginary: antenna.lag.error }.magnitude()
+  blur = (2.0 * noise * returning.sqrt() * (1.0 - stub_share) / (1.0 - returning)).max_ignoring_nan(
+    0.0
+  ).clamp(0.0, max_blur)
   Spot {
     pick,
-    swr: rough_swr(squared),
+    swr: rough_swr(squared) / (1.0 + blur),
+    blur,
     efficiency: (through_line * (1.0 - stub_share)).max_ignoring_nan(min_efficiency),
     stub_share,
   }

@@ -11,6 +11,7 @@ import ./affine { Affine }
 import ./antenna { Reading }
 import ./bound { Disc }
 import ./cable { Cable }
+import ./calm { Calm }
 import ./complex { Complex, one }
 import ./echo { Echo }
 import ./interval { Interval }
@@ -139,6 +140,7 @@ pub type Sweep {
   pub readonly bands: List<(Int, Int)>,  // how many hertz each one's edges are above the lowest
   pub readonly traces: List<Trace>,
   rooms: List<Int>,
+  calm: Calm,
 }
 
 // The marks are in rising order. Pieces are grouped by their lag at the anchor, which is so many
@@ -146,7 +148,8 @@ pub type Sweep {
 pub fn Sweep.new(asked: Job, take marks: List<Reading>, anchor: Int) -> Sweep {
   traces = asked.cables.map(coax => Trace(asked, coax, marks, anchor))
   bands = asked.bands.map(band => (band.lowest() - asked.lowest(), band.highest() - asked.lowest()))
-  Sweep { rooms: rooms_of(marks), marks, bands, traces }
+  quiet = Calm(marks, asked.goal.radio_ohms, anchor)
+  Sweep { rooms: rooms_of(marks), calm: quiet, marks, bands, traces }
 }
 
 pub fn Sweep.hertz_between(self, low: Size, high: Size) -> Int {
@@ -222,6 +225,20 @@ fn Sweep.waves_by(self, starts: Starts, mark_for: fn(Size) -> Size) -> List<Wave
 // A wave for each cable, at the first mark that's at least `hertz` into the stretch.
 pub fn Sweep.waves(self, starts: Starts, hertz: Int) -> List<Wave> {
   @waves_by(starts, start => @mark_past(start, hertz))
+}
+
+// A calm mark near the one that's `offset` into a stretch that's `hertz` wide, and inside it.
+fn Sweep.calm_mark(self, start: Size, offset: Int, hertz: Int) -> Size {
+  mark = @mark_past(start, offset)
+  if 2 * offset >= hertz { return max(@calm.at_or_below[mark], start) }
+  above = @calm.at_or_above[mark]
+  if @hertz_between(start, above) <= hertz { above } else { mark }
+}
+
+// A wave for each cable, about `offset` into a stretch that's `hertz` wide.
+pub fn Sweep.calm_waves(self, starts: Starts, offset: Int, hertz: Int) -> List<Wave> {
+  if starts.is_single() { return @waves(starts, offset) }  // There's nothing to blur.
+  @waves_by(starts, start => @calm_mark(start, offset, hertz))
 }
 
 // A wave for each cable, at the same mark wherever the stretch starts.

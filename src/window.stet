@@ -19,7 +19,7 @@ pub fn Window.new(swept: Sweep, rough: Starts, hertz: Int, shares: [F64]) -> Win
   var probes = Probes()
   for at, share in shares {
     offset = (share * F64(hertz)).round().to_int() else panic("it's within the stretch")
-    probes[:share(at)] = swept.waves(starts, offset)
+    probes[:share(at)] = swept.calm_waves(starts, offset, hertz)
   }
 
   Window {

@@ -1,0 +1,31 @@
+import ./model { job_of }
+
+// Its rows are a kHz apart, and scattered around 50 ohms.
+fn noisy_sweep(noise: [(i8, i8)], anchor: Int) -> Sweep {
+  rows = List.filled_by(noise.size, at => {
+    "reading {14_000 + at}e-3 MHz {50 + noise[at].0 / 4} {noise[at].1 / 4}"
+  })
+
+  asked = job_of(["cable a 9 m 50 ohm 0.66 vf 4.6 dB/100m at 10 MHz", rows.join("\n")])
+  Sweep(asked, asked.bands[0].antenna.readings, anchor)
+}
+
+// A bound from any other mark could rule out the best design.
+test "a calm mark is inside its stretch" (noise: [(i8, i8); 40], width: u16, anchor: u16) {
+  (swept, hertz) = (noisy_sweep(noise, anchor), Int(width) % 30_000)
+  for start in 0..10 {
+    for eighth in 0..=8 {
+      expect start
+        <= swept.calm_mark(start, hertz * eighth / 8, hertz)
+        <= swept.mark_past(start, hertz)
+    }
+  }
+}
+
+test "a moving probe steps over a noisy mark, and no other" {
+  var noise = List.filled(40, (i8(0), i8(0)))
+  noise[20] = (8, 8)
+  swept = noisy_sweep(noise, anchor: 30_000)
+  expect [19, 20, 21].map(start => swept.calm_mark(start, 0, 10_000)) == [19, 21, 21]
+  expect [9, 10, 11].map(start => swept.calm_mark(start, 10_000, 10_000)) == [19, 19, 21]
+}
