@@ -57,6 +57,17 @@ pub fn Frontier.widen(edit self, hertz: Int) {
   @windows.clear()
 }
 
+// About 60 MB of windows. A wave is as large as 20 of its miscuts.
+const max_miscuts = 200_000
+
+// A long sweep has tens of thousands of windows. Those with few starts are the quickest to make
+// again, and leaving them out frees most of the room.
+fn Frontier.make_room(edit self) {
+  most = max_miscuts / @swept.traces.sum(traced => 20 + traced.errors.size)
+  if @windows.size <= most { return }
+  @windows.retain((key, _) => (key.0.last - key.0.first) * most >= 16 * @swept.marks.size)
+}
+
 // The worst that a sketch does at the pins that only some of a window's stretches include.
 fn hidden_swr(pinned: Pins, drawn: Sketch, seen: Window) -> F64 {
   below = pinned.between(drawn.first, min(seen.starts.last - 1, drawn.last))
@@ -68,6 +79,7 @@ fn hidden_swr(pinned: Pins, drawn: Sketch, seen: Window) -> F64 {
 // of them does better than `known`.
 fn Frontier.lead(edit self, rough: Region, hertz: Int, known: Swr, picks: Picks) -> Lead? {
   goal = @job.goal
+  @make_room()
   edit found = @windows.get_or_insert_by(
     (rough.starts, hertz),
     () => Window.new(@swept, rough.starts, hertz, @shares),

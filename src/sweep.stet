@@ -102,13 +102,20 @@ fn drifts_of(samples: [Sample], marks: [Reading], anchor: Int) -> List<F64> {
   drifts
 }
 
+const block = 64
+
+fn least_size_in(samples: [Sample]) -> F64 {
+  Interval.over(samples.size, at => samples[at].least_size).low
+}
+
 // One cable at every mark.
 pub data Trace {
   ohms: F64,
   errors: List<F64>,
   samples: List<Sample>,
   drifts: List<F64>,
-  to_anchor: F64,  // the lag that a millimeter gains from the start to the anchor
+  least_sizes: List<F64>,  // for each block of samples
+  to_anchor: F64,          // the lag that a millimeter gains from the start to the anchor
 }
 
 fn Trace.new(asked: Job, coax: Cable, marks: [Reading], anchor: Int) -> Trace {
@@ -117,9 +124,22 @@ fn Trace.new(asked: Job, coax: Cable, marks: [Reading], anchor: Int) -> Trace {
     ohms: coax.ohms,
     errors: telling_errors(asked, coax),
     drifts: drifts_of(samples, marks, anchor),
+    least_sizes: samples.chunks(block).map(part => least_size_in(part)),
     samples,
     to_anchor: 2.0 * coax.propagation(top).imaginary * F64(anchor) / F64(top),
   }
+}
+
+// The least of the samples' from `first` to `last`, going a block at a time where it can.
+fn Trace.least_size(self, first: Size, last: Size) -> F64 {
+  var least = F64.infinity(), at = first
+  while at <= last {
+    is_whole = at % block == 0 and at + block <= last
+    least = min(least, if is_whole { @least_sizes[at / block] } else { @samples[at].least_size })
+    at += if is_whole { block } else { 1 }
+  }
+
+  least
 }
 
 // The widest that a stretch from each mark can be, or -1. None includes a mark with no resistance,
@@ -258,9 +278,8 @@ fn Sweep.legs(self, starts: Starts, from: Int, to: Int) -> List<Leg> {
   (beginnings, ends) = (@waves(starts, from), @waves(starts, to))
   (first, last) = (@mark_past(starts.first, from), @mark_past(starts.last, to))
   List.filled_by(ends.size, cable => {
-    passed = @traces[cable].samples[first..last + 1]
     Leg {
-      least_size: Interval.over(passed.size, at => passed[at].least_size).low,
+      least_size: @traces[cable].least_size(first, last),
       start: beginnings[cable],
       end: ends[cable],
     }

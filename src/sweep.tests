@@ -29,3 +29,10 @@ test "a moving probe steps over a noisy mark, and no other" {
   expect [19, 20, 21].map(start => swept.calm_mark(start, 0, 10_000)) == [19, 21, 21]
   expect [9, 10, 11].map(start => swept.calm_mark(start, 10_000, 10_000)) == [19, 19, 21]
 }
+
+test "the least size in a range of marks is that of trying each" (seed: u8, ends: (u8, u8)) {
+  noise = List.filled_by(256, at => (i8((at * at + seed) % 199 - 99), i8(at * Int(seed) % 23 - 11)))
+  traced = noisy_sweep(noise, anchor: 0).traces[0]
+  (first, last) = (Int(min(ends.0, ends.1)), Int(max(ends.0, ends.1)))
+  expect traced.least_size(first, last) == least_size_in(traced.samples[first..last + 1])
+}
