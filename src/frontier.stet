@@ -186,8 +186,14 @@ pub fn Frontier.next(edit self, is_wanted: fn(Match) -> Bool) -> Match? {
     } else if lead.guess.axis(lead.within) is some(axis) {
       for half in lead.within.halves(axis) { @consider(half, lead, is_wanted) }
     } else if @candidate(lead) is some(found) and is_wanted(found) {
-      // Several starts may lead to the same stretch.
-      if @offered.add((found.design, found.stretch.first)) { return found }
+      if not lead.may_be_wider and found.stretch.worst > lead.promise.stretch.worst {
+        // Judging is slow, so it waits for any that may now be better.
+        var later = copy lead
+        later.promise.stretch.worst = found.stretch.worst
+        @add(later)
+      } else if @offered.add((found.design, found.stretch.first)) {
+        return found  // Several starts may lead to the same stretch.
+      }
     }
   }
 

@@ -63,8 +63,9 @@ pub proof fn promise_has_no_gaps(on: Bench, found: Match, last: Size, band: Size
   if last > found.stretch.first { promise_has_no_gaps(on, found, last - 1, band) }
 }
 
-// Returns none if she can't cut the design, or if it matches nowhere.
-pub fn judge(on: Bench, candidate: Design) -> Match? {
+// Returns none if she can't cut the design, or if it matches nowhere. Its worst SWR may be raised
+// to `known`, which saves placing each lower peak to the hundredth.
+pub fn judge(on: Bench, candidate: Design, known: Swr = 1) -> Match? {
   claim if succeeds and result is some(found) {
     found.design == candidate and candidate.fits(on.job.cables, on.job.goal.tolerance)
   }
@@ -80,12 +81,14 @@ pub fn judge(on: Bench, candidate: Design) -> Match? {
   swrs = List.filled_by(sampled.size, at => {
     if not goal.is_cool(efficiencies[at]) { return goal.target + 1 }  // Too hot counts as a miss.
     if sampled[at] > goal.target { return sampled[at] }
-    max(sampled[at], trial(on, candidate, at, at).highest_swr())
+    max(sampled[at], trial(on, candidate, at, at).highest_swr(low_enough: max(known, sampled[at])))
   })
 
   between = List.filled_by(swrs.size, at => {
     if at == 0 or swrs[at - 1] > goal.target or swrs[at] > goal.target { return line.off_scale }
-    if on.follows_gap(at) { swrs[at] } else { trial(on, candidate, at - 1, at).highest_swr() }
+    if on.follows_gap(at) { return swrs[at] }
+    trial(on, candidate, at - 1, at)
+      .highest_swr(low_enough: max(known, max(swrs[at - 1], swrs[at])))
   })
 
   across = try stretch.widest(on.points, swrs, between, goal.target)

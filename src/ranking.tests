@@ -88,3 +88,30 @@ test "a design covers every band whatever it does between them, or else a stretc
   (low, high) = (on.points[found.first].frequency, on.points[found.last].frequency)
   expect (low, high) == (expected.0 * 1_000_000, expected.1 * 1_000_000) and found.worst == 1.04
 }
+
+type Length = Int where 6 <= it <= 900
+
+test "knowing an SWR that a design reaches doesn't change how it's judged" (
+  readings: [(u8, i8); 2],
+  lengths: (Length, Length),
+  less: u8,
+) {
+  asked = job_of([
+    "target 30",
+    "tolerance 5 mm",
+    "cable a 2 m 75 ohm 0.66 vf 4.6 dB/100m at 10 MHz",
+    "reading 144 MHz {Int(readings[0].0) + 10} {readings[0].1}",
+    "reading 148 MHz {Int(readings[1].0) + 10} {readings[1].1}",
+  ])
+
+  on = Bench.new(asked)
+  cut = Design {
+    line: Piece { cable: 0, length: lengths.0 },
+    stub: Piece { cable: 0, length: lengths.1 },
+    end: :open,
+  }
+
+  found = judge(on, cut) else return
+  known = Swr.units(max(found.stretch.worst.units - Int(less) % 4, 100))
+  if found.stretch.is_whole(on.points.size) { expect judge(on, cut, known) == found }
+}

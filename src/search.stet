@@ -32,7 +32,9 @@ fn whole_band_matches(on: Bench) -> List<Match> {
     // Only a design that has been judged gets into the ranking.
     invariant every placed in best.matches { ranking.keeps_promise(on, placed) }
 
-    if ranking.judge(on, candidate.design) is some(found) { best.offer(found) }
+    if ranking.judge(on, candidate.design, known: candidate.stretch.worst) is some(found) {
+      best.offer(found)
+    }
   }
 
   best.matches.filter(found => found.stretch.is_whole(on.points.size))
