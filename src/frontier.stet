@@ -35,14 +35,15 @@ pub type Frontier {
   swept: read Sweep,
   hertz: Int,         // the least width that's wanted
   shares: List<F64>,  // how far into the stretch each probe is
-  pins: Pins = Pins(),
+  pub readonly pins: Pins,
   windows: Map<(Starts, Int), Window?> = Map(),
   queue: Heap<Queued> = Heap(),
   offered: Set<(Design, Size)> = Set(),  // with the first mark of each one's stretch
 }
 
-pub fn Frontier.new(on: Bench, swept: Sweep, hertz: Int) -> Frontier {
-  var made = Frontier { job: on.job, swept, hertz, shares: guess.first_probes(swept) }
+// An earlier search of the same marks may hand on its pins.
+pub fn Frontier.new(on: Bench, swept: Sweep, hertz: Int, take pinned: Pins = Pins()) -> Frontier {
+  var made = Frontier { job: on.job, swept, hertz, shares: guess.first_probes(swept), pins: pinned }
   for whole in region.whole_regions(on, Starts { first: 0, last: swept.marks.size - 1 }) {
     if made.lead(whole, hertz, 1, guess.first_picks) is some(lead) { made.add(lead) }
   }
@@ -118,9 +119,12 @@ fn Frontier.lead(edit self, rough: Region, hertz: Int, known: Swr, picks: Picks)
 // Any match rules out all that are narrower. So while a wider one may be found, it pays to go where
 // one seems likely, and to finish what's begun. After that, the best promise comes first.
 fn Frontier.add(edit self, take lead: Lead) {
-  promised = F64(lead.promise.stretch.worst)
+  (promised, target) = (F64(lead.promise.stretch.worst), F64(@job.goal.target))
   cost = if lead.may_be_wider {
-    (promised + lead.guess.swr) / F64(@job.goal.target) - 0.002 * F64(lead.halvings)
+    // A large region's guess says little, and mustn't leave it behind all the near misses.
+    unit = max(target.ln(), 0.01)
+    hope = if lead.guess.swr <= target { 1.0 } else { 0.0 }
+    promised.ln() / unit + min(lead.guess.swr.ln() / unit, 1.3) - hope - 0.006 * F64(lead.halvings)
   } else {
     promised
   }
@@ -178,8 +182,11 @@ fn Frontier.candidate(edit self, single: Lead) -> Match? {
 // Returns a design that's worth judging, with the best stretch that it may have.
 //
 // Once `is_wanted` has refused a match, it has to refuse it again, and any worse one of its layout.
-pub fn Frontier.next(edit self, is_wanted: fn(Match) -> Bool) -> Match? {
-  while @queue.pop(is_before) is some(queued) {
+// With a limit on its patience, it gives up after so many regions.
+pub fn Frontier.next(edit self, is_wanted: fn(Match) -> Bool, patience: Size? = none) -> Match? {
+  var tried = 0
+  while tried != patience and @queue.pop(is_before) is some(queued) {
+    tried += 1
     lead = queued.lead
     if lead.promise.stretch.hertz < @hertz or not is_wanted(lead.promise) {
       @consider(lead.within, lead, is_wanted)

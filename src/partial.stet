@@ -9,6 +9,7 @@ import ./bench { Bench }
 import ./design { Design, bare_antenna }
 import ./frontier { Frontier }
 import ./measure
+import ./pins { Pins }
 import ./ranking { Match }
 import ./stretch { Stretch }
 import ./sweep { Sweep }
@@ -31,7 +32,13 @@ fn marks_for(on: Bench, least_hertz: Int) -> List<Reading> {
 }
 
 // A search with one set of marks.
-type Round { on: read Bench, swept: read Sweep, least_hertz: Int, best: Match? = none }
+type Round {
+  on: read Bench,
+  swept: read Sweep,
+  least_hertz: Int,
+  best: Match? = none,
+  pins: Pins = Pins(),
+}
 
 fn Round.best_hertz(self) -> Int { @best?.stretch.hertz else 0 }
 
@@ -55,14 +62,36 @@ fn Round.measure(edit self, cut: Design, first: Size, last: Size) {
   if @would_win(found) { @best = found }
 }
 
+// The least width that's worth looking for, with so many percent added.
+fn Round.aim(self, percent: Int) -> Int {
+  hertz = max(@best_hertz(), max(@on.job.width() / narrowest_part, @least_hertz))
+  hertz + hertz * percent / 100
+}
+
+// Searches until no design could win by so many percent, until its patience runs out, or until the
+// best stretch is `enough` hertz wide.
+fn Round.hunt(edit self, enough: Int, percent: Int, patience: Size?) {
+  if @best_hertz() >= enough { return }
+
+  var open = Frontier(@on, @swept, @aim(percent), @pins)
+  while @best_hertz() < enough
+      and open.next(promise => @would_win(promise), patience) is some(found) {
+    @measure(found.design, found.stretch.first, found.stretch.last)
+    open.widen(@aim(percent))
+  }
+
+  @pins = open.pins
+}
+
+// In a long sweep, each better design may gain only a row or two, and leave the search among its
+// neighbors. So it first spends some time, for each reading, on those that gain far more.
+const leap_percent = 10
+const regions_per_reading = 6
+
 // Searches until no design could win, or until the best stretch is `enough` hertz wide.
 fn Round.run(edit self, enough: Int) {
-  narrowest = max(@on.job.width() / narrowest_part, @least_hertz)
-  var open = Frontier(@on, @swept, max(@best_hertz(), narrowest))
-  while @best_hertz() < enough and open.next(promise => @would_win(promise)) is some(found) {
-    @measure(found.design, found.stretch.first, found.stretch.last)
-    open.widen(@best_hertz())
-  }
+  @hunt(enough, leap_percent, regions_per_reading * @on.job.bands[0].antenna.readings.size)
+  @hunt(enough, 0, none)
 }
 
 // A match, and the ends of its stretch.
