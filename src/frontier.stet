@@ -35,20 +35,38 @@ pub type Frontier {
   swept: read Sweep,
   hertz: Int,         // the least width that's wanted
   shares: List<F64>,  // how far into the stretch each probe is
-  pub readonly pins: Pins,
+  pub readonly pins: Pins = Pins(),
   windows: Map<(Starts, Int), Window?> = Map(),
   queue: Heap<Queued> = Heap(),
   offered: Set<(Design, Size)> = Set(),  // with the first mark of each one's stretch
 }
 
-// An earlier search of the same marks may hand on its pins.
-pub fn Frontier.new(on: Bench, swept: Sweep, hertz: Int, take pinned: Pins = Pins()) -> Frontier {
-  var made = Frontier { job: on.job, swept, hertz, shares: guess.first_probes(swept), pins: pinned }
-  for whole in region.whole_regions(on, Starts { first: 0, last: swept.marks.size - 1 }) {
-    if made.lead(whole, hertz, 1, guess.first_picks) is some(lead) { made.add(lead) }
-  }
+// It has no regions yet.
+pub fn Frontier.idle(on: Bench, swept: Sweep, hertz: Int) -> Frontier {
+  Frontier { job: on.job, swept, hertz, shares: guess.first_probes(swept) }
+}
 
-  made
+// Takes on every design, with every start.
+pub fn Frontier.begin(edit self, on: Bench) {
+  for whole in region.whole_regions(on, Starts { first: 0, last: @swept.marks.size - 1 }) {
+    if @lead(whole, @hertz, 1, guess.first_picks) is some(lead) { @add(lead) }
+  }
+}
+
+pub fn Frontier.learn(edit self, pinned: Pins) { @pins.add_all(pinned) }
+
+// How many regions it has left.
+pub fn Frontier.waiting(self) -> Size { @queue.size }
+
+// Gives half of its regions to another. They're those with the higher starts, so that the two
+// seldom need the same windows.
+pub fn Frontier.hand_over(edit self, edit other: Frontier) {
+  var all = List<Queued>()
+  while @queue.pop(is_before) is some(queued) { all.push(queued) }
+  all.sort_by(queued => queued.lead.within.starts.first + queued.lead.within.starts.last)
+  for queued in take all.split_off(all.size / 2) { other.queue.push(queued, is_before) }
+  for queued in take all { @queue.push(queued, is_before) }
+  other.learn(@pins)
 }
 
 // Gives up on the stretches that are narrower than this.

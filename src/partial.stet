@@ -6,8 +6,8 @@
 
 import ./antenna { Reading }
 import ./bench { Bench }
+import ./crew { Crew }
 import ./design { Design, bare_antenna }
-import ./frontier { Frontier }
 import ./measure
 import ./pins { Pins }
 import ./ranking { Match }
@@ -73,14 +73,18 @@ fn Round.aim(self, percent: Int) -> Int {
 fn Round.hunt(edit self, enough: Int, percent: Int, patience: Size?) {
   if @best_hertz() >= enough { return }
 
-  var open = Frontier(@on, @swept, @aim(percent), @pins)
-  while @best_hertz() < enough
-      and open.next(promise => @would_win(promise), patience) is some(found) {
-    @measure(found.design, found.stretch.first, found.stretch.last)
+  var open = Crew(@on, @swept, @aim(percent), @pins)
+  while @best_hertz() < enough {
+    finds = open.next(promise => @would_win(promise), patience)
+    if finds.is_empty() { break }
+    for found in finds {
+      @measure(found.design, found.stretch.first, found.stretch.last)
+    }
+
     open.widen(@aim(percent))
   }
 
-  @pins = open.pins
+  @pins = open.pins()
 }
 
 // In a long sweep, each better design may gain only a row or two, and leave the search among its

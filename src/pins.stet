@@ -17,6 +17,10 @@ pub fn Pins.add(edit self, mark: Size) {
   if @marks.get(at) != mark { @marks.insert(at, mark) }
 }
 
+pub fn Pins.add_all(edit self, other: Pins) {
+  for mark in other.marks { @add(mark) }
+}
+
 // Those from `low` to `high`, both included.
 pub fn Pins.between(self, low: Int, high: Int) -> [Size] {
   from_low = @marks[@marks.partition_point(pin => pin < low)..]

@@ -26,7 +26,8 @@ fn whole_band_matches(on: Bench) -> List<Match> {
   // Lags at the lowest band say something of the higher ones too, but not the other way round.
   swept = Sweep(on.job, on.points, anchor: on.job.bands[0].antenna.width() / 2)
   var best = Ranking.new(on.points.size)
-  var hunt = Frontier(on, swept, on.job.width())
+  var hunt = Frontier.idle(on, swept, on.job.width())
+  hunt.begin(on)
   if ranking.judge(on, bare_antenna) is some(bare) { best.offer(bare) }
   while hunt.next(promise => best.has_room_for(promise)) is some(candidate) {
     // Only a design that has been judged gets into the ranking.

@@ -6,8 +6,8 @@ import re
 import subprocess
 import tempfile
 import threading
+import time
 from collections import namedtuple
-from concurrent.futures import ThreadPoolExecutor
 
 Run = namedtuple("Run", "seconds megabytes text")
 
@@ -17,16 +17,21 @@ def reflection(z, ohms=50):
 
 
 def run(job, rows):
-    """Each row is a frequency in MHz and its S. The time is the processor's, since scripts run side by side."""
+    """Each row is a frequency in MHz and its S.
+
+    Scripts run side by side, so the time is the processor's if that's less than the clock's.
+    """
     with tempfile.TemporaryDirectory() as folder, open(f"{folder}/out", "w+") as out:
         with open(f"{folder}/rows.s1p", "w") as sweep:
             sweep.write("# MHz RI\n" + "".join(f"{mhz} {s.real} {s.imag}\n" for mhz, s in rows))
         with open(f"{folder}/job", "w") as file:
             file.write("\n".join(job + ["sweep rows.s1p"]))
+        began = time.monotonic()
         process = subprocess.Popen([os.environ["PROGRAM"], f"{folder}/job"], stdout=out)
         stopper = threading.Timer(60, process.kill)
         stopper.start()
         _, status, used = os.wait4(process.pid, 0)
+        seconds = min(time.monotonic() - began, used.ru_utime + used.ru_stime)
         stopper.cancel()
         process.returncode = os.waitstatus_to_exitcode(status)
         assert process.returncode != -9, f"no answer in a minute for {job}"
@@ -34,7 +39,7 @@ def run(job, rows):
         out.seek(0)
         text = out.read()
     check_rows(job, rows, text)
-    return Run(used.ru_utime + used.ru_stime, used.ru_maxrss / 1024, text)
+    return Run(seconds, used.ru_maxrss / 1024, text)
 
 
 def stretch(text):
@@ -77,8 +82,7 @@ def expect_stretch(job, rows, low, high):
 
 def expect_prompt(drawn, seeds):
     """Each is answered in under a minute, and all but one in a hundred in under 10 s and 500 MB."""
-    with ThreadPoolExecutor(min(3, os.cpu_count())) as pool:
-        runs = dict(zip(seeds, pool.map(lambda seed: run(*drawn(seed)), seeds)))
+    runs = {seed: run(*drawn(seed)) for seed in seeds}
     times = sorted(one.seconds for one in runs.values())
     slow = [seed for seed, one in runs.items() if one.seconds >= 10 or one.megabytes >= 500]
     summary = (f"{drawn.__name__}: of {len(times)}, half took under {times[len(times) // 2]:.1f} s, "
