@@ -1,5 +1,6 @@
 // Works out how a design behaves across the bands, both as planned and when it's miscut.
 
+import parallel
 import ./antenna { Reading, is_rising }
 import ./band { Band }
 import ./cable { Cable }
@@ -203,7 +204,7 @@ pub fn Bench.worst_swrs(self, design: Design, tolerance: Tolerance) -> List<Swr>
   lines = @admittances(:line, design.line.cable, design.line.miscuts(tolerance), @points)
   stubs =
     @admittances(:stub(design.end), design.stub.cable, design.stub.miscuts(tolerance), @points)
-  List.filled_by(@points.size, at => worst_pairing(lines[at], stubs[at], @job.goal.radio_ohms))
+  parallel.filled_by(@points.size, at => worst_pairing(lines[at], stubs[at], @job.goal.radio_ohms))
 }
 
 // The SWR at each point if both cuts are exact.

@@ -1,5 +1,6 @@
 // Measures a design's stretch on marks, which are far finer than the bench's points.
 
+import parallel
 import ./antenna { Reading }
 import ./bench { Bench }
 import ./ceiling { Trial }
@@ -38,12 +39,12 @@ pub fn widest_run(on: Bench, cut: Design, marks: [Reading]) -> Stretch? {
   goal = on.job.goal
   ends = corners(on, marks)
   var between: List<Swr> = [line.off_scale]
-  for at in 1..ends.size {
-    between.append(step_swrs(on, cut, marks[ends[at - 1]..ends[at] + 1]))
-  }
+  parts =
+    parallel.filled_by(ends.size - 1, at => step_swrs(on, cut, marks[ends[at]..ends[at + 1] + 1]))
+  for part in parts { between.extend(part) }
 
   efficiencies = on.efficiencies(cut, marks)
-  swrs = List.filled_by(marks.size, at => {
+  swrs = parallel.filled_by(marks.size, at => {
     if not goal.is_cool(efficiencies[at]) { return line.off_scale }
     if between[at] <= goal.target { return between[at] }
     highest_swr(on, cut, marks[at..at + 1], goal.target)

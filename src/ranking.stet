@@ -1,5 +1,6 @@
 // Judges designs, and keeps the best few in order.
 
+import parallel
 import ./bench { Bench }
 import ./ceiling { Outcome, Trial }
 import ./design { Design, End, bare_antenna }
@@ -78,13 +79,13 @@ pub fn judge(on: Bench, candidate: Design, known: Swr = 1) -> Match? {
   // Only what meets the target at the points, in whole millimeters, needs a closer look.
   sampled = on.worst_swrs(candidate, goal.tolerance)
   efficiencies = on.efficiencies(candidate, on.points)
-  swrs = List.filled_by(sampled.size, at => {
+  swrs = parallel.filled_by(sampled.size, at => {
     if not goal.is_cool(efficiencies[at]) { return goal.target + 1 }  // Too hot counts as a miss.
     if sampled[at] > goal.target { return sampled[at] }
     max(sampled[at], trial(on, candidate, at, at).highest_swr(low_enough: max(known, sampled[at])))
   })
 
-  between = List.filled_by(swrs.size, at => {
+  between = parallel.filled_by(swrs.size, at => {
     if at == 0 or swrs[at - 1] > goal.target or swrs[at] > goal.target { return line.off_scale }
     if on.follows_gap(at) { return swrs[at] }
     trial(on, candidate, at - 1, at)
