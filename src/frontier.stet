@@ -64,8 +64,11 @@ pub fn Frontier.hand_over(edit self, edit other: Frontier) {
   var all = List<Queued>()
   while @queue.pop(is_before) is some(queued) { all.push(queued) }
   all.sort_by(queued => queued.lead.within.starts.first + queued.lead.within.starts.last)
-  for queued in take all.split_off(all.size / 2) { other.queue.push(queued, is_before) }
-  for queued in take all { @queue.push(queued, is_before) }
+  kept = all.size / 2
+  for at, queued in take all {
+    if at < kept { @queue.push(queued, is_before) } else { other.queue.push(queued, is_before) }
+  }
+
   other.learn(@pins)
 }
 
@@ -120,7 +123,7 @@ fn Frontier.lead(edit self, rough: Region, hertz: Int, known: Swr, picks: Picks)
   if suspect is some(probe) { seen.prepare(@swept, probe) }
   var guessed = Guess(within, seen, picks, suspect, place, goal)
   hoped = max(guessed.swr, guessed.blurred_swr)
-  if hoped <= F64(goal.target) { @pins.look_along(drawn, hoped) }
+  if guess.is_near(hoped, goal) { @pins.look_along(drawn, hoped) }
   guessed.allow_for(hidden_swr(@pins, drawn, seen))
 
   Lead {

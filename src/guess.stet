@@ -32,7 +32,12 @@ const max_swr_picks = 4
 const max_heat_picks = 2
 
 // Fine detail doesn't matter to a place that's far from a match.
-fn is_near(tried: Spot, goal: Goal) -> Bool { tried.swr <= 1.1 * F64(goal.target) }
+pub fn is_near(swr: F64, goal: Goal) -> Bool { swr <= 1.1 * F64(goal.target) }
+
+// Nor is the heat worth trying where under half of what's allowed is lost, in decibels.
+fn is_warm(tried: Spot, goal: Goal) -> Bool {
+  tried.efficiency * tried.efficiency < goal.least_efficiency()
+}
 
 // A quick look at the first shares, the suspect and what was picked, and at the other shares too if
 // the place is near.
@@ -46,7 +51,8 @@ fn quick_spots(
 ) -> List<Spot> {
   var tried = List<Probe>(), spots = List<Spot>()
   while probes.has(:share(spots.size))
-      and (spots.size != first_shares.size or spots.all(each_spot => is_near(each_spot, goal))) {
+      and (spots.size != first_shares.size
+        or spots.all(each_spot => is_near(each_spot.swr, goal))) {
     spots.push(Spot(within, probes, :share(spots.size), place, goal, stride: 4))
   }
 
@@ -145,7 +151,8 @@ pub fn Guess.new(
   probes = seen.probes
   spots = quick_spots(within, probes, before, suspect, place, goal)
   var highest = repicked(spots, max_swr_picks, at => before.has_for_swr(at), tried => tried.swr)
-  if goal.tolerance > 0 and is_near(highest[0], goal) {
+  has_skipped = probes[:share(0)].any(wave => wave.miscuts.size > 2)
+  if has_skipped and is_near(highest[0].swr, goal) {
     for edit tried in highest { tried = Spot(within, probes, tried.pick.probe, place, goal) }
     highest.sort_by(tried => -tried.swr)
   }
@@ -167,7 +174,7 @@ pub fn Guess.new(
   Guess {
     picks: Picks {
       swr: highest.map(tried => tried.pick),
-      heat: hottest.map(tried => tried.pick.probe),
+      heat: hottest.filter(tried => is_warm(tried, goal)).map(tried => tried.pick.probe),
     },
     in_doubt,
     blurred_swr: spots.map(tried => tried.swr * (1.0 + tried.blur)).max()

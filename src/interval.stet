@@ -11,7 +11,10 @@ pub fn Interval.over(count: Size, value_at: fn(Size) -> F64) -> Interval {
   var found = Interval.only(value_at(0))
   for at in 1..count {
     value = value_at(at)
-    found = Interval { low: min(found.low, value), high: max(found.high, value) }
+    found = Interval {
+      low: if value < found.low { value } else { found.low },
+      high: if value > found.high { value } else { found.high },
+    }
   }
 
   found

@@ -28,7 +28,7 @@ pub fn Pins.between(self, low: Int, high: Int) -> [Size] {
 }
 
 // On average, looking takes a fraction of the time that the region itself does.
-const marks_per_look = 20
+const marks_per_look = 8
 
 // A mark that's only a little worse than was thought isn't worth a pin.
 const least_surprise = 1.002

@@ -19,8 +19,10 @@ fn hardest_at(tees: [Tee], swr: F64, point: Point) -> Demand {
     for a in tee.lines {
       from_line = a.at(point.place) - aim
       for b in tee.stubs {
-        distance = (from_line + b.at(point.place)).magnitude() - a.error - b.error
-        if distance > most { (farthest, most) = (a + b, distance) }
+        (squared, errors) = ((from_line + b.at(point.place)).magnitude_squared(), a.error + b.error)
+        if squared > (most + errors) * (most + errors) {
+          (farthest, most) = (a + b, squared.sqrt() - errors)
+        }
       }
     }
   }
