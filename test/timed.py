@@ -37,14 +37,14 @@ def run(job, rows):
         assert process.returncode != -9, f"no answer in a minute for {job}"
         assert process.returncode in (0, 1), job
         out.seek(0)
-        text = out.read()
+        text = out.read().split("SWR   o")[0]  # The table has a line for every row.
     check_rows(job, rows, text)
     return Run(seconds, used.ru_maxrss / 1024, text)
 
 
 def stretch(text):
-    found = re.search(r"matched is (\S+) to (\S+) MHz", text) or re.search(r"Band: +(\S+) to (\S+) MHz", text)
-    return float(found[1]), float(found[2])
+    found = re.search(r"matched is (\S+)(?: to (\S+))? MHz", text) or re.search(r"Band: +(\S+) to (\S+) MHz", text)
+    return float(found[1]), float(found[2] or found[1])
 
 
 def check_rows(job, rows, text):
