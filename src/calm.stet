@@ -5,6 +5,7 @@
 
 import ./antenna { Reading }
 import ./complex { Complex }
+import ./job { Job }
 import ./sweep { mark_from }
 
 // For each mark, one to use in its place. On a smooth curve, that's the mark itself.
@@ -36,9 +37,12 @@ fn calmest_below(noise: [F64], steps: [F64]) -> List<Size> {
 const cable_turn = 0.02
 
 // The anchor is about half of a stretch.
-pub fn Calm.new(marks: [Reading], radio_ohms: F64, anchor: Int) -> Calm {
-  reflections = marks.map(mark => (mark.impedance / radio_ohms).flipped())
-  curve = smoothed(marks, reflections, anchor / 6)
+pub fn Calm.new(asked: Job, marks: [Reading], anchor: Int) -> Calm {
+  reflections = marks.map(mark => (mark.impedance / asked.goal.radio_ohms).flipped())
+
+  // With no other reading in reach, a sharp corner is the antenna's own, and isn't noise.
+  spacing = asked.width() / asked.bands.sum(wanted => wanted.antenna.readings.size)
+  curve = smoothed(marks, reflections, if anchor / 6 > spacing { anchor / 6 } else { 0 })
   noise = List.filled_by(marks.size, at => (reflections[at] - curve[at]).magnitude())
   steps = List.filled_by(marks.size - 1, at => {
     share = F64(marks[at + 1].frequency - marks[at].frequency) / F64(max(anchor, 1))

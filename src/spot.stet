@@ -44,8 +44,8 @@ fn Branch.conductance(self) -> F64 { @reflection.flipped().real * @scale }
 
 pub data Spot {
   pick: Pick,  // with the errors that give `swr`
-  swr: F64,    // less what the noise in the probe may hide from the bounds
-  blur: F64,   // the share of it that that is
+  swr: F64,    // that the bounds can be sure of, given the noise in the probe
+  blur: F64,   // the share of that which the noise may add
   efficiency: F64,
   stub_share: F64,  // of the power at the tee
 }
@@ -96,9 +96,8 @@ pub fn Spot.new(
   stub_share = stub.conductance() / (from_line.conductance() + stub.conductance())
   antenna = from_line.wave.antenna
   noise = Complex { real: antenna.nepers.error, imaginary: antenna.lag.error }.magnitude()
-  blur = (2.0 * noise * returning.sqrt() * (1.0 - stub_share) / (1.0 - returning)).max_ignoring_nan(
-    0.0
-  ).clamp(0.0, max_blur)
+  share = 2.0 * noise * returning.sqrt() * (1.0 - stub_share) / (1.0 - returning)
+  blur = share.max_ignoring_nan(0.0).clamp(0.0, max_blur)
   Spot {
     pick,
     swr: rough_swr(squared) / (1.0 + blur),

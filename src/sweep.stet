@@ -168,7 +168,7 @@ pub type Sweep {
 pub fn Sweep.new(asked: Job, take marks: List<Reading>, anchor: Int) -> Sweep {
   traces = asked.cables.map(coax => Trace(asked, coax, marks, anchor))
   bands = asked.bands.map(band => (band.lowest() - asked.lowest(), band.highest() - asked.lowest()))
-  quiet = Calm(marks, asked.goal.radio_ohms, anchor)
+  quiet = Calm(asked, marks, anchor)
   Sweep { rooms: rooms_of(marks), calm: quiet, marks, bands, traces }
 }
 
