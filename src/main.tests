@@ -123,6 +123,17 @@ test "a sweep that can't be used is named, with any faulty line, and nothing is 
   })
 }
 
+test "two sweeps can't share a frequency, even one that no band uses" with scenarios {
+  with_tool(() => {
+    write_file("low.s1p", "# MHz S RI R 50\n7.0 0.1 0\n7.3 0.1 0.1\n10 0.5 0.5\n")
+    write_file("high.s1p", "# MHz S RI R 50\n10 0.5 0.5\n14 0.2 0\n")
+    input = "cable RG-213 0.015 m 50 ohm 0.66 vf 2.0 dB/100m at 10 MHz\n"
+      + "band 7 to 7.3 MHz\nsweep low.s1p\nsweep high.s1p\n"
+    expect run_command("", input: input)
+      == CommandResult { exit_code: 2, stderr: "coaxcut: there are two readings at 10.000 MHz\n" }
+  })
+}
+
 test "a reader that goes away ends the tool with 141" with scenarios {
   with_tool(() => {
     process = start_command("vertical")
