@@ -121,7 +121,7 @@ pub fn Antenna.clipped(self, low: Hertz, high: Hertz) -> Antenna {
 
 // Returns every reading, with enough points between them that none is over `max_step` Hz from the
 // next.
-pub fn Antenna.sweep(self, max_step: Int) -> List<Reading> {
+pub fn Antenna.filled_in(self, max_step: Int) -> List<Reading> {
   require max_step >= 1
 
   // The points run in order from one end of the band to the other.

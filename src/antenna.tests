@@ -26,22 +26,22 @@ test "a frequency can be measured again only if the other reading was rejected" 
   expect Antenna.screened([at_khz(7000, -5.0), at_khz(7000, 6.0)]).readings == [at_khz(7000, 6.0)]
 }
 
-test "a sweep joins the readings with straight lines" {
+test "filling in joins the readings with straight lines" {
   antenna = Antenna.screened([at_khz(7000, 20.0, -40.0), at_khz(7200, 40.0, 20.0)])
-  expect antenna.sweep(150_000)
+  expect antenna.filled_in(150_000)
     == [at_khz(7000, 20.0, -40.0), at_khz(7100, 30.0, -10.0), at_khz(7200, 40.0, 20.0)]
 }
 
 type Step = Int where 100 <= it <= 5_000
 
-test "a sweep has every reading, no wide gap and no negative resistance" (
+test "what's filled in has every reading, no long step and no negative resistance" (
   readings: List<(u8, i8, i8)>,
   max_step: Step,
 ) {
   measured =
     readings.map(((khz, real, imaginary)) => at_khz(Int(khz) + 1, F64(real), F64(imaginary)))
   antenna = Antenna.screened(measured) catch _ { return }
-  points = antenna.sweep(max_step)
+  points = antenna.filled_in(max_step)
   expect antenna.readings.all(reading => points.has(reading))
   expect points.all(point => point.impedance.real >= 0.0)
   for at in 1..points.size {

@@ -11,9 +11,9 @@ import ./complex { Complex, one }
 import ./echo { Echo, Patch }
 import ./interval { Interval }
 import ./span { Span }
-import ./sweep { Leg, Passage, Wave }
+import ./survey { Leg, Passage, Wave }
 
-// The span's pieces whose lag at the sweep's anchor is in `lags`, give or take whole turns. That's
+// The span's pieces whose lag at the survey's anchor is in `lags`, give or take whole turns. That's
 // the cable's lag, plus the antenna's drift for a line, or half a turn for a shorted stub.
 pub data Arc { span: Span, lags: Interval = Interval { low: 0.0, high: tau } }
 

@@ -1,7 +1,7 @@
 import ./bench { Bench, Role }
 import ./bound
 import ./model { job_of }
-import ./sweep { Starts, Sweep }
+import ./survey { Starts, Survey }
 
 type Mark = Int where 0 <= it <= 20
 type Halvings = Int where 0 <= it <= 12
@@ -28,10 +28,10 @@ test "an arc keeps each piece that has its lag, and its discs hold that piece's 
   (start, starts) = (marks.0, Starts { first: marks.0 / 2, last: marks.0 + marks.1 })
   rows = on.admittances(role, 0, [length - 3, length + 3], on.points)
 
-  swept = Sweep(asked, on.points, anchor: marks.2 * 250_000)
+  survey = Survey(asked, on.points, anchor: marks.2 * 250_000)
   hertz = marks.2 * 500_000
-  passage = swept.passages(starts, hertz)[0]
-  lag = lag_of(Span { ..span, shortest: length, longest: length }, swept, start)
+  passage = survey.passages(starts, hertz)[0]
+  lag = lag_of(Span { ..span, shortest: length, longest: length }, survey, start)
   var lags = Interval { low: 0.0, high: tau }
   for _ in 0..halvings { lags = lags.halves()[Int(lag > lags.middle())] }
 
@@ -45,8 +45,8 @@ test "an arc keeps each piece that has its lag, and its discs hold that piece's 
 }
 
 // The lag of one piece at one start, from 0 to a whole turn.
-pub fn lag_of(piece: Span, swept: Sweep, start: Size) -> F64 {
-  passage = swept.passages(Starts { first: start, last: start }, 0)[piece.cable]
+pub fn lag_of(piece: Span, survey: Survey, start: Size) -> F64 {
+  passage = survey.passages(Starts { first: start, last: start }, 0)[piece.cable]
   (Arc { span: piece }.trimmed(passage)?.lags.middle() else panic("it has a lag")).floor_mod(tau)
 }
 
@@ -58,7 +58,7 @@ test "a piece that resonates within the stretch reaches the conductance of its S
   ])
 
   // Across the band, each meter gains 1.26 radians, on top of the antenna's own half turn.
-  leg = Sweep(asked, asked.bands[0].antenna.readings, anchor: 0)
+  leg = Survey(asked, asked.bands[0].antenna.readings, anchor: 0)
     .passages(Starts { first: 0, last: 0 }, 30_000_000)[0].legs[0]
   span = Span { role: :line, cable: 0, shortest: 1000, longest: 9000 }
   expect Arc { span, lags: Interval { low: -1.0, high: -0.1 } }.resonant_siemens(leg)

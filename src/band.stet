@@ -14,13 +14,13 @@ pub fn Edges.written(self) -> Text {
 }
 
 // `antenna` has the band's edges and the readings between them. The search is given no others.
-pub data Band { antenna: Antenna, readings_used: Size, guesses: List<Edges>, is_named: Bool }
+pub data Band { antenna: Antenna, readings_used: Size, wide_gaps: List<Edges>, is_named: Bool }
 
 // How far apart two neighboring readings may be, as a share of the lower, before she's warned.
 const spacing_percent = 5
 
 // The neighbors that are so far apart that the line between them is only a guess.
-fn guesses_in(used: Antenna) -> List<Edges> {
+fn wide_gaps_in(used: Antenna) -> List<Edges> {
   claim every at in 1..used.readings.size {
     (low, high) = (used.readings[at - 1].frequency, used.readings[at].frequency)
     if 20 * high > 21 * low { result.has(Edges { low, high }) }
@@ -39,7 +39,7 @@ fn guesses_in(used: Antenna) -> List<Edges> {
 pub fn Band.of_all(take screened: Antenna) -> Band {
   Band {
     readings_used: screened.readings.size,
-    guesses: guesses_in(screened),
+    wide_gaps: wide_gaps_in(screened),
     antenna: screened,
     is_named: false,
   }
@@ -77,7 +77,7 @@ fn Band.of_used(used: Antenna, edges: Edges) -> Band {
   Band {
     antenna: used.clipped(edges.low, edges.high),
     readings_used: used.readings.size,
-    guesses: guesses_in(used),
+    wide_gaps: wide_gaps_in(used),
     is_named: true,
   }
 }

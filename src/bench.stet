@@ -51,15 +51,15 @@ pub fn Bench.new(job: Job) -> Bench {
         and points[points.size - 1].frequency == job.bands[at - 1].highest()
     }
 
-    points.append(wanted.antenna.sweep(max_step_in(job, wanted)))
+    points.append(wanted.antenna.filled_in(max_step_in(job, wanted)))
   }
 
   Bench { job, points }
 }
 
-// Whether the way to this point from the one before leads from one band to the next.
-pub fn Bench.follows_gap(self, at: Size) -> Bool {
-  at > 0 and @job.is_gap(@points[at - 1].frequency, @points[at].frequency)
+// Whether the point before this one is in the band below.
+pub fn Bench.enters_band(self, at: Size) -> Bool {
+  at > 0 and @job.is_between_bands(@points[at - 1].frequency, @points[at].frequency)
 }
 
 // Has a band checked at one more point, if that's between two that it has.

@@ -6,7 +6,7 @@
 import ./antenna { Reading }
 import ./complex { Complex }
 import ./job { Job }
-import ./sweep { mark_from }
+import ./survey { mark_from }
 
 // For each mark, one to use in its place. On a smooth curve, that's the mark itself.
 pub data Calm { at_or_above: List<Size>, at_or_below: List<Size> }

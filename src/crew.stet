@@ -7,7 +7,7 @@ import ./bench { Bench }
 import ./frontier { Frontier }
 import ./pins { Pins }
 import ./ranking { Match }
-import ./sweep { Sweep }
+import ./survey { Survey }
 
 data Hand { open: Frontier, found: Match? = none }
 
@@ -19,8 +19,8 @@ const shift = 1000
 pub type Crew { hands: List<Hand> }
 
 // An earlier search of the same marks may hand on its pins.
-pub fn Crew.new(on: Bench, swept: Sweep, hertz: Int, take pinned: Pins) -> Crew {
-  var hands = List.filled_by(hand_count, _ => Hand { open: Frontier.idle(on, swept, hertz) })
+pub fn Crew.new(on: Bench, survey: Survey, hertz: Int, take pinned: Pins) -> Crew {
+  var hands = List.filled_by(hand_count, _ => Hand { open: Frontier.idle(on, survey, hertz) })
   hands[0].open.learn(pinned)
   hands[0].open.begin(on)
   Crew { hands }

@@ -24,13 +24,13 @@ test "hands that work at the same time offer just what one frontier would" (rows
   ])
 
   on = Bench.new(asked)
-  swept = Sweep(asked, asked.bands[0].antenna.readings, anchor: 10_000_000)
-  var shared_out = Crew(on, swept, 20_000_000, Pins())
+  survey = Survey(asked, asked.bands[0].antenna.readings, anchor: 10_000_000)
+  var shared_out = Crew(on, survey, 20_000_000, Pins())
   regions = shared_out.hands[0].open.waiting()
   shared_out.share_out()
   expect shared_out.hands.count(hand => hand.open.waiting() > 0) == min(regions, hand_count)
 
-  var alone = Frontier.idle(on, swept, 20_000_000)
+  var alone = Frontier.idle(on, survey, 20_000_000)
   alone.begin(on)
   var by_one = Crew { hands: [Hand { open: alone }] }
   expect all_offers(edit shared_out) == all_offers(edit by_one)

@@ -6,7 +6,7 @@
 import ./affine { Inputs }
 import ./bench { Bench }
 import ./design { Design }
-import ./guess { Guess }
+import ./hunch { Hunch }
 import ./job { Job }
 import ./line { Swr, off_scale }
 import ./pins { Pins }
@@ -15,24 +15,24 @@ import ./region { Picks, Probe, Probes, Region }
 import ./sketch { Sketch }
 import ./spot { Spot }
 import ./stretch { Stretch }
-import ./sweep { Starts, Sweep }
+import ./survey { Starts, Survey }
 import ./window { Window }
 
-data Lead {
+data Prospect {
   within: Region,
   promise: Match,  // the region's shortest design, with the least width that's still wanted
-  guess: Guess,
+  hunch: Hunch,
   may_be_wider: Bool,  // than its promise. If not, it can only win by a better match.
   halvings: Size = 0,
 }
 
-data Queued { order: (Bool, F64, Int), lead: Box<Lead> }
+data Queued { order: (Bool, F64, Int), prospect: Box<Prospect> }
 
 fn is_before(a: Queued, b: Queued) -> Bool { a.order < b.order }
 
 pub type Frontier {
   job: read Job,
-  swept: read Sweep,
+  survey: read Survey,
   hertz: Int,         // the least width that's wanted
   shares: List<F64>,  // how far into the stretch each probe is
   pub readonly pins: Pins = Pins(),
@@ -42,14 +42,14 @@ pub type Frontier {
 }
 
 // It has no regions yet.
-pub fn Frontier.idle(on: Bench, swept: Sweep, hertz: Int) -> Frontier {
-  Frontier { job: on.job, swept, hertz, shares: guess.first_probes(swept) }
+pub fn Frontier.idle(on: Bench, survey: Survey, hertz: Int) -> Frontier {
+  Frontier { job: on.job, survey, hertz, shares: hunch.first_probes(survey) }
 }
 
 // Takes on every design, with every start.
 pub fn Frontier.begin(edit self, on: Bench) {
-  for whole in region.whole_regions(on, Starts { first: 0, last: @swept.marks.size - 1 }) {
-    if @lead(whole, @hertz, 1, guess.first_picks) is some(lead) { @add(lead) }
+  for whole in region.whole_regions(on, Starts { first: 0, last: @survey.marks.size - 1 }) {
+    if @assess(whole, @hertz, 1, hunch.first_picks) is some(prospect) { @add(prospect) }
   }
 }
 
@@ -63,7 +63,7 @@ pub fn Frontier.waiting(self) -> Size { @queue.size }
 pub fn Frontier.hand_over(edit self, edit other: Frontier) {
   var all = List<Queued>()
   while @queue.pop(is_before) is some(queued) { all.push(queued) }
-  all.sort_by(queued => queued.lead.within.starts.first + queued.lead.within.starts.last)
+  all.sort_by(queued => queued.prospect.within.starts.first + queued.prospect.within.starts.last)
   kept = all.size / 2
   for at, queued in take all {
     if at < kept { @queue.push(queued, is_before) } else { other.queue.push(queued, is_before) }
@@ -85,9 +85,9 @@ const max_miscuts = 200_000
 // A long sweep has tens of thousands of windows. Those with few starts are the quickest to make
 // again, and leaving them out frees most of the room.
 fn Frontier.make_room(edit self) {
-  most = max_miscuts / @swept.traces.sum(traced => 20 + traced.errors.size)
+  most = max_miscuts / @survey.traces.sum(traced => 20 + traced.errors.size)
   if @windows.size <= most { return }
-  @windows.retain((key, _) => (key.0.last - key.0.first) * most >= 16 * @swept.marks.size)
+  @windows.retain((key, _) => (key.0.last - key.0.first) * most >= 16 * @survey.marks.size)
 }
 
 // The worst that a sketch does at the pins that only some of a window's stretches include.
@@ -99,92 +99,96 @@ fn hidden_swr(pinned: Pins, drawn: Sketch, seen: Window) -> F64 {
 
 // It's none if none of the region's designs can be cut, or can match a stretch that's so wide. None
 // of them does better than `known`.
-fn Frontier.lead(edit self, rough: Region, hertz: Int, known: Swr, picks: Picks) -> Lead? {
+fn Frontier.assess(edit self, rough: Region, hertz: Int, known: Swr, picks: Picks) -> Prospect? {
   goal = @job.goal
   @make_room()
   edit found = @windows.get_or_insert_by(
     (rough.starts, hertz),
-    () => Window.new(@swept, rough.starts, hertz, @shares),
+    () => Window.new(@survey, rough.starts, hertz, @shares),
   )
 
   edit seen = found else return none
   within = try Region { ..rough, starts: seen.starts }.trimmed(seen.passages)
   if not within.shortest().fits(@job.cables, goal.tolerance) { return none }
 
-  for pick in picks.swr { seen.prepare(@swept, pick.probe) }
-  for probe in picks.heat { seen.prepare(@swept, probe) }
+  for pick in picks.swr { seen.prepare(@survey, pick.probe) }
+  for probe in picks.heat { seen.prepare(@survey, probe) }
   least = max(known, within.resonant_swr(seen.passages, goal))
   outlook = try within.outlook(seen.probes, picks, least, goal)
 
-  place = guess.likely_place(outlook.place)
-  drawn = Sketch(within, @swept, hertz, place, goal)
+  place = hunch.likely_place(outlook.place)
+  drawn = Sketch(within, @survey, hertz, place, goal)
   suspect = drawn.worst_of(@pins.between(seen.starts.last, seen.first_end))
     .map(snag => Probe.mark(snag.mark))
-  if suspect is some(probe) { seen.prepare(@swept, probe) }
-  var guessed = Guess(within, seen, picks, suspect, place, goal)
-  hoped = max(guessed.swr, guessed.blurred_swr)
-  if guess.is_near(hoped, goal) { @pins.look_along(drawn, hoped) }
-  guessed.allow_for(hidden_swr(@pins, drawn, seen))
+  if suspect is some(probe) { seen.prepare(@survey, probe) }
+  var hunched = Hunch(within, seen, picks, suspect, place, goal)
+  hoped = max(hunched.swr, hunched.blurred_swr)
+  if hunch.is_near(hoped, goal) { @pins.look_along(drawn, hoped) }
+  hunched.allow_for(hidden_swr(@pins, drawn, seen))
 
-  Lead {
+  Prospect {
     within,
     promise: Match {
       design: within.shortest(),
       stretch: Stretch { first: seen.starts.first, last: seen.last_end, hertz, worst: outlook.swr },
     },
-    guess: guessed,
+    hunch: hunched,
     may_be_wider: hertz < @job.width(),
   }
 }
 
 // Any match rules out all that are narrower. So while a wider one may be found, it pays to go where
 // one seems likely, and to finish what's begun. After that, the best promise comes first.
-fn Frontier.add(edit self, take lead: Lead) {
-  (promised, target) = (F64(lead.promise.stretch.worst), F64(@job.goal.target))
-  cost = if lead.may_be_wider {
-    // A large region's guess says little, and mustn't leave it behind all the near misses.
+fn Frontier.add(edit self, take prospect: Prospect) {
+  (promised, target) = (F64(prospect.promise.stretch.worst), F64(@job.goal.target))
+  cost = if prospect.may_be_wider {
+    // A large region's hunch says little, and mustn't leave it behind all the near misses.
     unit = max(target.ln(), 0.01)
-    hope = if lead.guess.swr <= target { 1.0 } else { 0.0 }
-    promised.ln() / unit + min(lead.guess.swr.ln() / unit, 1.3) - hope - 0.006 * F64(lead.halvings)
+    hope = if prospect.hunch.swr <= target { 1.0 } else { 0.0 }
+    promised.ln() / unit
+      + min(prospect.hunch.swr.ln() / unit, 1.3)
+      - hope
+      - 0.006 * F64(prospect.halvings)
   } else {
     promised
   }
 
-  order = (not lead.may_be_wider, cost, lead.promise.rank().1)
-  @queue.push(Queued { order, lead: Box.of(lead) }, is_before)
+  order = (not prospect.may_be_wider, cost, prospect.promise.rank().1)
+  @queue.push(Queued { order, prospect: Box.of(prospect) }, is_before)
 }
 
-// Queues a part of a lead's region, unless it can't make a match that's wanted.
-fn Frontier.consider(edit self, within: Region, parent: Lead, is_wanted: fn(Match) -> Bool) {
-  (promised, picks) = (parent.promise.stretch, parent.guess.picks)
+// Queues a part of a prospect's region, unless it can't make a match that's wanted.
+fn Frontier.consider(edit self, within: Region, parent: Prospect, is_wanted: fn(Match) -> Bool) {
+  (promised, picks) = (parent.promise.stretch, parent.hunch.picks)
   hertz = max(@hertz, promised.hertz)
-  var lead = @lead(within, hertz, promised.worst, picks) else return
-  if not is_wanted(lead.promise) {
+  var prospect = @assess(within, hertz, promised.worst, picks) else return
+  if not is_wanted(prospect.promise) {
     // Only a wider stretch could save it.
-    lead = @lead(within, hertz + 1, promised.worst, picks) else return
+    prospect = @assess(within, hertz + 1, promised.worst, picks) else return
   } else if not parent.may_be_wider {
-    lead.may_be_wider = false
-  } else if hertz == @hertz and lead.guess.swr <= F64(@job.goal.target) {
-    lead.may_be_wider = @lead(within, hertz + 1, promised.worst, lead.guess.picks) is not none
+    prospect.may_be_wider = false
+  } else if hertz == @hertz and prospect.hunch.swr <= F64(@job.goal.target) {
+    prospect.may_be_wider =
+      @assess(within, hertz + 1, promised.worst, prospect.hunch.picks) is not none
   }
 
-  lead.halvings = parent.halvings + 1
-  @add(lead)
+  prospect.halvings = parent.halvings + 1
+  @add(prospect)
 }
 
 // A design's SWR at any mark is at least this. It's none if it can't match there.
 fn Frontier.swr_at(self, single: Region, mark: Size) -> Swr? {
   probe = Probe.mark(mark)
-  probes: Probes = Map.of_pairs([(probe, @swept.waves_at(single.starts, mark))])
+  probes: Probes = Map.of_pairs([(probe, @survey.waves_at(single.starts, mark))])
   picks = Picks { swr: [Spot(single, probes, probe, Inputs {}, @job.goal).pick], heat: [probe] }
   single.outlook(probes, picks, 1, @job.goal)?.swr
 }
 
-// The design of a lead with one design and one start, on the longest run of marks that it may
+// The design of a prospect with one design and one start, on the longest run of marks that it may
 // match.
-fn Frontier.candidate(edit self, single: Lead) -> Match? {
+fn Frontier.candidate(edit self, single: Prospect) -> Match? {
   hoped = single.promise.stretch
-  mark = Sketch(single.within, @swept, hoped.hertz, Inputs {}, @job.goal).worst_in_stretch().mark
+  mark = Sketch(single.within, @survey, hoped.hertz, Inputs {}, @job.goal).worst_in_stretch().mark
   worst = max(hoped.worst, @swr_at(single.within, mark) else off_scale)
 
   // If the probes made it look better than it is, they'll do the same for its neighbors.
@@ -193,10 +197,10 @@ fn Frontier.candidate(edit self, single: Lead) -> Match? {
 
   var first = hoped.first, last = hoped.last
   while first > 0 and @swr_at(single.within, first - 1) is not none { first -= 1 }
-  while last + 1 < @swept.marks.size and @swr_at(single.within, last + 1) is not none { last += 1 }
+  while last + 1 < @survey.marks.size and @swr_at(single.within, last + 1) is not none { last += 1 }
   Match {
     design: single.promise.design,
-    stretch: Stretch { first, last, hertz: @swept.hertz_between(first, last), worst },
+    stretch: Stretch { first, last, hertz: @survey.hertz_between(first, last), worst },
   }
 }
 
@@ -208,19 +212,19 @@ pub fn Frontier.next(edit self, is_wanted: fn(Match) -> Bool, patience: Size? = 
   var tried = 0
   while tried != patience and @queue.pop(is_before) is some(queued) {
     tried += 1
-    lead = queued.lead
-    if lead.promise.stretch.hertz < @hertz or not is_wanted(lead.promise) {
-      @consider(lead.within, lead, is_wanted)
-    } else if lead.guess.axis(lead.within) is some(axis) {
-      for half in lead.within.halves(axis) { @consider(half, lead, is_wanted) }
-    } else if @candidate(lead) is some(found) and is_wanted(found) {
-      if not lead.may_be_wider and found.stretch.worst > lead.promise.stretch.worst {
+    prospect = queued.prospect
+    if prospect.promise.stretch.hertz < @hertz or not is_wanted(prospect.promise) {
+      @consider(prospect.within, prospect, is_wanted)
+    } else if prospect.hunch.axis(prospect.within) is some(axis) {
+      for half in prospect.within.halves(axis) { @consider(half, prospect, is_wanted) }
+    } else if @candidate(prospect) is some(found) and is_wanted(found) {
+      if not prospect.may_be_wider and found.stretch.worst > prospect.promise.stretch.worst {
         // Judging is slow, so it waits for any that may now be better.
-        var later = copy lead
+        var later = copy prospect
         later.promise.stretch.worst = found.stretch.worst
         @add(later)
       } else if @offered.add((found.design, found.stretch.first)) {
-        return found  // Several starts may lead to the same stretch.
+        return found  // Several starts may give the same stretch.
       }
     }
   }

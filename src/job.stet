@@ -46,15 +46,15 @@ pub fn Job.highest(self) -> Hertz { @bands[@bands.size - 1].highest() }
 pub fn Job.width(self) -> Int { @highest() - @lowest() }
 
 // Whether all that's between these two frequencies is outside every band.
-pub fn Job.is_gap(self, low: Hertz, high: Hertz) -> Bool {
+pub fn Job.is_between_bands(self, low: Hertz, high: Hertz) -> Bool {
   low < high and @bands.all(wanted => high <= wanted.lowest() or wanted.highest() <= low)
 }
 
 // The widest gap in the readings that any band rests on, or the lowest of those that tie.
-pub fn Job.widest_guess(self) -> Edges? {
-  claim (result is none) == every wanted in @bands { wanted.guesses.is_empty() }
+pub fn Job.widest_gap(self) -> Edges? {
+  claim (result is none) == every wanted in @bands { wanted.wide_gaps.is_empty() }
 
-  @bands.flat_map(wanted => wanted.guesses).min_by(gap => (gap.low - gap.high, gap.low))
+  @bands.flat_map(wanted => wanted.wide_gaps).min_by(gap => (gap.low - gap.high, gap.low))
 }
 
 // The longest piece of a cable that's worth trying.

@@ -7,7 +7,7 @@ import ./ceiling { Trial }
 import ./design { Design }
 import ./line { Swr }
 import ./stretch { Stretch }
-import ./sweep { mark_from }
+import ./survey { mark_from }
 
 // Both ends of these marks, and the bench's points between them, as positions in the marks.
 fn corners(on: Bench, marks: [Reading]) -> List<Size> {

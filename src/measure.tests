@@ -24,7 +24,7 @@ test "a run and its worst SWR are those of trying each step alone" (
     end: :open,
   }
 
-  var all_marks = on.points + asked.bands[0].antenna.sweep(15_000)
+  var all_marks = on.points + asked.bands[0].antenna.filled_in(15_000)
   all_marks.sort_by(mark => mark.frequency)
   all_marks.dedup_by(mark => mark.frequency)
   marks = all_marks[first..]

@@ -127,7 +127,8 @@ pub fn hundredths(swr: F64) -> Int { (swr * 100.0 - 1e-7).ceil().to_int_clamped(
 
 // The position of the band that has this frequency.
 pub fn band_of(job: Job, hertz: Int) -> Size {
-  job.bands.find_where(band => band.lowest() <= hertz <= band.highest()) else panic("it's in a gap")
+  job.bands.find_where(band => band.lowest() <= hertz <= band.highest())
+    else panic("it's in no band")
 }
 
 // The antenna at any frequency in a band, straight from its edges and her readings.

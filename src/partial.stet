@@ -12,7 +12,7 @@ import ./measure
 import ./pins { Pins }
 import ./ranking { Match }
 import ./stretch { Stretch }
-import ./sweep { Sweep }
+import ./survey { Survey }
 
 // A stretch loses up to a step at each end, so these keep it within a hundredth of its true width,
 // or a 2,000th of the band.
@@ -25,7 +25,7 @@ const narrowest_part = 700
 
 fn marks_for(on: Bench, least_hertz: Int) -> List<Reading> {
   step = max(least_hertz / steps_per_stretch, on.job.width() / max_steps_per_band)
-  var marks = on.points + on.job.bands[0].antenna.sweep(max(step, 1))
+  var marks = on.points + on.job.bands[0].antenna.filled_in(max(step, 1))
   marks.sort_by(mark => mark.frequency)
   marks.dedup_by(mark => mark.frequency)
   marks
@@ -34,7 +34,7 @@ fn marks_for(on: Bench, least_hertz: Int) -> List<Reading> {
 // A search with one set of marks.
 type Round {
   on: read Bench,
-  swept: read Sweep,
+  survey: read Survey,
   least_hertz: Int,
   best: Match? = none,
   pins: Pins = Pins(),
@@ -43,13 +43,13 @@ type Round {
 fn Round.best_hertz(self) -> Int { @best?.stretch.hertz else 0 }
 
 fn Round.would_win(self, entry: Match) -> Bool {
-  leader = @best else return true
-  entry.rank() < leader.rank()
+  so_far = @best else return true
+  entry.rank() < so_far.rank()
 }
 
 // Finds a design's widest stretch in a window, and keeps it if it's the best so far.
 fn Round.measure(edit self, cut: Design, first: Size, last: Size) {
-  marks = @swept.marks[first..last + 1]
+  marks = @survey.marks[first..last + 1]
   run = measure.widest_run(@on, cut, marks) else return
   if run.hertz < @best_hertz() { return }
 
@@ -73,7 +73,7 @@ fn Round.aim(self, percent: Int) -> Int {
 fn Round.hunt(edit self, enough: Int, percent: Int, patience: Size?) {
   if @best_hertz() >= enough { return }
 
-  var open = Crew(@on, @swept, @aim(percent), @pins)
+  var open = Crew(@on, @survey, @aim(percent), @pins)
   while @best_hertz() < enough {
     finds = open.next(promise => @would_win(promise), patience)
     if finds.is_empty() { break }
@@ -112,20 +112,20 @@ pub fn widest(on: Bench, least_hertz: Int) -> Proposal? {
   band = on.job.width()
   if band == 0 { return none }  // The only stretch is the whole band.
 
-  var parts = 512, leader = bare_antenna, known = least_hertz
+  var parts = 512, best_design = bare_antenna, known = least_hertz
   loop {
     while parts > 2 and max(2 * band / parts, 1) <= known { parts /= 2 }
 
     // These marks suit a stretch from one part of the band to two.
     part = band / parts
     enough = if parts == 2 { band + 1 } else { max(2 * band / parts, 1) }
-    swept = Sweep(on.job, marks_for(on, part), anchor: part * 7 / 10)
-    var round = Round { on, swept, least_hertz }
-    for cut in Set.of([bare_antenna, leader]) { round.measure(cut, 0, swept.marks.size - 1) }
+    survey = Survey(on.job, marks_for(on, part), anchor: part * 7 / 10)
+    var round = Round { on, survey, least_hertz }
+    for cut in Set.of([bare_antenna, best_design]) { round.measure(cut, 0, survey.marks.size - 1) }
     round.run(enough)
 
     best = try round.best
-    if best.stretch.hertz < enough { return Proposal(best, swept.marks) }
-    (leader, known) = (best.design, best.stretch.hertz)
+    if best.stretch.hertz < enough { return Proposal(best, survey.marks) }
+    (best_design, known) = (best.design, best.stretch.hertz)
   }
 }

@@ -25,7 +25,7 @@ pub spec fn keeps_promise(on: Bench, found: Match) -> Bool {
     and (every at in first..last + 1 { on.stays_cool(found.design, on.points[at]) })
     and (every at in first..last + 1 { trial(on, found.design, at, at).stays_within(worst) })
     and every at in first + 1..last + 1 {
-      (found.stretch.is_whole(on.points.size) and on.follows_gap(at))
+      (found.stretch.is_whole(on.points.size) and on.enters_band(at))
         or trial(on, found.design, at - 1, at).stays_within(worst)
     }
 }
@@ -87,7 +87,7 @@ pub fn judge(on: Bench, candidate: Design, known: Swr = 1) -> Match? {
 
   between = parallel.filled_by(swrs.size, at => {
     if at == 0 or swrs[at - 1] > goal.target or swrs[at] > goal.target { return line.off_scale }
-    if on.follows_gap(at) { return swrs[at] }
+    if on.enters_band(at) { return swrs[at] }
     trial(on, candidate, at - 1, at)
       .highest_swr(low_enough: max(known, max(swrs[at - 1], swrs[at])))
   })
@@ -97,7 +97,7 @@ pub fn judge(on: Bench, candidate: Design, known: Swr = 1) -> Match? {
 
   // Short of that, a stretch ends where its band does.
   parted =
-    List.filled_by(swrs.size, at => if on.follows_gap(at) { goal.target + 1 } else { between[at] })
+    List.filled_by(swrs.size, at => if on.enters_band(at) { goal.target + 1 } else { between[at] })
   Match { design: candidate, stretch: try stretch.widest(on.points, swrs, parted, goal.target) }
 }
 

@@ -10,7 +10,7 @@ import ./job { Goal }
 import ./line { Swr }
 import ./simplex { Demand }
 import ./span { no_line, whole_spans }
-import ./sweep { Passage, Starts, Wave }
+import ./survey { Passage, Starts, Wave }
 import ./tee { Tee }
 
 // Every design whose line is in one arc and whose stub is in another, on a stretch with any of

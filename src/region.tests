@@ -3,23 +3,23 @@ import ./arc { lag_of }
 import ./design { Piece, no_piece }
 import ./model { job_of }
 import ./span { Span }
-import ./sweep { Sweep }
+import ./survey { Survey }
 
-fn has_piece(part: Arc, piece: Piece, swept: Sweep, start: Size) -> Bool {
+fn has_piece(part: Arc, piece: Piece, survey: Survey, start: Size) -> Bool {
   if piece.cable != part.span.cable
       or not (part.span.shortest <= piece.length <= part.span.longest) {
     return false
   }
 
-  lag = lag_of(Span { ..part.span, shortest: piece.length, longest: piece.length }, swept, start)
+  lag = lag_of(Span { ..part.span, shortest: piece.length, longest: piece.length }, survey, start)
   (lag - part.lags.low + 1e-12).floor_mod(tau) <= part.lags.width() + 2e-12
 }
 
-fn Region.has(self, cut: Design, swept: Sweep, start: Size) -> Bool {
+fn Region.has(self, cut: Design, survey: Survey, start: Size) -> Bool {
   @end == cut.end
     and @starts.first <= start <= @starts.last
-    and has_piece(@line, cut.line, swept, start)
-    and has_piece(@stub, cut.stub, swept, start)
+    and has_piece(@line, cut.line, survey, start)
+    and has_piece(@stub, cut.stub, survey, start)
 }
 
 const four: List<Probe> = [:share(0), :share(1), :share(2), :share(3)]
@@ -35,19 +35,20 @@ type Error = Int where 0 <= it <= 3
 // Follows one design down through the regions that hold it, halving along each axis in turn.
 fn follow(
   on: Bench,
-  swept: Sweep,
+  survey: Survey,
   cut: Design,
   start: Size,
   hertz: Int,
   first_turn: u8,
   check: fn(Region, [Passage]),
 ) {
-  all_starts = swept.trimmed(Starts { first: 0, last: swept.marks.size - 1 }, hertz)
+  all_starts = survey.trimmed(Starts { first: 0, last: survey.marks.size - 1 }, hertz)
     else panic("the band has room")
   var parts = whole_regions(on, all_starts), turn = Int(first_turn)
   loop {
-    rough = parts.first_where(part => part.has(cut, swept, start)) else panic("the design was lost")
-    passages = swept.passages(rough.starts, hertz)
+    rough =
+      parts.first_where(part => part.has(cut, survey, start)) else panic("the design was lost")
+    passages = survey.passages(rough.starts, hertz)
     within = rough.trimmed(passages) else panic("the design was trimmed away")
     check(within, passages)
 
@@ -90,15 +91,15 @@ test "no region's bounds rule out one of its designs, or are above its SWR by th
   lost = reached.map(point => model.loss_db(asked, cut, point)).max() else panic("it has a point")
   goal = Goal { ..asked.goal, heat_limit_db: lost }
 
-  swept = Sweep(asked, on.points, anchor: 400_000)
+  survey = Survey(asked, on.points, anchor: 400_000)
   picks = Picks {
     swr: four.map(probe => Pick { probe, line_error: errors.0, stub_error: errors.1 }),
     heat: four,
   }
 
-  follow(on, swept, cut, start, hertz, first_turn, (within, passages) => {
-    var waves = [0, hertz / 3, hertz].map(offset => swept.calm_waves(within.starts, offset, hertz))
-    waves.push(swept.waves_at(within.starts, start + marks.1 / 2))
+  follow(on, survey, cut, start, hertz, first_turn, (within, passages) => {
+    var waves = [0, hertz / 3, hertz].map(offset => survey.calm_waves(within.starts, offset, hertz))
+    waves.push(survey.waves_at(within.starts, start + marks.1 / 2))
     probes = probes_of(waves)
     expect within.resonant_swr(passages, goal).units <= peak
     expect within.outlook(probes, picks, 1, goal) is some(found) and found.swr.units <= peak
@@ -139,10 +140,10 @@ test "nor do they with two bands, whatever the design does between them" (
   lost = on.points.map(point => model.loss_db(asked, cut, point)).max() else panic("it has a point")
   goal = Goal { ..asked.goal, heat_limit_db: lost }
 
-  swept = Sweep(asked, on.points, anchor: 1_000_000)
+  survey = Survey(asked, on.points, anchor: 1_000_000)
   picks = Picks { swr: four.map(probe => Pick { probe }), heat: four }
-  follow(on, swept, cut, 0, asked.width(), first_turn, (within, passages) => {
-    probes = probes_of([0, 2, 286, 289].map(mhz => swept.waves(within.starts, mhz * 1_000_000)))
+  follow(on, survey, cut, 0, asked.width(), first_turn, (within, passages) => {
+    probes = probes_of([0, 2, 286, 289].map(mhz => survey.waves(within.starts, mhz * 1_000_000)))
     expect within.resonant_swr(passages, goal).units <= peak
     expect within.outlook(probes, picks, 1, goal) is some(found) and found.swr.units <= peak
   })

@@ -50,7 +50,7 @@ fn heading(asked: Job) -> Text {
   text
 }
 
-fn guess_warning(gap: Edges) -> Text {
+fn gap_warning(gap: Edges) -> Text {
   "WARNING: there's no usable reading between {megahertz(gap.low)} and {megahertz(gap.high)} MHz.\n"
     + "All that follows is a guess there. Add readings, or name narrower bands.\n"
 }
@@ -277,7 +277,7 @@ pub fn advice(on: Bench, matches: [Match]) -> Text {
   }
 
   var sections: List<Text> = [heading(on.job)]
-  if on.job.widest_guess() is some(gap) { sections.push(guess_warning(gap)) }
+  if on.job.widest_gap() is some(gap) { sections.push(gap_warning(gap)) }
   sections.push(verdict(on, matches))
   if matches.first() is some(winner) { sections.push(instructions(on, winner)) }
   if matches.size > 1 { sections.push(ranking_table(on, matches)) }

@@ -6,7 +6,7 @@ import ./frontier { Frontier }
 import ./job { Job }
 import ./partial { Proposal }
 import ./ranking { Match, Ranking }
-import ./sweep { Sweep }
+import ./survey { Survey }
 
 // Returns the winner and its runners-up, or nothing if no design meets the target across every
 // band.
@@ -24,9 +24,9 @@ fn whole_band_matches(on: Bench) -> List<Match> {
   }
 
   // Lags at the lowest band say something of the higher ones too, but not the other way round.
-  swept = Sweep(on.job, on.points, anchor: on.job.bands[0].antenna.width() / 2)
+  survey = Survey(on.job, on.points, anchor: on.job.bands[0].antenna.width() / 2)
   var best = Ranking.new(on.points.size)
-  var hunt = Frontier.idle(on, swept, on.job.width())
+  var hunt = Frontier.idle(on, survey, on.job.width())
   hunt.begin(on)
   if ranking.judge(on, bare_antenna) is some(bare) { best.offer(bare) }
   while hunt.next(promise => best.has_room_for(promise)) is some(candidate) {
@@ -56,7 +56,7 @@ fn widest_in_one_band(asked: Job) -> Proposal? {
     proposal = whole.first().map(found => Proposal(found, on.points))
       else partial.widest(on, least_hertz)
       else continue
-    if best is some(leader) and leader.found.rank() <= proposal.found.rank() { continue }
+    if best is some(so_far) and so_far.found.rank() <= proposal.found.rank() { continue }
     best = proposal
   }
 

@@ -8,7 +8,7 @@ import ./complex { Complex, one }
 import ./job { Goal }
 import ./region { Region }
 import ./spot
-import ./sweep { Sweep, Trace }
+import ./survey { Survey, Trace }
 
 // One of the two pieces.
 data Stroke {
@@ -19,8 +19,8 @@ data Stroke {
   scale: F64,  // its cable's admittance, as a multiple of the radio's
 }
 
-fn Stroke.new(arc: Arc, swept: Sweep, start: Size, place: Inputs, goal: Goal) -> Stroke {
-  traced = swept.traces[arc.span.cable]
+fn Stroke.new(arc: Arc, survey: Survey, start: Size, place: Inputs, goal: Goal) -> Stroke {
+  traced = survey.traces[arc.span.cable]
   (is_line, length) = (arc.span.role == :line, arc.lengths().at(place))
   var lag = Affine.across(arc.lags, arc.lag_axis()).at(place)
   lag -= (traced.samples[start].per_mm.imaginary + traced.to_anchor) * length
@@ -47,15 +47,15 @@ inline fn Stroke.extremes(self, reflection: Complex, mark: Size) -> [Complex; 2]
 // Its stretch runs from the mark `first` to the mark `last`.
 pub data Sketch { first: Size, last: Size, line: Stroke, stub: Stroke, goal: Goal }
 
-pub fn Sketch.new(within: Region, swept: Sweep, hertz: Int, place: Inputs, goal: Goal) -> Sketch {
-  range = swept.hertz_between(within.starts.first, within.starts.last)
+pub fn Sketch.new(within: Region, survey: Survey, hertz: Int, place: Inputs, goal: Goal) -> Sketch {
+  range = survey.hertz_between(within.starts.first, within.starts.last)
   offset = (F64(range) * (place.start + 1.0) / 2.0).to_int_clamped(0, range)
-  first = swept.mark_past(within.starts.first, offset)
+  first = survey.mark_past(within.starts.first, offset)
   Sketch {
     first,
-    last: swept.mark_past(first, hertz),
-    line: Stroke(within.line, swept, first, place, goal),
-    stub: Stroke(within.stub, swept, first, place, goal),
+    last: survey.mark_past(first, hertz),
+    line: Stroke(within.line, survey, first, place, goal),
+    stub: Stroke(within.stub, survey, first, place, goal),
     goal,
   }
 }

@@ -2,7 +2,7 @@ import ./bench { Bench }
 import ./design { Design, End, Piece }
 import ./model { job_of }
 import ./span { Span }
-import ./sweep { Starts }
+import ./survey { Starts }
 
 type Length = Int where 11 <= it <= 9000
 
@@ -19,7 +19,7 @@ test "a sketch of one design has the plain model's SWR and loss at each mark" (
     "reading 29.7 MHz {Int(readings[1].0) + 1} {readings[1].1}",
   ])
 
-  swept = Sweep(asked, Bench.new(asked).points, anchor: 300_000)
+  survey = Survey(asked, Bench.new(asked).points, anchor: 300_000)
   starts = Starts { first: Int(start) % 30, last: Int(start) % 30 }
   rough = Region {
     line: Arc { span: Span { role: :line, cable: 0, shortest: lengths.0, longest: lengths.0 } },
@@ -30,8 +30,8 @@ test "a sketch of one design has the plain model's SWR and loss at each mark" (
     starts,
   }
 
-  single = rough.trimmed(swept.passages(starts, 600_000)) else panic("the design was trimmed away")
-  drawn = Sketch(single, swept, 600_000, Inputs {}, asked.goal)
+  single = rough.trimmed(survey.passages(starts, 600_000)) else panic("the design was trimmed away")
+  drawn = Sketch(single, survey, 600_000, Inputs {}, asked.goal)
   cut = Design {
     line: Piece { cable: 0, length: lengths.0 },
     stub: Piece { cable: 1, length: lengths.1 },
@@ -40,7 +40,7 @@ test "a sketch of one design has the plain model's SWR and loss at each mark" (
 
   for mark in drawn.first..=drawn.last {
     (squared, efficiency) = drawn.at(mark)
-    point = swept.marks[mark]
+    point = survey.marks[mark]
     swrs = [(-10.0, -10.0), (-10.0, 10.0), (10.0, -10.0), (10.0, 10.0)].map(
       errors => model.swr(asked, cut, point, errors)
     )

@@ -7,7 +7,7 @@ import ./arc { Arc }
 import ./complex { Complex, one }
 import ./job { Goal }
 import ./region { Pick, Probe, Probes, Region }
-import ./sweep { Wave }
+import ./survey { Wave }
 
 // One of the two pieces.
 pub data Branch {

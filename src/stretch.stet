@@ -70,7 +70,7 @@ pub fn widest(points: [Reading], swrs: [Swr], between: [Swr], target: Swr) -> St
     if between[last] > target { first = last }
     worst = if last == first { swr } else { max(worst, max(between[last], swr)) }
     run = Stretch { first, last, hertz: points[last].frequency - points[first].frequency, worst }
-    if best is some(leader) and leader.rank() <= run.rank() { continue }
+    if best is some(so_far) and so_far.rank() <= run.rank() { continue }
     best = run
   }
 

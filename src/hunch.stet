@@ -1,4 +1,4 @@
-// Guesses how a region would soonest be ruled out: at which probes, and by halving what.
+// A hunch about how a region would soonest be ruled out: at which probes, and by halving what.
 //
 // None of this changes the answer, only how long it takes. The constants come from timing realistic
 // jobs.
@@ -8,7 +8,7 @@ import ./complex { one }
 import ./job { Goal }
 import ./region { Pick, Picks, Probe, Probes, Region }
 import ./spot { Branch, Spot }
-import ./sweep { Passage, Sweep }
+import ./survey { Passage, Survey }
 import ./window { Window }
 
 // How far into each band's part of the stretch the first probes are. After its ends, they're places
@@ -16,10 +16,11 @@ import ./window { Window }
 const first_shares: List<F64> = [1.0, 0.0, 0.382, 0.764, 0.146, 0.59]
 
 // How far into the whole stretch that puts them.
-pub fn first_probes(swept: Sweep) -> List<F64> {
-  whole = F64(max(swept.hertz_between(0, swept.marks.size - 1), 1))
+pub fn first_probes(survey: Survey) -> List<F64> {
+  whole = F64(max(survey.hertz_between(0, survey.marks.size - 1), 1))
   first_shares.flat_map(share => {
-    swept.bands.reversed().map(((from, to)) => F64(from) / whole + share * (F64(to - from) / whole))
+    survey.bands.reversed()
+      .map(((from, to)) => F64(from) / whole + share * (F64(to - from) / whole))
   })
 }
 
@@ -128,7 +129,7 @@ fn doubts(piece: Branch, passages: [Passage], weights: Weights) -> Inputs {
   slopes * (0.02 + weights.bend * reach + reach * reach)
 }
 
-pub data Guess {
+pub data Hunch {
   picks: Picks,
   in_doubt: Inputs,  // how much halving along each axis would help
   blurred_swr: F64,  // what it would seem to offer if the bounds saw through noise
@@ -136,18 +137,18 @@ pub data Guess {
 }
 
 // `best` is the place that the bounds think is the best. That's often a corner, where they're least
-// sure, so the guess is made part of the way there.
+// sure, so the hunch is formed part of the way there.
 pub fn likely_place(best: Inputs) -> Inputs { best * 0.7 }
 
 // The suspect is a probe that may be worse than any of those that were picked before.
-pub fn Guess.new(
+pub fn Hunch.new(
   within: Region,
   seen: Window,
   before: Picks,
   suspect: Probe?,
   place: Inputs,
   goal: Goal,
-) -> Guess {
+) -> Hunch {
   probes = seen.probes
   spots = quick_spots(within, probes, before, suspect, place, goal)
   var highest = repicked(spots, max_swr_picks, at => before.has_for_swr(at), tried => tried.swr)
@@ -171,7 +172,7 @@ pub fn Guess.new(
   // If it seems to match with room to spare, only a start that's worse can rule any of it out.
   swr = max(heat, highest[0].swr)
   in_doubt.start += 0.05 * max(F64(goal.target) / swr, 1.0).ln()
-  Guess {
+  Hunch {
     picks: Picks {
       swr: highest.map(tried => tried.pick),
       heat: hottest.filter(tried => is_warm(tried, goal)).map(tried => tried.pick.probe),
@@ -185,11 +186,11 @@ pub fn Guess.new(
 
 // Takes in an SWR that only some of the region's stretches have, or that its probes can't be sure
 // of. With fewer starts, they can.
-pub fn Guess.allow_for(edit self, hidden_swr: F64) {
+pub fn Hunch.allow_for(edit self, hidden_swr: F64) {
   @in_doubt.start += 0.2 * max(max(hidden_swr, @blurred_swr) / @swr, 1.0).ln()
 }
 
 // What to halve the region along. It's none if it's one design with one start.
-pub fn Guess.axis(self, within: Region) -> Axis? {
+pub fn Hunch.axis(self, within: Region) -> Axis? {
   within.open_axes().max_by(axis => @in_doubt.dot(axis.unit))
 }

@@ -3,8 +3,8 @@
 // A mark is a frequency at which a stretch may start or end. A reflection's lag is minus its angle,
 // so it grows with the cable's length.
 //
-// With several bands, the only stretch is all of them. There are no marks in the gaps, so nothing
-// is demanded of a design there.
+// With several bands, the only stretch is all of them. There are no marks between them, so
+// nothing is demanded of a design there.
 
 import math { tau }
 import ./affine { Affine }
@@ -57,7 +57,7 @@ fn samples_of(asked: Job, coax: Cable, marks: [Reading]) -> List<Sample> {
     wrapped = forward.angle() - back.angle()
     lag = wrapped + ((lag - wrapped) / tau).round() * tau
 
-    starts_band = at == 0 or asked.is_gap(marks[at - 1].frequency, mark.frequency)
+    starts_band = at == 0 or asked.is_between_bands(marks[at - 1].frequency, mark.frequency)
     before = if starts_band { mark } else { marks[at - 1] }
     step = (mark.impedance - before.impedance).magnitude()
     least_size = max(back.magnitude() - step, 0.0) / (forward.magnitude() + step)
@@ -155,7 +155,7 @@ fn rooms_of(marks: [Reading]) -> List<Int> {
   rooms
 }
 
-pub type Sweep {
+pub type Survey {
   pub readonly marks: List<Reading>,
   pub readonly bands: List<(Int, Int)>,  // how many hertz each one's edges are above the lowest
   pub readonly traces: List<Trace>,
@@ -165,19 +165,19 @@ pub type Sweep {
 
 // The marks are in rising order. Pieces are grouped by their lag at the anchor, which is so many
 // hertz into the stretch. They drift apart on both sides of it, so the middle is best.
-pub fn Sweep.new(asked: Job, take marks: List<Reading>, anchor: Int) -> Sweep {
+pub fn Survey.new(asked: Job, take marks: List<Reading>, anchor: Int) -> Survey {
   traces = asked.cables.map(coax => Trace(asked, coax, marks, anchor))
   bands = asked.bands.map(band => (band.lowest() - asked.lowest(), band.highest() - asked.lowest()))
   quiet = Calm(asked, marks, anchor)
-  Sweep { rooms: rooms_of(marks), calm: quiet, marks, bands, traces }
+  Survey { rooms: rooms_of(marks), calm: quiet, marks, bands, traces }
 }
 
-pub fn Sweep.hertz_between(self, low: Size, high: Size) -> Int {
+pub fn Survey.hertz_between(self, low: Size, high: Size) -> Int {
   @marks[high].frequency - @marks[low].frequency
 }
 
 // The first mark that's at least this far above the start.
-pub fn Sweep.mark_past(self, start: Size, hertz: Int) -> Size {
+pub fn Survey.mark_past(self, start: Size, hertz: Int) -> Size {
   mark_from(@marks, @marks[start].frequency + hertz)
 }
 
@@ -192,7 +192,7 @@ pub fn Starts.halves(self) -> [Starts; 2] {
 }
 
 // Leaves out the starts at either end from which no stretch can be so wide.
-pub fn Sweep.trimmed(self, starts: Starts, hertz: Int) -> Starts? {
+pub fn Survey.trimmed(self, starts: Starts, hertz: Int) -> Starts? {
   rooms = @rooms[starts.first..starts.last + 1]
   Starts {
     first: starts.first + try rooms.find_where(room => room >= hertz),
@@ -210,7 +210,7 @@ pub data Wave {
   miscut_blur: F64,     // how far any of their echoes can be from that of the disc's center
 }
 
-// `places` has each start's input, and `reached` the mark that it leads to, beginning with `first`.
+// `places` has each start's input, and `reached` the mark that it reaches, beginning with `first`.
 fn Trace.wave(self, first: Size, places: [F64], reached: [Size]) -> Wave {
   (from, to) = (@samples[first..], reached.map(mark => @samples[mark]))
   nepers = Affine.fitted(places, at => to[at].per_mm.real)
@@ -233,8 +233,8 @@ fn Trace.wave(self, first: Size, places: [F64], reached: [Size]) -> Wave {
   }
 }
 
-// A wave for each cable, at the mark that each start leads to.
-fn Sweep.waves_by(self, starts: Starts, mark_for: fn(Size) -> Size) -> List<Wave> {
+// A wave for each cable, at the mark that each start reaches.
+fn Survey.waves_by(self, starts: Starts, mark_for: fn(Size) -> Size) -> List<Wave> {
   (first, count) = (starts.first, starts.last - starts.first + 1)
   width = F64(max(@hertz_between(first, starts.last), 1))
   places = List.filled_by(count, at => 2.0 * F64(@hertz_between(first, first + at)) / width - 1.0)
@@ -243,12 +243,12 @@ fn Sweep.waves_by(self, starts: Starts, mark_for: fn(Size) -> Size) -> List<Wave
 }
 
 // A wave for each cable, at the first mark that's at least `hertz` into the stretch.
-pub fn Sweep.waves(self, starts: Starts, hertz: Int) -> List<Wave> {
+pub fn Survey.waves(self, starts: Starts, hertz: Int) -> List<Wave> {
   @waves_by(starts, start => @mark_past(start, hertz))
 }
 
 // A calm mark near the one that's `offset` into a stretch that's `hertz` wide, and inside it.
-fn Sweep.calm_mark(self, start: Size, offset: Int, hertz: Int) -> Size {
+fn Survey.calm_mark(self, start: Size, offset: Int, hertz: Int) -> Size {
   mark = @mark_past(start, offset)
   if 2 * offset >= hertz { return max(@calm.at_or_below[mark], start) }
   above = @calm.at_or_above[mark]
@@ -256,13 +256,13 @@ fn Sweep.calm_mark(self, start: Size, offset: Int, hertz: Int) -> Size {
 }
 
 // A wave for each cable, about `offset` into a stretch that's `hertz` wide.
-pub fn Sweep.calm_waves(self, starts: Starts, offset: Int, hertz: Int) -> List<Wave> {
+pub fn Survey.calm_waves(self, starts: Starts, offset: Int, hertz: Int) -> List<Wave> {
   if starts.is_single() { return @waves(starts, offset) }  // There's nothing to blur.
   @waves_by(starts, start => @calm_mark(start, offset, hertz))
 }
 
 // A wave for each cable, at the same mark wherever the stretch starts.
-pub fn Sweep.waves_at(self, starts: Starts, mark: Size) -> List<Wave> {
+pub fn Survey.waves_at(self, starts: Starts, mark: Size) -> List<Wave> {
   @waves_by(starts, _ => mark)
 }
 
@@ -274,7 +274,7 @@ pub data Leg {
 }
 
 // A leg for each cable, between these two distances into the stretch.
-fn Sweep.legs(self, starts: Starts, from: Int, to: Int) -> List<Leg> {
+fn Survey.legs(self, starts: Starts, from: Int, to: Int) -> List<Leg> {
   (beginnings, ends) = (@waves(starts, from), @waves(starts, to))
   (first, last) = (@mark_past(starts.first, from), @mark_past(starts.last, to))
   List.filled_by(ends.size, cable => {
@@ -294,7 +294,7 @@ pub data Passage {
 }
 
 // A passage for each cable, through a stretch that's `hertz` wide.
-pub fn Sweep.passages(self, starts: Starts, hertz: Int) -> List<Passage> {
+pub fn Survey.passages(self, starts: Starts, hertz: Int) -> List<Passage> {
   require @bands.size == 1 or starts.last == 0
 
   count = starts.last - starts.first + 1
