@@ -1,7 +1,7 @@
 // Finds the designs that may match a stretch of some width, by branch and bound.
 //
-// A region's promise is a match that none of its designs can beat. A region is dropped once its
-// promise isn't wanted, and is otherwise halved until it's one design with one start.
+// A region is dropped once its best case isn't wanted, and is otherwise halved until it's one
+// design with one start. search.stet says how this fits with the rest.
 
 import ./affine { Inputs }
 import ./bench { Bench }
@@ -18,11 +18,14 @@ import ./stretch { Stretch }
 import ./survey { Starts, Survey }
 import ./window { Window }
 
+// A region that hasn't been ruled out.
 data Prospect {
   within: Region,
-  promise: Match,  // the region's shortest design, with the least width that's still wanted
+  best_case: Match,  // as its bounds gave it
+
+  // These only choose what's tried next.
   hunch: Hunch,
-  may_be_wider: Bool,  // than its promise. If not, it can only win by a better match.
+  may_be_wider: Bool,  // than its best case. If not, it can only win by a better match.
   halvings: Size = 0,
 }
 
@@ -79,28 +82,30 @@ pub fn Frontier.widen(edit self, hertz: Int) {
   @windows.clear()
 }
 
-// About 60 MB of windows. A wave is as large as 20 of its miscuts.
+// Room is counted in miscuts, and this much is about 60 MB of windows.
 const max_miscuts = 200_000
+
+// What a wave takes up, apart from its own miscuts.
+const miscuts_per_wave = 20
+
+// A window is kept if its starts span the marks of this many, were the marks shared evenly among
+// all the windows that fit. Starts are halved, so the ones that are kept fill about an eighth of
+// the room.
+const least_windows_spanned = 16
 
 // A long sweep has tens of thousands of windows. Those with few starts are the quickest to make
 // again, and leaving them out frees most of the room.
 fn Frontier.make_room(edit self) {
-  most = max_miscuts / @survey.traces.sum(traced => 20 + traced.errors.size)
+  most = max_miscuts / @survey.traces.sum(traced => miscuts_per_wave + traced.errors.size)
   if @windows.size <= most { return }
-  @windows.retain((key, _) => (key.0.last - key.0.first) * most >= 16 * @survey.marks.size)
+  @windows.retain((key, _) => {
+    (key.0.last - key.0.first) * most >= least_windows_spanned * @survey.marks.size
+  })
 }
 
-// The worst that a sketch does at the pins that only some of a window's stretches include.
-fn hidden_swr(pinned: Pins, drawn: Sketch, seen: Window) -> F64 {
-  below = pinned.between(drawn.first, min(seen.starts.last - 1, drawn.last))
-  above = pinned.between(max(seen.first_end + 1, seen.starts.last), drawn.last)
-  max(drawn.worst_of(below)?.swr else 1.0, drawn.worst_of(above)?.swr else 1.0)
-}
-
-// It's none if none of the region's designs can be cut, or can match a stretch that's so wide. None
-// of them does better than `known`.
+// The bounds alone say whether a region is kept, and it's none if they rule it out. The hunch is
+// only formed afterward. None of the region's designs may do better than `known`.
 fn Frontier.assess(edit self, rough: Region, hertz: Int, known: Swr, picks: Picks) -> Prospect? {
-  goal = @job.goal
   @make_room()
   edit found = @windows.get_or_insert_by(
     (rough.starts, hertz),
@@ -108,68 +113,42 @@ fn Frontier.assess(edit self, rough: Region, hertz: Int, known: Swr, picks: Pick
   )
 
   edit seen = found else return none
-  within = try Region { ..rough, starts: seen.starts }.trimmed(seen.passages)
-  if not within.shortest().fits(@job.cables, goal.tolerance) { return none }
-
-  for pick in picks.swr { seen.prepare(@survey, pick.probe) }
-  for probe in picks.heat { seen.prepare(@survey, probe) }
-  least = max(known, within.resonant_swr(seen.passages, goal))
-  outlook = try within.outlook(seen.probes, picks, least, goal)
-
-  place = hunch.likely_place(outlook.place)
-  drawn = Sketch(within, @survey, hertz, place, goal)
-  suspect = drawn.worst_of(@pins.between(seen.starts.last, seen.first_end))
-    .map(snag => Probe.mark(snag.mark))
-  if suspect is some(probe) { seen.prepare(@survey, probe) }
-  var hunched = Hunch(within, seen, picks, suspect, place, goal)
-  hoped = max(hunched.swr, hunched.blurred_swr)
-  if hunch.is_near(hoped, goal) { @pins.look_along(drawn, hoped) }
-  hunched.allow_for(hidden_swr(@pins, drawn, seen))
-
+  bounds = try seen.bounds(@job, @survey, rough, known, picks)
   Prospect {
-    within,
-    promise: Match {
-      design: within.shortest(),
-      stretch: Stretch { first: seen.starts.first, last: seen.last_end, hertz, worst: outlook.swr },
-    },
-    hunch: hunched,
+    within: bounds.within,
+    best_case: bounds.best_case,
+    hunch: Hunch(bounds, edit seen, edit @pins, @survey, picks, @job.goal),
     may_be_wider: hertz < @job.width(),
   }
 }
 
-// Any match rules out all that are narrower. So while a wider one may be found, it pays to go where
-// one seems likely, and to finish what's begun. After that, the best promise comes first.
+// Any match rules out all that are narrower. So while a wider one may be found, the hunches choose
+// what's tried next. After that, it's the lowest bound.
 fn Frontier.add(edit self, take prospect: Prospect) {
-  (promised, target) = (F64(prospect.promise.stretch.worst), F64(@job.goal.target))
+  least = prospect.best_case.stretch.worst
   cost = if prospect.may_be_wider {
-    // A large region's hunch says little, and mustn't leave it behind all the near misses.
-    unit = max(target.ln(), 0.01)
-    hope = if prospect.hunch.swr <= target { 1.0 } else { 0.0 }
-    promised.ln() / unit
-      + min(prospect.hunch.swr.ln() / unit, 1.3)
-      - hope
-      - 0.006 * F64(prospect.halvings)
+    prospect.hunch.cost(least, prospect.halvings, @job.goal)
   } else {
-    promised
+    F64(least)
   }
 
-  order = (not prospect.may_be_wider, cost, prospect.promise.rank().1)
+  order = (not prospect.may_be_wider, cost, prospect.best_case.rank().1)
   @queue.push(Queued { order, prospect: Box.of(prospect) }, is_before)
 }
 
 // Queues a part of a prospect's region, unless it can't make a match that's wanted.
 fn Frontier.consider(edit self, within: Region, parent: Prospect, is_wanted: fn(Match) -> Bool) {
-  (promised, picks) = (parent.promise.stretch, parent.hunch.picks)
-  hertz = max(@hertz, promised.hertz)
-  var prospect = @assess(within, hertz, promised.worst, picks) else return
-  if not is_wanted(prospect.promise) {
+  (least, picks) = (parent.best_case.stretch, parent.hunch.picks)
+  hertz = max(@hertz, least.hertz)
+  var prospect = @assess(within, hertz, least.worst, picks) else return
+  if not is_wanted(prospect.best_case) {
     // Only a wider stretch could save it.
-    prospect = @assess(within, hertz + 1, promised.worst, picks) else return
+    prospect = @assess(within, hertz + 1, least.worst, picks) else return
   } else if not parent.may_be_wider {
     prospect.may_be_wider = false
   } else if hertz == @hertz and prospect.hunch.swr <= F64(@job.goal.target) {
     prospect.may_be_wider =
-      @assess(within, hertz + 1, promised.worst, prospect.hunch.picks) is not none
+      @assess(within, hertz + 1, least.worst, prospect.hunch.picks) is not none
   }
 
   prospect.halvings = parent.halvings + 1
@@ -187,7 +166,9 @@ fn Frontier.swr_at(self, single: Region, mark: Size) -> Swr? {
 // The design of a prospect with one design and one start, on the longest run of marks that it may
 // match.
 fn Frontier.candidate(edit self, single: Prospect) -> Match? {
-  hoped = single.promise.stretch
+  hoped = single.best_case.stretch
+
+  // The sketch only chooses a mark of the stretch. It's a bound that says how bad that mark is.
   mark = Sketch(single.within, @survey, hoped.hertz, Inputs {}, @job.goal).worst_in_stretch().mark
   worst = max(hoped.worst, @swr_at(single.within, mark) else off_scale)
 
@@ -199,7 +180,7 @@ fn Frontier.candidate(edit self, single: Prospect) -> Match? {
   while first > 0 and @swr_at(single.within, first - 1) is not none { first -= 1 }
   while last + 1 < @survey.marks.size and @swr_at(single.within, last + 1) is not none { last += 1 }
   Match {
-    design: single.promise.design,
+    design: single.best_case.design,
     stretch: Stretch { first, last, hertz: @survey.hertz_between(first, last), worst },
   }
 }
@@ -213,15 +194,15 @@ pub fn Frontier.next(edit self, is_wanted: fn(Match) -> Bool, patience: Size? = 
   while tried != patience and @queue.pop(is_before) is some(queued) {
     tried += 1
     prospect = queued.prospect
-    if prospect.promise.stretch.hertz < @hertz or not is_wanted(prospect.promise) {
+    if prospect.best_case.stretch.hertz < @hertz or not is_wanted(prospect.best_case) {
       @consider(prospect.within, prospect, is_wanted)
     } else if prospect.hunch.axis(prospect.within) is some(axis) {
       for half in prospect.within.halves(axis) { @consider(half, prospect, is_wanted) }
     } else if @candidate(prospect) is some(found) and is_wanted(found) {
-      if not prospect.may_be_wider and found.stretch.worst > prospect.promise.stretch.worst {
+      if not prospect.may_be_wider and found.stretch.worst > prospect.best_case.stretch.worst {
         // Judging is slow, so it waits for any that may now be better.
         var later = copy prospect
-        later.promise.stretch.worst = found.stretch.worst
+        later.best_case.stretch.worst = found.stretch.worst
         @add(later)
       } else if @offered.add((found.design, found.stretch.first)) {
         return found  // Several starts may give the same stretch.

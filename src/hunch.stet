@@ -6,10 +6,13 @@
 import ./affine { Axis, Inputs }
 import ./complex { one }
 import ./job { Goal }
+import ./line { Swr }
+import ./pins { Pins }
 import ./region { Pick, Picks, Probe, Probes, Region }
+import ./sketch { Sketch }
 import ./spot { Branch, Spot }
 import ./survey { Passage, Survey }
-import ./window { Window }
+import ./window { Bounds, Window }
 
 // How far into each band's part of the stretch the first probes are. After its ends, they're places
 // that a long piece's turns are unlikely to keep in step with.
@@ -33,7 +36,7 @@ const max_swr_picks = 4
 const max_heat_picks = 2
 
 // Fine detail doesn't matter to a place that's far from a match.
-pub fn is_near(swr: F64, goal: Goal) -> Bool { swr <= 1.1 * F64(goal.target) }
+fn is_near(swr: F64, goal: Goal) -> Bool { swr <= 1.1 * F64(goal.target) }
 
 // Nor is the heat worth trying where under half of what's allowed is lost, in decibels.
 fn is_warm(tried: Spot, goal: Goal) -> Bool {
@@ -136,12 +139,8 @@ pub data Hunch {
   swr: F64,          // what it seems to offer, which is over the target if it seems too hot
 }
 
-// `best` is the place that the bounds think is the best. That's often a corner, where they're least
-// sure, so the hunch is formed part of the way there.
-pub fn likely_place(best: Inputs) -> Inputs { best * 0.7 }
-
 // The suspect is a probe that may be worse than any of those that were picked before.
-pub fn Hunch.new(
+fn Hunch.from_spots(
   within: Region,
   seen: Window,
   before: Picks,
@@ -186,8 +185,62 @@ pub fn Hunch.new(
 
 // Takes in an SWR that only some of the region's stretches have, or that its probes can't be sure
 // of. With fewer starts, they can.
-pub fn Hunch.allow_for(edit self, hidden_swr: F64) {
+fn Hunch.allow_for(edit self, hidden_swr: F64) {
   @in_doubt.start += 0.2 * max(max(hidden_swr, @blurred_swr) / @swr, 1.0).ln()
+}
+
+// The worst that a sketch does at the pins that only some of a window's stretches include.
+fn hidden_swr(pinned: Pins, drawn: Sketch, seen: Window) -> F64 {
+  below = pinned.between(drawn.first, min(seen.starts.last - 1, drawn.last))
+  above = pinned.between(max(seen.first_end + 1, seen.starts.last), drawn.last)
+  max(drawn.worst_of(below)?.swr else 1.0, drawn.worst_of(above)?.swr else 1.0)
+}
+
+// The place where the bounds are lowest is often a corner, where they're least sure. So the hunch
+// is formed this share of the way there.
+const toward_lowest = 0.7
+
+// `before` has the picks that the bounds used. It may pin a mark, and give the window a probe.
+pub fn Hunch.new(
+  bounds: Bounds,
+  edit seen: Window,
+  edit pinned: Pins,
+  survey: Survey,
+  before: Picks,
+  goal: Goal,
+) -> Hunch {
+  place = bounds.place * toward_lowest
+  drawn = Sketch(bounds.within, survey, seen.hertz, place, goal)
+  suspect = drawn.worst_of(pinned.between(seen.starts.last, seen.first_end))
+    .map(snag => Probe.mark(snag.mark))
+  if suspect is some(probe) { seen.prepare(survey, probe) }
+
+  var formed = Hunch.from_spots(bounds.within, seen, before, suspect, place, goal)
+  hoped = max(formed.swr, formed.blurred_swr)
+  if is_near(hoped, goal) { pinned.look_along(drawn, hoped) }
+  formed.allow_for(hidden_swr(pinned, drawn, seen))
+  formed
+}
+
+// An SWR costs its logarithm, on a scale where her target's is 1. This keeps a target of 1 on it.
+const min_cost_unit = 0.01
+
+// A large region's hunch says little, and mustn't leave it behind all the near misses.
+const max_hunch_cost = 1.3
+
+// It pays to go where a match seems likely, and to finish what's begun.
+const bonus_if_likely = 1.0
+const bonus_per_halving = 0.006
+
+// The region with the lowest cost is tried first. `least` is the SWR that its bounds give.
+pub fn Hunch.cost(self, least: Swr, halvings: Size, goal: Goal) -> F64 {
+  target = F64(goal.target)
+  unit = max(target.ln(), min_cost_unit)
+  bonus = if @swr <= target { bonus_if_likely } else { 0.0 }
+  F64(least).ln() / unit
+    + min(@swr.ln() / unit, max_hunch_cost)
+    - bonus
+    - bonus_per_halving * F64(halvings)
 }
 
 // What to halve the region along. It's none if it's one design with one start.

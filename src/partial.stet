@@ -75,7 +75,7 @@ fn Round.hunt(edit self, enough: Int, percent: Int, patience: Size?) {
 
   var open = Crew(@on, @survey, @aim(percent), @pins)
   while @best_hertz() < enough {
-    finds = open.next(promise => @would_win(promise), patience)
+    finds = open.next(best_case => @would_win(best_case), patience)
     if finds.is_empty() { break }
     for found in finds {
       @measure(found.design, found.stretch.first, found.stretch.last)

@@ -29,7 +29,7 @@ fn whole_band_matches(on: Bench) -> List<Match> {
   var hunt = Frontier.idle(on, survey, on.job.width())
   hunt.begin(on)
   if ranking.judge(on, bare_antenna) is some(bare) { best.offer(bare) }
-  while hunt.next(promise => best.has_room_for(promise)) is some(candidate) {
+  while hunt.next(best_case => best.has_room_for(best_case)) is some(candidate) {
     // Only a design that has been judged gets into the ranking.
     invariant every placed in best.matches { ranking.keeps_promise(on, placed) }
 
