@@ -4,14 +4,16 @@
 // jobs.
 
 import ./affine { Axis, Inputs }
-import ./complex { one }
+import ./arc { Arc }
+import ./branch
+import ./complex { Complex, one }
 import ./job { Goal }
 import ./line { Swr }
 import ./pins { Pins }
 import ./region { Pick, Picks, Probe, Probes, Region }
 import ./sketch { Sketch }
-import ./spot { Branch, Spot }
-import ./survey { Passage, Survey }
+import ./spot { Spot }
+import ./survey { Passage, Survey, Wave }
 import ./window { Bounds, Window }
 
 // How far into each band's part of the stretch the first probes are. After its ends, they're places
@@ -89,25 +91,25 @@ fn repicked(
 // straight line.
 data Weights { lag: F64, nepers: F64, bend: F64 = 1.0 }
 
-fn swr_weights(piece: Branch, error: Size) -> Weights {
-  admittance = piece.miscut(error)
-  slope = (one - admittance * admittance).magnitude() * piece.scale
+// The reflection is a miscut piece's, and `scale` is its branch's.
+fn swr_weights(reflection: Complex, scale: F64) -> Weights {
+  admittance = reflection.flipped()
+  slope = (one - admittance * admittance).magnitude() * scale
   Weights { lag: slope, nepers: slope, bend: admittance.magnitude() }
 }
 
 // Either piece's lag changes what the stub takes, but only the stub's loss is limited to that.
-fn heat_weights(piece: Branch, stub_share: F64) -> Weights {
-  share = if piece.arc.span.role == :line { 1.0 } else { stub_share }
+fn heat_weights(arc: Arc, reflection: Complex, stub_share: F64) -> Weights {
+  share = if arc.span.role == :line { 1.0 } else { stub_share }
   Weights {
-    lag: stub_share * (1.0 + piece.reflection.flipped().magnitude()),
-    nepers: 2.0 * share / (1.0 - piece.reflection.magnitude_squared() + 1e-9),
+    lag: stub_share * (1.0 + reflection.flipped().magnitude()),
+    nepers: 2.0 * share / (1.0 - reflection.magnitude_squared() + 1e-9),
   }
 }
 
 // How much each axis leaves the bounds on a piece in doubt.
-fn doubts(piece: Branch, passages: [Passage], weights: Weights) -> Inputs {
-  (arc, passage) = (piece.arc, passages[piece.arc.span.cable])
-  (echo, along) = (arc.echo(piece.wave), arc.length_axis().unit)
+fn doubts(arc: Arc, wave: Wave, passage: Passage, weights: Weights) -> Inputs {
+  (echo, along) = (arc.echo(wave), arc.length_axis().unit)
 
   // A lag doesn't fit every length at every start. These small terms find that out in the end.
   drift = if arc.span.role == :line { passage.drift.width() } else { 0.0 }
@@ -158,14 +160,20 @@ fn Hunch.from_spots(
   }
 
   hottest = repicked(spots, max_heat_picks, at => before.heat.has(at), tried => -tried.efficiency)
-  heat = spot.heat_as_swr(hottest[0].efficiency, goal)
+  heat = branch.heat_as_swr(hottest[0].efficiency, goal)
   is_hot = heat > highest[0].swr
   worst = if is_hot { hottest[0] } else { highest[0] }
   var in_doubt = Inputs {}
   for (arc, error) in [(within.line, worst.pick.line_error), (within.stub, worst.pick.stub_error)] {
-    piece = Branch(arc, probes[worst.pick.probe], place, goal)
-    weights = if is_hot { heat_weights(piece, worst.stub_share) } else { swr_weights(piece, error) }
-    in_doubt += doubts(piece, seen.passages, weights)
+    wave = probes[worst.pick.probe][arc.span.cable]
+    exact = spot.response_at(arc, wave, place, goal)
+    weights = if is_hot {
+      heat_weights(arc, exact.reflection, worst.stub_share)
+    } else {
+      swr_weights(exact.reflection * arc.miscut(wave, error).center, exact.scale)
+    }
+
+    in_doubt += doubts(arc, wave, seen.passages[arc.span.cable], weights)
   }
 
   // If it seems to match with room to spare, only a start that's worse can rule any of it out.

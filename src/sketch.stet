@@ -2,50 +2,39 @@
 //
 // These figures are rough, and nothing is ruled out by them. They only say where to look next.
 
-import ./affine { Affine, Inputs }
+import ./affine { Inputs }
 import ./arc { Arc }
+import ./branch { Branch, Power, Response }
 import ./complex { Complex, one }
 import ./job { Goal }
 import ./region { Region }
-import ./spot
-import ./survey { Survey, Trace }
+import ./survey { Sample, Survey }
 
-// One of the two pieces.
-data Stroke {
-  traced: read Trace,
-  is_line: Bool,
-  length: F64,
-  lag: F64,    // what's added to the cable's own and the antenna's, to put it at this place
-  scale: F64,  // its cable's admittance, as a multiple of the radio's
-}
-
-fn Stroke.new(arc: Arc, survey: Survey, start: Size, place: Inputs, goal: Goal) -> Stroke {
+// An arc's lag is the one at the anchor, but the samples count theirs from nothing.
+fn branch_from(start: Size, arc: Arc, survey: Survey, place: Inputs, goal: Goal) -> Branch {
   traced = survey.traces[arc.span.cable]
-  (is_line, length) = (arc.span.role == :line, arc.lengths().at(place))
-  var lag = Affine.across(arc.lags, arc.lag_axis()).at(place)
-  lag -= (traced.samples[start].per_mm.imaginary + traced.to_anchor) * length
-  if is_line { lag -= traced.drifts[start] }
-  Stroke { traced, is_line, length, lag, scale: goal.radio_ohms / traced.ohms }
+  var piece = Branch(arc, place, traced.ohms, goal)
+  piece.lag -= (traced.samples[start].per_mm.imaginary + traced.to_anchor) * piece.length
+  if piece.is_line { piece.lag -= traced.drifts[start] }
+  piece
 }
 
-// With an exact cut.
-inline fn Stroke.reflection(self, mark: Size) -> Complex {
-  sample = @traced.samples[mark]
-  var echo = sample.per_mm * @length
-  echo.imaginary += @lag
-  if @is_line { echo += sample.antenna }
-  (echo * -1.0).exp()
-}
-
-// Its admittances for the radio, with the longest cut and the shortest.
-inline fn Stroke.extremes(self, reflection: Complex, mark: Size) -> [Complex; 2] {
-  longer = if @length == 0.0 { one } else { @traced.samples[mark].longest_cut }
-  shorter = longer.conjugate() / longer.magnitude_squared()
-  [(reflection * longer).flipped() * @scale, (reflection * shorter).flipped() * @scale]
+// A piece's admittances for the radio, with the longest cut and the shortest.
+inline fn extremes(piece: Branch, exact: Response, sample: Sample) -> [Complex; 2] {
+  longer = if piece.length == 0.0 { one } else { sample.longest_cut }
+  [exact.admittance(longer), exact.admittance(longer.conjugate() / longer.magnitude_squared())]
 }
 
 // Its stretch runs from the mark `first` to the mark `last`.
-pub data Sketch { first: Size, last: Size, line: Stroke, stub: Stroke, goal: Goal }
+pub data Sketch {
+  first: Size,
+  last: Size,
+  line: Branch,
+  stub: Branch,
+  line_samples: [Sample],
+  stub_samples: [Sample],
+  goal: Goal,
+}
 
 pub fn Sketch.new(within: Region, survey: Survey, hertz: Int, place: Inputs, goal: Goal) -> Sketch {
   range = survey.hertz_between(within.starts.first, within.starts.last)
@@ -54,8 +43,10 @@ pub fn Sketch.new(within: Region, survey: Survey, hertz: Int, place: Inputs, goa
   Sketch {
     first,
     last: survey.mark_past(first, hertz),
-    line: Stroke(within.line, survey, first, place, goal),
-    stub: Stroke(within.stub, survey, first, place, goal),
+    line: branch_from(first, within.line, survey, place, goal),
+    stub: branch_from(first, within.stub, survey, place, goal),
+    line_samples: survey.traces[within.line.span.cable].samples,
+    stub_samples: survey.traces[within.stub.span.cable].samples,
     goal,
   }
 }
@@ -63,20 +54,18 @@ pub fn Sketch.new(within: Region, survey: Survey, hertz: Int, place: Inputs, goa
 // The squared reflection at the radio with the worst of the extreme cuts, and the efficiency with
 // exact ones.
 inline fn Sketch.at(self, mark: Size) -> (F64, F64) {
-  (from_line, stub) = (@line.reflection(mark), @stub.reflection(mark))
-  stubs = @stub.extremes(stub, mark)
+  (in_line, in_stub) = (@line_samples[mark], @stub_samples[mark])
+  from_line = @line.response(in_line.per_mm, in_line.antenna)
+  stub = @stub.response(in_stub.per_mm, in_stub.antenna)
+  stubs = extremes(@stub, stub, in_stub)
   var squared = 0.0
-  for a in @line.extremes(from_line, mark) {
+  for a in extremes(@line, from_line, in_line) {
     for b in stubs {
       squared = max(squared, (one - a - b).magnitude_squared() / (one + a + b).magnitude_squared())
     }
   }
 
-  // Powers are for a wave of size 1 going into the line.
-  sample = @line.traced.samples[mark]
-  delivered = sample.absorbed * (-sample.per_mm.real * @line.length).exp() * @line.scale
-  conductance = from_line.flipped().real * @line.scale + stub.flipped().real * @stub.scale
-  (squared, delivered / (conductance * (one + from_line).magnitude_squared()))
+  (squared, Power(from_line, stub).efficiency)
 }
 
 // A mark, and what the place seems to offer there. That's over the target if it seems too hot.
@@ -93,8 +82,8 @@ fn Sketch.worst(self, count: Size, mark_at: fn(Size) -> Size) -> Snag? {
     if efficiency < hottest.0 { hottest = (efficiency, mark) }
   }
 
-  swr = spot.rough_swr(highest.0)
-  heat = spot.heat_as_swr(hottest.0, @goal)
+  swr = branch.rough_swr(highest.0)
+  heat = branch.heat_as_swr(hottest.0, @goal)
   if heat > swr { Snag { mark: hottest.1, swr: heat } } else { Snag { mark: highest.1, swr } }
 }
 
