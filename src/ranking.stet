@@ -64,8 +64,13 @@ pub proof fn promise_has_no_gaps(on: Bench, found: Match, last: Size, band: Size
   if last > found.stretch.first { promise_has_no_gaps(on, found, last - 1, band) }
 }
 
-// Returns none if she can't cut the design, or if it matches nowhere. Its worst SWR may be raised
-// to `known`, which saves placing each lower peak to the hundredth.
+// Returns none if she can't cut the design, or if it matches nowhere.
+//
+// `known` saves placing each lower peak to the hundredth, so the worst SWR that's returned, and
+// then promised to her, may be as high as it. Pass only an SWR that's within her target, and that
+// the design is certain to reach somewhere in its stretch, such as a bound but never a hunch. A
+// higher one still gives a promise that holds, but a needlessly high one, which can lose the design
+// its place. If all that's known is about every band, use the result only if it covers them all.
 pub fn judge(on: Bench, candidate: Design, known: Swr = 1) -> Match? {
   claim if succeeds and result is some(found) {
     found.design == candidate and candidate.fits(on.job.cables, on.job.goal.tolerance)

@@ -1,4 +1,32 @@
-// Searches every design, to the millimeter. What the frontier proposes is judged in full.
+// Searches every design, to the millimeter. The search only proposes designs, and ranking.stet
+// judges each one in full before she's shown it.
+//
+// `answer` first has one frontier look for designs that cover every band. If there are none, it
+// asks each band for its widest stretch. From the top down:
+//
+//   partial   looks for one band's widest stretch, in rounds with coarser and coarser marks.
+//   crew      shares each round among the cores, and gives each a frontier.
+//   frontier  keeps a queue of regions. It takes the first, and drops it, halves it or proposes it.
+//   measure   finds how far a design that was proposed in a round really matches.
+//
+// A region is a range of designs, with a range of marks at which their stretch may start. The
+// frontier asks two things about each, and keeps the answers apart.
+//
+// The bounds say whether it can be dropped. A slip in them can lose the best design.
+//
+//   survey    has what each cable does at each mark, worked out once.
+//   window    has what the regions with the same starts share, and gives each its bounds.
+//   region    works those out at a few frequencies, called probes, with arc, tee and heat.
+//
+// The hunches say which region to try next, how to halve it, and which probes to use. A slip in
+// them only costs time, so long as each probe is inside the stretch.
+//
+//   hunch     makes those choices, from one likely place in the region.
+//   spot      tries that place at one probe.
+//   sketch    tries it at mark after mark, to find a bad one that the probes missed.
+//   branch    has the rough arithmetic for both.
+//   pins      remembers those bad marks, so that other regions are probed there too.
+//   calm      moves the other probes away from noisy readings.
 
 import ./bench { Bench }
 import ./design { bare_antenna }
@@ -33,6 +61,7 @@ fn whole_band_matches(on: Bench) -> List<Match> {
     // Only a design that has been judged gets into the ranking.
     invariant every placed in best.matches { ranking.keeps_promise(on, placed) }
 
+    // The candidate's worst is a bound that the design can't get below, across all the bands.
     if ranking.judge(on, candidate.design, known: candidate.stretch.worst) is some(found) {
       best.offer(found)
     }
