@@ -6,8 +6,9 @@ import ./band { Band }
 import ./cable { Cable }
 import ./complex { Complex }
 import ./design { Design, End }
+import ./goal { Tolerance }
 import ./hyperbolic
-import ./job { Job, Tolerance }
+import ./job { Job }
 import ./line { Admittance, Load, Swr }
 
 // Each band is checked in at least this many steps, however few readings there are.

@@ -6,7 +6,7 @@
 import ./affine { Affine, Inputs }
 import ./arc { Arc }
 import ./complex { Complex }
-import ./job { Goal }
+import ./goal { Goal }
 
 pub data Branch {
   is_line: Bool,

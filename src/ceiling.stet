@@ -9,7 +9,8 @@ import ./cable { Cable }
 import ./complex { Complex, one }
 import ./design { Design, Piece, may_be_cut }
 import ./estimate { Estimate }
-import ./job { Job, Tolerance }
+import ./goal { Tolerance }
+import ./job { Job }
 import ./line { Swr }
 
 // The whole numbers from `low` to `high`, both included.

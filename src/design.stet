@@ -5,7 +5,7 @@
 //                            stub
 
 import ./cable { Cable, Millimeters }
-import ./job { Tolerance }
+import ./goal { Tolerance }
 
 // `cable` is a position in the job's cables. A piece with no length isn't cut at all.
 pub data Piece { cable: Size, length: Millimeters }

@@ -7,7 +7,7 @@ import ./affine { Axis, Inputs }
 import ./arc { Arc }
 import ./branch
 import ./complex { Complex, one }
-import ./job { Goal }
+import ./goal { Goal }
 import ./line { Swr }
 import ./pins { Pins }
 import ./region { Pick, Picks, Probe, Probes, Region }

@@ -4,24 +4,11 @@ import ./antenna { Antenna, Hertz, Reading, Unusable, max_ohms, megahertz }
 import ./band { Band, Edges, Unmeasured }
 import ./cable { Cable, Millimeters, meters }
 import ./complex { Complex }
+import ./goal { Goal }
 import ./lead
 import ./line { Swr }
+import ./mistake { Mistake }
 import ./touchstone
-
-pub type Tolerance = Int where 0 <= it <= 1000
-
-pub data Goal {
-  radio_ohms: F64 = 50.0,
-  target: Swr = 2,
-  tolerance: Tolerance = 10,  // how many millimeters long or short each cut may be
-  loss_limit_db: F64 = 1.0,   // the most rated loss that one piece may have
-  heat_limit_db: F64 = 3.0,   // the most power that a match may really lose
-}
-
-// The least share of her power that has to reach the antenna. It allows a billionth of a dB.
-pub fn Goal.least_efficiency(self) -> F64 { 10.0.pow(-(@heat_limit_db + 1e-9) / 10.0) }
-
-pub fn Goal.is_cool(self, efficiency: F64) -> Bool { efficiency >= @least_efficiency() }
 
 pub type Job {
   pub goal: Goal,
@@ -61,8 +48,6 @@ pub fn Job.widest_gap(self) -> Edges? {
 pub fn Job.longest_piece(self, cable: Size) -> Millimeters {
   @cables[cable].longest_within(@goal.loss_limit_db, @loss_limit_at)
 }
-
-pub data Mistake { message: Text }
 
 fn number(word: Str, what: Str, low: F64, high: F64) -> F64 {
   if word.to_float() is some(value) and low <= value <= high { return value }

@@ -1,4 +1,6 @@
 import ./bench { Bench }
+import ./goal { Goal }
+import ./mistake { Mistake }
 import ./model { job_file }
 
 const a_cable = "cable RG-58 12.5 m 50 ohm 0.66 vf 4.6 dB/100m at 10 MHz"
@@ -14,6 +16,7 @@ test "every kind of line is read" {
   job = job_file("{settings}\nheat-limit 6 dB\n{a_cable}\n{a_reading}").screened()
   expect job.goal
     == Goal { radio_ohms: 75.0, target: 1.5, tolerance: 3, loss_limit_db: 0.5, heat_limit_db: 6.0 }
+
   expect job.bands[0].antenna.readings
     == [Reading { frequency: 7_100_000, impedance: Complex { real: 32.5, imaginary: -41.0 } }]
   expect job.cables == [
@@ -57,12 +60,6 @@ test "a heat limit is given once, and is from 0 to 100" {
   db = each("-0.1", "100.1", "nan")
   expect mistake_in("heat-limit {db} dB")
     == "line 1: the heat limit must be a number from 0 to 100, but is {db}"
-}
-
-test "the heat limit allows a billionth of a dB, and never all of the power" {
-  goal = Goal { heat_limit_db: each(0.0, 3.0, 100.0) }
-  expect goal.is_cool(10.0.pow(-(goal.heat_limit_db + 0.9e-9) / 10.0))
-  expect not goal.is_cool(each(10.0.pow(-(goal.heat_limit_db + 1.1e-9) / 10.0), 0.0, F64.nan()))
 }
 
 test "a mistake is named, with its line" {

@@ -4,8 +4,8 @@ import ./antenna { Reading, max_ohms, megahertz }
 import ./cable { Cable }
 import ./complex { Complex }
 import ./hyperbolic
-import ./job { Mistake }
 import ./line
+import ./mistake { Mistake }
 
 spec fn is_checked_tanh(coax: Cable, point: Reading, tanh: Complex) -> Bool {
   hyperbolic.passes_checks(coax.propagation(point.frequency) * F64(coax.length), tanh)

@@ -5,8 +5,9 @@ import cli
 import io
 import system
 import ./hyperbolic { BadAnswer }
-import ./job { JobFile, Mistake }
+import ./job { JobFile }
 import ./line { ImpossibleAdmittance }
+import ./mistake { Mistake }
 import ./report
 import ./search { Answer }
 
@@ -51,6 +52,7 @@ fn load_sweep(job_file: cli.File?, name: Str) -> List<u8> {
 
 fn read_job_file(file: cli.File?) -> JobFile {
   bytes = io.reader_or_stdin(file?.path()).read_all() catch e { fail Mistake { message: "{e}" } }
+
   text = bytes.utf8() else fail Mistake { message: "the job isn't UTF-8 text" }
   JobFile.read(text.trim_prefix("\u{feff}"), name => load_sweep(file, name))
 }

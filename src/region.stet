@@ -5,8 +5,8 @@ import ./arc { Arc }
 import ./bench { Bench }
 import ./bound
 import ./design { Design, End }
+import ./goal { Goal }
 import ./heat { Circuit }
-import ./job { Goal }
 import ./line { Swr }
 import ./simplex { Demand }
 import ./span { no_line, whole_spans }

@@ -1,4 +1,5 @@
 import ./design { End, no_piece }
+import ./mistake { Mistake }
 import ./model { job_of }
 import ./search { Answer }
 
@@ -493,7 +494,7 @@ test "she's warned just if a band rests on readings over 5% apart, of the widest
   ends = edges.map(edge => 2000 + 10 * (Int(edge) % 64)).sorted()
   named = [(ends[0], ends[1]), (ends[2] + 10, ends[3] + 20)].first_items(Int(band_count) % 3)
   for (low, high) in named { lines.push("band {low}e-3 to {high}e-3 MHz") }
-  text = advice_for([lines.join("\n")]) catch job.Mistake(_) { return }
+  text = advice_for([lines.join("\n")]) catch Mistake(_) { return }
 
   (low, high) = plain_gap(usable, if named.is_empty() { [(2000, khz)] } else { copy named }) else {
     expect not text.contains("WARNING")

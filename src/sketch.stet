@@ -6,7 +6,7 @@ import ./affine { Inputs }
 import ./arc { Arc }
 import ./branch { Branch, Power, Response }
 import ./complex { Complex, one }
-import ./job { Goal }
+import ./goal { Goal }
 import ./region { Region }
 import ./survey { Sample, Survey }
 

@@ -6,7 +6,7 @@ import ./affine { Inputs }
 import ./arc { Arc }
 import ./branch { Branch, Power, Response, rough_swr }
 import ./complex { Complex, one }
-import ./job { Goal }
+import ./goal { Goal }
 import ./region { Pick, Probe, Probes, Region }
 import ./survey { Wave }
 

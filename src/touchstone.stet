@@ -2,7 +2,7 @@
 
 import ./antenna { Hertz, Reading, max_ohms, three_digits }
 import ./complex { Complex }
-import ./job { Mistake }
+import ./mistake { Mistake }
 
 table Unit | power_of_ten: Int {
   hz       | 0
@@ -117,6 +117,7 @@ fn File.add_line(edit self, content: Str) {
   if content.is_empty() { return }
   if content.strip_prefix("#") is some(rest) {
     if @options is not none { fail Mistake { message: "there's already an option line" } }
+
     @options = Options.read(rest)
   } else {
     options = @options
