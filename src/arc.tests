@@ -1,6 +1,6 @@
 import ./bench { Bench, Role }
 import ./bound
-import ./model { job_of }
+import ./fixtures { job_of }
 import ./survey { Starts, Survey }
 
 type Mark = Int where 0 <= it <= 20

@@ -1,6 +1,7 @@
 import ./cable { Millimeters }
 import ./design { Piece, bare_antenna, no_piece }
-import ./model { job_of }
+import ./fixtures { job_of }
+import ./model
 
 const ideal = "cable ideal 1 m 50 ohm 1 vf 0 dB/100m at 10 MHz"
 

@@ -1,6 +1,7 @@
 import ./cable { Millimeters }
 import ./design { End, bare_antenna, no_piece }
-import ./model { job_of }
+import ./fixtures { job_of }
+import ./model
 
 fn across_band(asked: Job, cut: Design) -> Trial {
   readings = asked.bands[0].antenna.readings

@@ -1,5 +1,5 @@
 import ./design { Design }
-import ./model { job_of }
+import ./fixtures { job_of }
 
 // Every design that's offered, with the first mark of its stretch.
 fn all_offers(edit search: Crew) -> Set<(Design, Size)> {

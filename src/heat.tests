@@ -1,5 +1,6 @@
 import ./design { Design, Piece }
-import ./model { job_of }
+import ./fixtures { job_of }
+import ./model
 import ./simplex { Point }
 
 fn exact(nepers: F64, lag: F64) -> Echo {

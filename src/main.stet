@@ -5,10 +5,11 @@ import cli
 import io
 import system
 import ./hyperbolic { BadAnswer }
-import ./job { JobFile }
+import ./job_file { JobFile }
 import ./line { ImpossibleAdmittance }
 import ./mistake { Mistake }
 import ./report
+import ./screening
 import ./search { Answer }
 
 // Nothing gets a value from C except through the function that checks it.
@@ -52,7 +53,6 @@ fn load_sweep(job_file: cli.File?, name: Str) -> List<u8> {
 
 fn read_job_file(file: cli.File?) -> JobFile {
   bytes = io.reader_or_stdin(file?.path()).read_all() catch e { fail Mistake { message: "{e}" } }
-
   text = bytes.utf8() else fail Mistake { message: "the job isn't UTF-8 text" }
   JobFile.read(text.trim_prefix("\u{feff}"), name => load_sweep(file, name))
 }
@@ -67,10 +67,10 @@ fn run(options: Options) -> Exit {
   claim if succeeds and result == :target_met { report.is_target_met returned true }
   claim if succeeds and result != :target_met { report.is_target_met returned false }
 
-  job_file = read_job_file(options.file)
-  for rejected in job_file.rejected() { print(report.rejection(rejected)) }
-  screened = job_file.screened()
-  Answer { on, matches } = search.answer(screened)
+  written = read_job_file(options.file)
+  for rejected in screening.rejected(written) { print(report.rejection(rejected)) }
+  asked = screening.screened(written)
+  Answer { on, matches } = search.answer(asked)
   print(report.advice(on, matches))
   if report.is_target_met(on, matches) { :target_met } else { :target_missed }
 }

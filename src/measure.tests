@@ -1,5 +1,5 @@
 import ./design { Piece }
-import ./model { job_of }
+import ./fixtures { job_of }
 
 type Length = Int where 4 <= it <= 900
 

@@ -6,14 +6,7 @@ import ./antenna { Reading }
 import ./cable { Cable }
 import ./complex { Complex }
 import ./design { Design }
-import ./job { Job, JobFile }
-
-// Every sweep that it names has the same two rows.
-pub fn job_file(text: Str) -> JobFile {
-  JobFile.read(text, _ => copy "# MHz RI\n7.2 0 0\n7.3 3 0".bytes)
-}
-
-pub fn job_of(lines: [Str]) -> Job { job_file(lines.join("\n")).screened() }
+import ./job { Job }
 
 fn divide(top: (F64, F64), bottom: (F64, F64)) -> (F64, F64) {
   size = bottom.0 * bottom.0 + bottom.1 * bottom.1

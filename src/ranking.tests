@@ -1,5 +1,5 @@
 import ./design { Piece, no_piece }
-import ./model { job_of }
+import ./fixtures { job_of }
 
 // A stub at the antenna, on a band of ten points.
 fn stub(cable: Size, length: Int, worst: Swr, last: Size = 9) -> Match {

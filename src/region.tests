@@ -1,7 +1,8 @@
 import math { tau }
 import ./arc { lag_of }
 import ./design { Piece, no_piece }
-import ./model { job_of }
+import ./fixtures { job_of }
+import ./model
 import ./span { Span }
 import ./survey { Survey }
 

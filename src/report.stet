@@ -7,9 +7,10 @@ import ./bench { Bench }
 import ./cable { meters }
 import ./chart
 import ./design { Design, Piece, bare_antenna }
-import ./job { Job, Rejection }
+import ./job { Job }
 import ./line { Swr }
 import ./ranking { Match, holds_across, keeps_promise }
+import ./screening { Rejection }
 import ./stretch { Stretch }
 
 pub fn rejection(rejected: Rejection) -> Text {

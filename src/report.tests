@@ -1,6 +1,7 @@
 import ./design { End, no_piece }
+import ./fixtures { job_of }
 import ./mistake { Mistake }
-import ./model { job_of }
+import ./model
 import ./search { Answer }
 
 const coax = "cable RG-213 8 m 50 ohm 0.66 vf 2.0 dB/100m at 10 MHz"

@@ -1,6 +1,7 @@
 import ./design { Design, End, Piece }
+import ./fixtures { job_of }
 import ./job { Job }
-import ./model { job_of }
+import ./model
 
 // The line's length, its cable, the stub's cable, and whether the stub is shorted.
 type TieBreak = (Int, Int, Int, Bool)

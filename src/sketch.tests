@@ -1,6 +1,7 @@
 import ./bench { Bench }
 import ./design { Design, End, Piece }
-import ./model { job_of }
+import ./fixtures { job_of }
+import ./model
 import ./span { Span }
 import ./survey { Starts }
 

@@ -1,4 +1,4 @@
-import ./model { job_of }
+import ./fixtures { job_of }
 
 // Its rows are a kHz apart, and scattered around 50 ohms.
 fn noisy_survey(noise: [(i8, i8)], anchor: Int) -> Survey {

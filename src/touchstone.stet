@@ -117,7 +117,6 @@ fn File.add_line(edit self, content: Str) {
   if content.is_empty() { return }
   if content.strip_prefix("#") is some(rest) {
     if @options is not none { fail Mistake { message: "there's already an option line" } }
-
     @options = Options.read(rest)
   } else {
     options = @options
