@@ -249,6 +249,57 @@ pub spec fn Bench.stays_cool(self, cut: Design, point: Reading) -> Bool {
   }
 }
 
+// The least efficiency with this stub. `tanhs` has one for each length that the line may have.
+fn Bench.worst_of_lines(
+  self,
+  cut: Design,
+  point: Reading,
+  tanhs: [Complex],
+  from_stub: Admittance,
+) -> F64 {
+  claim if succeeds
+      and tanhs.size == 1
+      and hyperbolic.passes_checks(
+        tanh_argument(@job.cables[cut.line.cable], point, cut.line.length),
+        tanhs[0],
+      )
+      and @gives(:stub(cut.end), cut.stub.cable, cut.stub.length, point, from_stub) {
+    @delivers(cut, point, result)
+  }
+
+  ohms = @job.cables[cut.line.cable].ohms
+  each_length = tanhs.map(tanh => {
+    from_line = Role.line.load_at(point).admittance_through(ohms, tanh)
+    efficiency_of(point, ohms, tanh, from_line, from_stub)
+  })
+
+  each_length.min() else panic("a piece has a length")
+}
+
+// The least efficiency at each of these points, over every way to miscut both pieces.
+pub fn Bench.worst_efficiencies(
+  self,
+  design: Design,
+  tolerance: Tolerance,
+  points: [Reading],
+) -> List<F64> {
+  claim if succeeds { result.size == points.size }
+  claim if succeeds and tolerance == 0 {
+    every at, efficiency in result { @delivers(design, points[at], efficiency) }
+  }
+
+  // However the line is cut, the stub with the most conductance takes the most power.
+  stubs = @admittances(:stub(design.end), design.stub.cable, design.stub.miscuts(tolerance), points)
+    .map(row => row.max_by(seen => seen.siemens.real) else panic("a piece has a length"))
+
+  (coax, lengths) = (@job.cables[design.line.cable], design.line.miscuts(tolerance))
+  tanhs = hyperbolic.tanh_each(tanh_arguments(coax, points, lengths))
+  List.filled_by(points.size, at => {
+    row = tanhs[at * lengths.size..(at + 1) * lengths.size]
+    @worst_of_lines(design, points[at], row, stubs[at])
+  })
+}
+
 // The efficiency at each of these points, if both cuts are exact.
 pub fn Bench.efficiencies(self, design: Design, points: [Reading]) -> List<F64> {
   claim if succeeds {
@@ -257,32 +308,5 @@ pub fn Bench.efficiencies(self, design: Design, points: [Reading]) -> List<F64> 
     }
   }
 
-  coax = @job.cables[design.line.cable]
-  lines = @admittances(:line, design.line.cable, [design.line.length], points)
-  stubs = @admittances(:stub(design.end), design.stub.cable, [design.stub.length], points)
-  tanhs = hyperbolic.tanh_each(
-    points.map(point => coax.propagation(point.frequency) * F64(design.line.length))
-  )
-  List.filled_by(
-    points.size,
-    at => efficiency_of(points[at], coax.ohms, tanhs[at], lines[at][0], stubs[at][0]),
-  )
-}
-
-// The least efficiency at any of these points, over every way to miscut both pieces.
-pub fn Bench.worst_efficiency(self, design: Design, points: [Reading]) -> F64 {
-  (coax, tolerance) = (@job.cables[design.line.cable], @job.goal.tolerance)
-
-  // However the line is cut, the stub with the most conductance takes the most power.
-  stubs = @admittances(:stub(design.end), design.stub.cable, design.stub.miscuts(tolerance), points)
-    .map(row => row.max_by(seen => seen.siemens.real) else panic("a piece has a length"))
-  lengths = design.line.miscuts(tolerance)
-  var least = 1.0
-  for place, tanh in hyperbolic.tanh_each(tanh_arguments(coax, points, lengths)) {
-    at = place / lengths.size
-    from_line = Role.line.load_at(points[at]).admittance_through(coax.ohms, tanh)
-    least = min(least, efficiency_of(points[at], coax.ohms, tanh, from_line, stubs[at]))
-  }
-
-  least
+  @worst_efficiencies(design, 0, points)
 }

@@ -104,8 +104,11 @@ test "the most that a miscut loses agrees with the plain model" (
   from_line = if line_mm is some(length) { Piece { cable: 1, length } } else { no_piece }
   both = Design { line: from_line, stub: Piece { cable: 0, length: stub_mm }, end }
   points = bench.points[..9]
-  expect (-10.0 * bench.worst_efficiency(both, points).log10()).is_near(
-    model.worst_loss_db(two_cables, both, points),
-    1e-8,
-  )
+  efficiencies = bench.worst_efficiencies(both, 3, points)
+  for at, point in points {
+    expect (-10.0 * efficiencies[at].log10()).is_near(
+      model.worst_loss_db(two_cables, both, [point]),
+      1e-8,
+    )
+  }
 }

@@ -7,6 +7,7 @@ import ./bench { Bench }
 import ./cable { meters }
 import ./chart
 import ./design { Design, Piece, bare_antenna }
+import ./goal { Tolerance }
 import ./job { Job }
 import ./line { Swr }
 import ./ranking { Match, holds_across, keeps_promise }
@@ -146,17 +147,18 @@ fn piece_text(asked: Job, piece: Piece) -> Text {
   }
 }
 
-fn offered_points(on: Bench, found: Match) -> [Reading] {
-  on.points[found.stretch.first..found.stretch.last + 1]
+// The least share of her power that reaches the antenna, anywhere in the stretch, if each cut is
+// off by up to so much.
+fn least_efficiency(on: Bench, found: Match, tolerance: Tolerance) -> F64 {
+  offered = on.points[found.stretch.first..found.stretch.last + 1]
+  on.worst_efficiencies(found.design, tolerance, offered).min() else panic("a stretch has a point")
 }
 
-// The least share of her power that reaches the antenna, anywhere in the stretch.
-fn least_efficiency(on: Bench, found: Match) -> F64 {
-  on.efficiencies(found.design, offered_points(on, found)).min() else panic("a stretch has a point")
-}
+// Rounding can leave a lossless match's efficiency just over 1.
+fn decibels_lost(efficiency: F64) -> F64 { (10.0 * efficiency.log10()).abs() }
 
 fn loss(efficiency: F64) -> Text {
-  if efficiency == 0.0 { "100%" } else { "{(10.0 * efficiency.log10()).abs().to_fixed(2)} dB" }
+  if efficiency == 0.0 { "100%" } else { "{decibels_lost(efficiency).to_fixed(2)} dB" }
 }
 
 // A badly mismatched cable loses far more than its rating, and an SWR meter can't show that.
@@ -171,7 +173,7 @@ fn loss_lines(efficiency: F64) -> Text {
 const miscut_margin_db = 0.5
 
 fn miscut_warning(efficiency: F64, heat_limit_db: F64) -> Text {
-  if -10.0 * efficiency.log10() <= heat_limit_db + miscut_margin_db { return "" }
+  if decibels_lost(efficiency) <= heat_limit_db + miscut_margin_db { return "" }
   "  WARNING: if the cuts are off, it can lose {loss(efficiency)}, over your heat limit.\n"
 }
 
@@ -201,8 +203,8 @@ fn instructions(on: Bench, winner: Match) -> Text {
     }
   }
 
-  if_miscut = on.worst_efficiency(chosen, offered_points(on, winner))
-  text += loss_lines(least_efficiency(on, winner))
+  if_miscut = least_efficiency(on, winner, on.job.goal.tolerance)
+  text += loss_lines(least_efficiency(on, winner, tolerance: 0))
   text + miscut_warning(if_miscut, on.job.goal.heat_limit_db)
 }
 
@@ -215,7 +217,7 @@ fn ranking_table(on: Bench, matches: [Match]) -> Text {
       piece_text(on.job, found.design.line),
       piece_text(on.job, found.design.stub),
       if found.design == bare_antenna { "" } else { found.design.end.name },
-      loss(least_efficiency(on, found)),
+      loss(least_efficiency(on, found, tolerance: 0)),
     ])
   }
 
