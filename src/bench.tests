@@ -1,6 +1,5 @@
-import ./cable { Millimeters }
-import ./design { Piece, bare_antenna, no_piece }
-import ./fixtures { job_of }
+import ./design { bare_antenna }
+import ./fixtures { design_of, job_of }
 import ./model
 
 const ideal = "cable ideal 1 m 50 ohm 1 vf 0 dB/100m at 10 MHz"
@@ -8,27 +7,20 @@ const ideal = "cable ideal 1 m 50 ohm 1 vf 0 dB/100m at 10 MHz"
 // At this frequency a wavelength in the ideal cable is 1 m.
 const one_meter = "reading 299.792458 MHz"
 
-fn cut(line_mm: Millimeters, stub_mm: Millimeters, end: End) -> Design {
-  Design {
-    line: Piece { cable: 0, length: line_mm },
-    stub: Piece { cable: 0, length: stub_mm },
-    end,
-  }
-}
-
 test "the textbook's two matches for 60 - j80 ohms are matches" {
   // Pozar, Microwave Engineering, example 5.2.
   textbook = job_of([ideal, "{one_meter} 60 -80"])
   expect Bench.new(textbook).exact_swrs(bare_antenna) == [3.92]  // 3.911, rounded up
-  expect Bench.new(textbook).exact_swrs(each(cut(110, 95, :shorted), cut(260, 405, :shorted)))[0]
+  expect Bench.new(textbook)
+      .exact_swrs(each(design_of(110, 95, :shorted), design_of(260, 405, :shorted)))[0]
     <= 1.03
 }
 
 test "a resonance between the longest and shortest cuts is found" {
   matched = job_of([ideal, "{one_meter} 50 0"])
   bench = Bench.new(matched)
-  expect bench.exact_swrs(cut(0, each(250, 750), :shorted)) == [1]
-  expect bench.worst_swrs(cut(0, 500, :shorted), 250) == [line.off_scale]
+  expect bench.exact_swrs(design_of(0, each(250, 750), :shorted)) == [1]
+  expect bench.worst_swrs(design_of(0, 500, :shorted), 250) == [line.off_scale]
 }
 
 test "long cable makes the points closer" {
@@ -54,10 +46,10 @@ test "power is lost in the line and in the stub" {
   lossy = job_of(["cable thin 9 m 50 ohm 1 vf 100 dB/100m at 299.792458 MHz", "{one_meter} 50 0"])
   bench = Bench.new(lossy)
   expect bench.efficiencies(bare_antenna, bench.points) == [1.0]
-  expect bench.efficiencies(cut(3000, 0, :open), bench.points)[0].is_near(0.5012, 1e-4)
+  expect bench.efficiencies(design_of(3000, 0, :open), bench.points)[0].is_near(0.5012, 1e-4)
 
   // A half-wave open stub with 0.5 dB of loss has 0.0575 of the antenna's conductance.
-  expect bench.efficiencies(cut(0, 500, :open), bench.points)[0].is_near(1.0 / 1.0575, 1e-4)
+  expect bench.efficiencies(design_of(0, 500, :open), bench.points)[0].is_near(1.0 / 1.0575, 1e-4)
 }
 
 type Length = Int where 4 <= it <= 5000
@@ -79,8 +71,7 @@ test "the worst SWRs agree with the plain model" (
   ])
 
   bench = Bench.new(two_cables)
-  from_line = if line_mm is some(length) { Piece { cable: 1, length } } else { no_piece }
-  both = Design { line: from_line, stub: Piece { cable: 0, length: stub_mm }, end }
+  both = design_of(line_mm, stub_mm, end, cables: (1, 0))
   expect bench.worst_swrs(both, 3).map(swr => swr.units)
     == bench.points.map(point => model.worst_hundredths(two_cables, both, point))
 }
@@ -101,8 +92,7 @@ test "the most that a miscut loses agrees with the plain model" (
   ])
 
   bench = Bench.new(two_cables)
-  from_line = if line_mm is some(length) { Piece { cable: 1, length } } else { no_piece }
-  both = Design { line: from_line, stub: Piece { cable: 0, length: stub_mm }, end }
+  both = design_of(line_mm, stub_mm, end, cables: (1, 0))
   points = bench.points[..9]
   efficiencies = bench.worst_efficiencies(both, 3, points)
   for at, point in points {

@@ -1,15 +1,10 @@
-import ./cable { Millimeters }
-import ./design { End, bare_antenna, no_piece }
-import ./fixtures { job_of }
+import ./design { End, bare_antenna }
+import ./fixtures { design_of, job_of }
 import ./model
 
 fn across_band(asked: Job, cut: Design) -> Trial {
   readings = asked.bands[0].antenna.readings
   Trial { job: asked, design: cut, from: readings[0], to: readings[readings.size - 1] }
-}
-
-fn shorted_stub(length: Millimeters) -> Design {
-  Design { line: no_piece, stub: Piece { cable: 0, length }, end: :shorted }
 }
 
 const ideal = "cable ideal 9 m 50 ohm 1 vf 0 dB/100m at 10 MHz"
@@ -18,7 +13,7 @@ test "a resonance between two frequencies is found" {
   // The stub is a quarter wave at one end of the band, and three quarters at the other.
   asked =
     job_of([ideal, "tolerance 0 mm", "reading 74.948114 MHz 50 0", "reading 224.844343 MHz 50 0"])
-  trial = across_band(asked, shorted_stub(1000))
+  trial = across_band(asked, design_of(none, 1000, :shorted))
   expect Trial { ..trial, to: trial.from }.highest_swr() == 1.01
   expect Trial { ..trial, from: trial.to }.highest_swr() == 1.01
   expect trial.highest_swr() > 2
@@ -28,7 +23,7 @@ test "a resonance between two whole millimeters is found" {
   // In this slow cable half a wave is 1 mm, so each whole miscut looks just like an exact cut.
   slow = "cable slow 0.2 m 50 ohm 0.5 vf 0 dB/100m at 10 MHz"
   asked = job_of([slow, "tolerance 1 mm", "reading 74948.1145 MHz 50 0"])
-  open_stub = Design { ..shorted_stub(5), end: :open }
+  open_stub = design_of(none, 5, :open)
   expect model.worst_hundredths(asked, open_stub, asked.bands[0].antenna.readings[0]) == 100
   expect across_band(asked, open_stub).highest_swr() > 2
 }
@@ -52,14 +47,6 @@ fn two_cables(low: (u8, i8), high: (u8, i8), width_khz: u16) -> Job {
   ])
 }
 
-fn cut(line_mm: Length?, stub_mm: Length, end: End) -> Design {
-  Design {
-    line: if line_mm is some(length) { Piece { cable: 1, length } } else { no_piece },
-    stub: Piece { cable: 0, length: stub_mm },
-    end,
-  }
-}
-
 fn Range.samples(self) -> List<Int> { List.filled_by(5, at => @low + (@high - @low) * at / 4) }
 
 test "nothing in a cell is above its ceiling, by the plain model" (
@@ -71,7 +58,7 @@ test "nothing in a cell is above its ceiling, by the plain model" (
   end: End,
 ) {
   asked = two_cables(low, high, width_khz)
-  both = cut(lengths.0, lengths.1, end)
+  both = design_of(lengths.0, lengths.1, end, cables: (1, 0))
   trial = across_band(asked, both)
   cell = Cell {
     hertz: Range { low: trial.from.frequency + 7, high: trial.to.frequency - 3 },
@@ -103,7 +90,7 @@ test "the highest SWR is the plain model's peak" (
   end: End,
 ) {
   asked = two_cables(low, high, width_khz)
-  both = cut(line_mm, stub_mm, end)
+  both = design_of(line_mm, stub_mm, end, cables: (1, 0))
   trial = across_band(asked, both)
   peak = model.hundredths(model.peak(asked, both, trial.from.frequency, trial.to.frequency))
   expect min(trial.highest_swr().units, 2001) == min(peak, 2001)
@@ -115,12 +102,13 @@ test "the highest SWR is the plain model's peak" (
 test "a flat peak at a high SWR is placed to the hundredth" {
   // It's 18.478, and moves by 0.08 over the line's miscuts.
   asked = two_cables((5, 0), (5, 0), 0)
-  expect across_band(asked, cut(2997, 4, :open)).highest_swr(max_splits: 5000) == 18.48
+  expect across_band(asked, design_of(2997, 4, :open, cables: (1, 0))).highest_swr(max_splits: 5000)
+    == 18.48
 }
 
 test "the higher of two peaks is found" {
   asked = two_cables((48, -118), (17, 20), 0)
-  expect across_band(asked, cut(10, 2941, :shorted)).highest_swr() == 3.92
+  expect across_band(asked, design_of(10, 2941, :shorted, cables: (1, 0))).highest_swr() == 3.92
 }
 
 test "a cable's loss stays within its estimate across a wide band" {

@@ -1,8 +1,4 @@
-import ./complex
-
-fn points_at(khz: [Int]) -> List<Reading> {
-  khz.map(each_khz => Reading { frequency: each_khz * 1000, impedance: complex.one })
-}
+import ./fixtures { points_at }
 
 test "each point is drawn at its frequency and its SWR" {
   lines = draw(points_at([7000, 7100, 7200]), [4, 2, 3], [2, 2, 1], 2).lines().map(row => Text(row))

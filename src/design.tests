@@ -1,3 +1,5 @@
+import ./fixtures { design_of }
+
 fn coax(length: Millimeters) -> Cable {
   Cable {
     name: "coax",
@@ -9,29 +11,21 @@ fn coax(length: Millimeters) -> Cable {
   }
 }
 
-fn cut(line: (Size, Millimeters), stub: (Size, Millimeters)) -> Design {
-  Design {
-    line: Piece { cable: line.0, length: line.1 },
-    stub: Piece { cable: stub.0, length: stub.1 },
-    end: :open,
-  }
-}
-
 test "two pieces of one cable share its length, with room for both to run long" {
-  expect cut((0, 600), (0, 380)).fits([coax(1000)], 10)
-  expect not cut((0, 600), (0, 381)).fits([coax(1000)], 10)
+  expect design_of(600, 380).fits([coax(1000)], 10)
+  expect not design_of(600, 381).fits([coax(1000)], 10)
 }
 
 test "pieces of two cables each have their own" {
   cables = [coax(1000), coax(500)]
-  expect cut((0, 990), (1, 490)).fits(cables, 10)
-  expect not cut((0, 991), (1, 100)).fits(cables, 10)
-  expect not cut((0, 100), (1, 491)).fits(cables, 10)
-  expect not cut((0, 100), (2, 100)).fits(cables, 10)
+  expect design_of(990, 490, cables: (0, 1)).fits(cables, 10)
+  expect not design_of(991, 100, cables: (0, 1)).fits(cables, 10)
+  expect not design_of(100, 491, cables: (0, 1)).fits(cables, 10)
+  expect not design_of(100, 100, cables: (0, 2)).fits(cables, 10)
 }
 
 test "a stub at the antenna needs only one cut" {
-  expect cut((0, 0), (0, 990)).fits([coax(1000)], 10)
+  expect design_of(0, 990).fits([coax(1000)], 10)
   expect bare_antenna.fits([coax(0)], 10)
 }
 

@@ -1,5 +1,9 @@
 // Builds the values that tests start from.
 
+import ./antenna { Reading }
+import ./cable { Millimeters }
+import ./complex
+import ./design { Design, End, Piece }
 import ./job { Job }
 import ./job_file { JobFile }
 import ./mistake { Mistake }
@@ -19,4 +23,24 @@ pub fn job_of(lines: [Str]) -> Job { screening.screened(file_of(lines.join("\n")
 pub fn mistake_in(text: Str) -> Text {
   _ = job_of([text]) catch Mistake(e) { return e.message }
   "none"
+}
+
+// Points at these frequencies, for tests in which the impedance doesn't matter.
+pub fn points_at(khz: [Int]) -> List<Reading> {
+  khz.map(each_khz => Reading { frequency: each_khz * 1000, impedance: complex.one })
+}
+
+// A length of the cable at this position in the job, or else no piece at all.
+fn piece_of(cable: Size, length: Millimeters?) -> Piece {
+  Piece { cable, length: length else return design.no_piece }
+}
+
+// The cables are positions in the job, for the line and then the stub.
+pub fn design_of(
+  line_mm: Millimeters?,
+  stub_mm: Millimeters,
+  end: End = :open,
+  cables: (Size, Size) = (0, 0),
+) -> Design {
+  Design { line: piece_of(cables.0, line_mm), stub: piece_of(cables.1, stub_mm), end }
 }

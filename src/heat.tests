@@ -1,5 +1,4 @@
-import ./design { Design, Piece }
-import ./fixtures { job_of }
+import ./fixtures { design_of, job_of }
 import ./model
 import ./simplex { Point }
 
@@ -30,12 +29,7 @@ test "one design meets the demands just if the plain model's loss is within the 
     ohms_ratio: 75.5 / 50.0,
   }
 
-  cut = Design {
-    line: Piece { cable: 0, length: lengths.0 },
-    stub: Piece { cable: 1, length: lengths.1 },
-    end: :open,
-  }
-
+  cut = design_of(lengths.0, lengths.1, cables: (0, 1))
   efficiency = 10.0.pow(-model.loss_db(asked, cut, point) / 10.0)
   expect not circuit.demands(efficiency).any(demand => demand.is_missed_at(Point {}))
   expect circuit.demands(efficiency * 1.001)[1].is_missed_at(Point {})

@@ -1,5 +1,4 @@
-import ./design { Piece }
-import ./fixtures { job_of }
+import ./fixtures { design_of, job_of }
 
 type Length = Int where 4 <= it <= 900
 
@@ -18,12 +17,7 @@ test "a run and its worst SWR are those of trying each step alone" (
   ])
 
   on = Bench.new(asked)
-  cut = Design {
-    line: Piece { cable: 0, length: lengths.0 },
-    stub: Piece { cable: 0, length: lengths.1 },
-    end: :open,
-  }
-
+  cut = design_of(lengths.0, lengths.1)
   var all_marks = on.points + asked.bands[0].antenna.filled_in(15_000)
   all_marks.sort_by(mark => mark.frequency)
   all_marks.dedup_by(mark => mark.frequency)

@@ -71,10 +71,16 @@ pub fn loss_db(job: Job, design: Design, point: Reading, errors: (F64, F64) = (0
   -10.0 * (through_line * a.0 / (a.0 + b.0)).log10()
 }
 
+// How far the line and the stub may be off, in so many parts of a millimeter. What isn't cut can't
+// be.
+fn slacks(job: Job, design: Design, per_mm: Int = 1) -> (Int, Int) {
+  slack = job.goal.tolerance * per_mm
+  (if design.line.length > 0 { slack } else { 0 }, if design.stub.length > 0 { slack } else { 0 })
+}
+
 // The most that's lost at any of these points, over every miscut in whole millimeters.
 pub fn worst_loss_db(job: Job, design: Design, points: [Reading]) -> F64 {
-  line_slack = if design.line.length > 0 { job.goal.tolerance } else { 0 }
-  stub_slack = if design.stub.length > 0 { job.goal.tolerance } else { 0 }
+  (line_slack, stub_slack) = slacks(job, design)
   var worst = 0.0
   for point in points {
     for line_error in -line_slack..=line_slack {
@@ -104,8 +110,7 @@ pub fn antenna_matched_by(job: Job, design: Design, hertz: Int) -> (F64, F64) {
 
 // The worst SWR at one point over all miscuts, in hundredths, rounded up and at most 1000.00.
 pub fn worst_hundredths(job: Job, design: Design, point: Reading) -> Int {
-  line_slack = if design.line.length > 0 { job.goal.tolerance } else { 0 }
-  stub_slack = if design.stub.length > 0 { job.goal.tolerance } else { 0 }
+  (line_slack, stub_slack) = slacks(job, design)
   var worst = 1.0
   for line_error in -line_slack..=line_slack {
     for stub_error in -stub_slack..=stub_slack {
@@ -137,8 +142,7 @@ pub fn point_at(job: Job, hertz: Int) -> Reading {
 // The highest SWR that's found from `low` to `high` hertz, with any miscut in micrometers. It
 // climbs from each point of a grid, so it could miss a very narrow peak.
 pub fn peak(job: Job, design: Design, low: Int, high: Int) -> F64 {
-  line_slack = if design.line.length > 0 { job.goal.tolerance * 1000 } else { 0 }
-  stub_slack = if design.stub.length > 0 { job.goal.tolerance * 1000 } else { 0 }
+  (line_slack, stub_slack) = slacks(job, design, per_mm: 1000)
   limits = [(low, high), (-line_slack, line_slack), (-stub_slack, stub_slack)]
   var highest = 1.0
   for hertz in Set.of(List.filled_by(9, eighth => low + (high - low) * eighth / 8)) {

@@ -1,10 +1,9 @@
-import ./design { Piece, no_piece }
-import ./fixtures { job_of }
+import ./fixtures { design_of, job_of }
 
 // A stub at the antenna, on a band of ten points.
 fn stub(cable: Size, length: Int, worst: Swr, last: Size = 9) -> Match {
   Match {
-    design: Design { line: no_piece, stub: Piece { cable, length }, end: :open },
+    design: design_of(none, length, cables: (0, cable)),
     stretch: Stretch { first: 0, last, hertz: last * 1000, worst },
   }
 }
@@ -21,9 +20,9 @@ test "the best three are kept, by worst match and then by length" {
 }
 
 fn tied(from_line: (Size, Int), stub_cable: Size, end: End) -> Match {
-  alone = stub(stub_cable, 900 - from_line.1, 1.2)
-  line_piece = Piece { cable: from_line.0, length: from_line.1 }
-  Match { ..alone, design: Design { ..alone.design, line: line_piece, end } }
+  (line_cable, line_mm) = from_line
+  cut = design_of(line_mm, 900 - line_mm, end, cables: (line_cable, stub_cable))
+  Match { ..stub(0, 900, 1.2), design: cut }
 }
 
 test "a tie goes to the shorter line, the line's cable, the stub's cable, and then the open end" {
@@ -53,7 +52,7 @@ test "a stub has to beat the bare antenna" {
 }
 
 test "a design is judged with its miscuts, and only if she has the cable" {
-  shorted = Design { line: no_piece, stub: Piece { cable: 0, length: 250 }, end: :shorted }
+  shorted = design_of(none, 250, :shorted)
   reading = "reading 299.792458 MHz 50 0"
   enough = job_of([reading, "cable ideal 0.260 m 50 ohm 1 vf 0 dB/100m at 10 MHz"])
   expect judge(Bench.new(enough), shorted)?.stretch.worst == 1.07
@@ -83,7 +82,7 @@ test "a design covers every band whatever it does between them, or else a stretc
     job_of(["tolerance 0 mm", "cable ideal 1 m 50 ohm 1 vf 0 dB/100m at 10 MHz", bands.join("\n")])
   on = Bench.new(asked)
   expect on.points.size == 3 * 61
-  shorted = Design { line: no_piece, stub: Piece { cable: 0, length: 749 }, end: :shorted }
+  shorted = design_of(none, 749, :shorted)
   found = judge(on, shorted)?.stretch else panic("it matches somewhere")
   (low, high) = (on.points[found.first].frequency, on.points[found.last].frequency)
   expect (low, high) == (expected.0 * 1_000_000, expected.1 * 1_000_000) and found.worst == 1.04
@@ -105,12 +104,7 @@ test "knowing an SWR that a design reaches doesn't change how it's judged" (
   ])
 
   on = Bench.new(asked)
-  cut = Design {
-    line: Piece { cable: 0, length: lengths.0 },
-    stub: Piece { cable: 0, length: lengths.1 },
-    end: :open,
-  }
-
+  cut = design_of(lengths.0, lengths.1)
   found = judge(on, cut) else return
   known = Swr.units(max(found.stretch.worst.units - Int(less) % 4, 100))
   if found.stretch.is_whole(on.points.size) { expect judge(on, cut, known) == found }

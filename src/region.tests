@@ -1,7 +1,7 @@
 import math { tau }
 import ./arc { lag_of }
-import ./design { Piece, no_piece }
-import ./fixtures { job_of }
+import ./design { Piece }
+import ./fixtures { design_of, job_of }
 import ./model
 import ./span { Span }
 import ./survey { Survey }
@@ -80,8 +80,7 @@ test "no region's bounds rule out one of its designs, or are above its SWR by th
   ])
 
   on = Bench.new(asked)
-  from_line = if line_mm is some(length) { Piece { cable: 1, length } } else { no_piece }
-  cut = Design { line: from_line, stub: Piece { cable: 0, length: stub_mm }, end }
+  cut = design_of(line_mm, stub_mm, end, cables: (1, 0))
   (start, hertz) = (marks.0, marks.1 * 50_000)
   from = on.points[start].frequency
   peak = model.hundredths(model.peak(asked, cut, from, from + hertz))
@@ -128,8 +127,7 @@ test "nor do they with two bands, whatever the design does between them" (
   ])
 
   on = Bench.new(asked)
-  from_line = if line_mm is some(length) { Piece { cable: 1, length } } else { no_piece }
-  cut = Design { line: from_line, stub: Piece { cable: 0, length: stub_mm }, end }
+  cut = design_of(line_mm, stub_mm, end, cables: (1, 0))
   peak = model.hundredths(
     max(
       model.peak(asked, cut, 144_000_000, 146_000_000),

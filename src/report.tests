@@ -1,5 +1,5 @@
 import ./design { End, no_piece }
-import ./fixtures { job_of }
+import ./fixtures { design_of, job_of }
 import ./mistake { Mistake }
 import ./model
 import ./search { Answer }
@@ -300,12 +300,7 @@ fn expect_planted_stretch(
   other_band: Str = "",
 ) {
   settings = "{coax}\ntolerance 2 mm\nheat-limit {heat_db} dB"
-  planted = Design {
-    line: Piece { cable: 0, length: lengths.0 },
-    stub: Piece { cable: 0, length: lengths.1 },
-    end: :open,
-  }
-
+  planted = design_of(lengths.0, lengths.1)
   center = 3_500_000 + Int(place) * 7
   (r, x) = model.antenna_matched_by(job_of([settings, "reading 4 MHz 50 0"]), planted, center)
   readings = [3_500_000, 4_000_000].map(hertz => {

@@ -1,5 +1,5 @@
 import ./design { Design, End, Piece }
-import ./fixtures { job_of }
+import ./fixtures { design_of, job_of }
 import ./job { Job }
 import ./model
 
@@ -285,12 +285,8 @@ fn expect_planted_design_is_matched(meters: Int, percents: (Percent, Percent), e
     "cable b {meters} m 50 ohm 0.8 vf 0.1 dB/100m at 10 MHz",
   ].join("\n")
 
-  planted = Design {
-    line: Piece { cable: 0, length: meters * 10 * percents.0 - 2 },
-    stub: Piece { cable: 1, length: meters * 10 * percents.1 - 2 },
-    end,
-  }
-
+  (line_mm, stub_mm) = (meters * 10 * percents.0 - 2, meters * 10 * percents.1 - 2)
+  planted = design_of(line_mm, stub_mm, end, cables: (0, 1))
   (r, x) = model.antenna_matched_by(job_of([cables, "reading {hertz}e-6 MHz 50 0"]), planted, hertz)
   asked = job_of([cables, "reading {hertz}e-6 MHz {r} {x}"])
   Answer { on, matches } = answer(asked)

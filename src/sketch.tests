@@ -1,6 +1,6 @@
 import ./bench { Bench }
-import ./design { Design, End, Piece }
-import ./fixtures { job_of }
+import ./design { End }
+import ./fixtures { design_of, job_of }
 import ./model
 import ./span { Span }
 import ./survey { Starts }
@@ -33,12 +33,7 @@ test "a sketch of one design has the plain model's SWR and loss at each mark" (
 
   single = rough.trimmed(survey.passages(starts, 600_000)) else panic("the design was trimmed away")
   drawn = Sketch(single, survey, 600_000, Inputs {}, asked.goal)
-  cut = Design {
-    line: Piece { cable: 0, length: lengths.0 },
-    stub: Piece { cable: 1, length: lengths.1 },
-    end,
-  }
-
+  cut = design_of(lengths.0, lengths.1, end, cables: (0, 1))
   for mark in drawn.first..=drawn.last {
     (squared, efficiency) = drawn.at(mark)
     point = survey.marks[mark]

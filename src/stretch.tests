@@ -1,8 +1,4 @@
-import ./complex
-
-fn points_at(khz: [Int]) -> List<Reading> {
-  khz.map(each_khz => Reading { frequency: each_khz * 1000, impedance: complex.one })
-}
+import ./fixtures { points_at }
 
 // The widest stretch if there's no peak between two points.
 fn widest_at_points(points: [Reading], swrs: [Swr], target: Swr) -> Stretch? {
