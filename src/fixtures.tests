@@ -1,4 +1,4 @@
-// Builds the values that tests start from.
+// What several modules' tests start from: jobs, their advice, points and designs.
 
 import ./antenna { Reading }
 import ./cable { Millimeters }
@@ -7,8 +7,11 @@ import ./design { Design, End, Piece }
 import ./job { Job }
 import ./job_file { JobFile }
 import ./mistake { Mistake }
+import ./report
 import ./screening
+import ./search { Answer }
 
+pub const coax = "cable RG-213 8 m 50 ohm 0.66 vf 2.0 dB/100m at 10 MHz"
 pub const a_cable = "cable RG-58 12.5 m 50 ohm 0.66 vf 4.6 dB/100m at 10 MHz"
 pub const a_lead = "lead 12.5 m 50 ohm 0.66 vf 4.6 dB/100m at 10 MHz"
 pub const a_reading = "reading 7.1 MHz 32.5 -41"
@@ -19,6 +22,12 @@ pub fn file_of(text: Str) -> JobFile {
 }
 
 pub fn job_of(lines: [Str]) -> Job { screening.screened(file_of(lines.join("\n"))) }
+
+pub fn advice_for(lines: [Str]) -> Text {
+  asked = job_of(lines)
+  Answer { on, matches } = search.answer(asked)
+  report.advice(on, matches)
+}
 
 pub fn mistake_in(text: Str) -> Text {
   _ = job_of([text]) catch Mistake(e) { return e.message }
