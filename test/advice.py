@@ -6,13 +6,12 @@ that the program tries. The last jobs are large: long sweeps, and long cables on
 """
 import cmath
 import math
-import os
-import re
-import subprocess
 
-# Each has a length in m, an impedance, a velocity factor and dB per 100 m at 10 MHz.
-CABLES = {"RG-213": (30, 50, 0.66, 2.0), "LMR-400": (30, 50, 0.85, 1.3),
-          "RG-6": (30, 75, 0.83, 2.0), "RG-62": (30, 93, 0.84, 2.8)}
+from model import Cable, admittance, reflection, worst_swr
+from program import read_advice, run
+
+CABLES = {"RG-213": Cable(30, 50, 0.66, 2.0), "LMR-400": Cable(30, 50, 0.85, 1.3),
+          "RG-6": Cable(30, 75, 0.83, 2.0), "RG-62": Cable(30, 93, 0.84, 2.8)}
 
 
 def tuned_antenna(low, high, count, ohms, q):
@@ -27,19 +26,9 @@ def impedance_at(readings, mhz):
             return z_low + (z_high - z_low) * (mhz - low) / (high - low)
 
 
-def admittance(cable, meters, mhz, reflection):
-    _, ohms, velocity_factor, db = cable
-    radians = 2 * math.pi * mhz * meters / (299.792458 * velocity_factor)
-    echo = reflection * 10 ** (-db * math.sqrt(mhz / 10) * meters / 1000) * cmath.exp(-2j * radians)
-    return (1 - echo) / (1 + echo) / ohms
-
-
-def save_sweep(readings):
-    with open("sweep.s1p", "w") as sweep:
-        print("# kHz S MA R 75", file=sweep)
-        for mhz, z in readings:
-            s = (z - 75) / (z + 75)
-            print(mhz * 1000, abs(s), math.degrees(cmath.phase(s)), file=sweep)
+def polar_sweep(readings):
+    rows = [(mhz, reflection(z, 75)) for mhz, z in readings]
+    return "# kHz S MA R 75\n" + "".join(f"{mhz * 1000} {abs(s)} {math.degrees(cmath.phase(s))}\n" for mhz, s in rows)
 
 
 def check(readings, cables, tolerance_mm, target, expected_code, bands=(), lead=None):
@@ -50,49 +39,38 @@ def check(readings, cables, tolerance_mm, target, expected_code, bands=(), lead=
     measured = readings
     if lead:
         job.append("lead {} m {} ohm {} vf {} dB/100m at 10 MHz".format(*lead))
-        measured = [(mhz, 1 / admittance(lead, lead[0], mhz, (z - lead[1]) / (z + lead[1]))) for mhz, z in readings]
+        measured = [(mhz, 1 / admittance(lead, lead.meters, mhz, reflection(z, lead.ohms))) for mhz, z in readings]
     if bands:
-        save_sweep(measured)
-        job += ["sweep sweep.s1p"] + [f"band {low} to {high} MHz" for low, high in bands]
+        job += [f"band {low} to {high} MHz" for low, high in bands]
     else:
         job += [f"reading {mhz} MHz {z.real} {z.imag}" for mhz, z in measured]
-    run = subprocess.run([os.environ["PROGRAM"]], input="\n".join(job), text=True, capture_output=True)
-    text = run.stdout
-    assert run.returncode == expected_code, text + run.stderr
+    code, text, _, _ = run(job, polar_sweep(measured) if bands else None)
+    advice = read_advice(text)
+    assert code == expected_code and advice.line and advice.stub, text
 
-    line_m, line_name = re.search(r"Run (\S+) m of (\S+) from the antenna", text).groups()
-    stub_m, stub_name = re.search(r"Cut a stub, (\S+) m of (\S+),", text).groups()
-    promised = float(re.search(r"SWR is at most (\d+\.\d\d)", text)[1])
     wanted = bands or [(readings[0][0], readings[-1][0])]
-    printed = [tuple(map(float, edges)) for edges in re.findall(r"Band: +(\S+) to (\S+) MHz", text)]
-    assert printed == sorted(wanted), text
+    assert advice.bands == sorted(wanted), text
     spans = wanted
     if expected_code == 1:
-        spans = [tuple(map(float, re.search(r"matched is (\S+) to (\S+) MHz", text).groups()))]
-        assert any(low <= spans[0][0] <= spans[0][1] <= high for low, high in wanted), text
+        spans = [advice.stretch]
+        assert any(low <= advice.stretch[0] <= advice.stretch[1] <= high for low, high in wanted), text
 
     for name, cable in cables.items():
-        pieces = [m for m, of in [(line_m, line_name), (stub_m, stub_name)] if of == name]
-        assert sum(round(float(m) * 1000) + tolerance_mm for m in pieces) <= cable[0] * 1000, text
+        pieces = [piece for piece in (advice.line, advice.stub) if piece.cable == name]
+        assert sum(round(piece.meters * 1000) + tolerance_mm for piece in pieces) <= cable.meters * 1000, text
 
-    line, stub = cables[line_name], cables[stub_name]
-    errors = [tolerance_mm / 1000 * step / 7 for step in range(-7, 8)]
-    worst = 1
-    for mhz in [low + (high - low) * step / 211 for low, high in spans for step in range(212)]:
-        z = impedance_at(readings, mhz)
-        lines = [admittance(line, float(line_m) + e, mhz, (z - line[1]) / (z + line[1])) for e in errors]
-        stubs = [admittance(stub, float(stub_m) + e, mhz, 1 if "OPEN" in text else -1) for e in errors]
-        reflection = max(abs((1 - 50 * (a + b)) / (1 + 50 * (a + b))) for a in lines for b in stubs)
-        worst = max(worst, (1 + reflection) / (1 - reflection))
+    errors_mm = [tolerance_mm * step / 7 for step in range(-7, 8)]
+    frequencies = [low + (high - low) * step / 211 for low, high in spans for step in range(212)]
+    worst = max(worst_swr(advice, cables, 50, mhz, impedance_at(readings, mhz), errors_mm) for mhz in frequencies)
 
     # The promise is rounded up to a hundredth, and a stretch's ends are rounded inward.
-    assert promised - 0.02 <= worst <= promised <= target, f"the worst SWR is {worst}\n{text}"
+    assert advice.promise - 0.02 <= worst <= advice.promise <= target, f"the worst SWR is {worst}\n{text}"
 
 
-check(tuned_antenna(14, 14.35, 4, 20, 8), {"RG-213": (2.5, 50, 0.66, 2.0)}, 20, 2, 0)
+check(tuned_antenna(14, 14.35, 4, 20, 8), {"RG-213": Cable(2.5, 50, 0.66, 2.0)}, 20, 2, 0)
 check(tuned_antenna(1.8, 2, 5, 12, 20), CABLES, 50, 2, 1)
 # This one's SWR peaks between two of the points that the search tries.
-check([(3.5, 86.8 - 226.9j), (3.75, 84.4 + 19.8j), (4, 70.7 + 196.7j)], {"RG-58": (34, 50, 0.66, 4)}, 50, 2.39, 0)
+check([(3.5, 86.8 - 226.9j), (3.75, 84.4 + 19.8j), (4, 70.7 + 196.7j)], {"RG-58": Cable(34, 50, 0.66, 4)}, 50, 2.39, 0)
 check(tuned_antenna(144, 148, 5, 20, 8), CABLES, 5, 1.5, 0)
 check(tuned_antenna(7, 7.3, 1601, 25, 12), CABLES, 10, 2, 0)
 check(tuned_antenna(420, 450, 6, 25, 6), CABLES, 3, 2, 0)
@@ -108,4 +86,4 @@ check(tuned_antenna(130, 170, 10_001, 25, 1.5), CABLES, 5, 2, 0, [(134.001 + 4 *
 check(tuned_antenna(144, 148, 3, 20, 8), CABLES, 5, 1.5, 0, lead=CABLES["RG-6"])
 check(TRIBANDER, CABLES, 10, 1.2, 1, [(28, 29.7), (14, 14.35), (21, 21.45)], lead=CABLES["RG-213"])
 # The longest lead, of over 5,000 wavelengths and 35 dB, with a sweep of 100,001 rows.
-check(tuned_antenna(130, 170, 100_001, 25, 1.5), CABLES, 5, 2, 0, [(144, 146)], lead=(10_000, 50, 0.66, 0.1))
+check(tuned_antenna(130, 170, 100_001, 25, 1.5), CABLES, 5, 2, 0, [(144, 146)], lead=Cable(10_000, 50, 0.66, 0.1))

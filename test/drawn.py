@@ -1,9 +1,9 @@
-"""Draws the parts of a realistic job, for the scripts that time the built program."""
+"""Draws realistic jobs, for the scripts that time the built program."""
 import cmath
 import math
 import random
 
-from timed import reflection
+from model import reflection
 
 BANDS = [(1.8, 2), (3.5, 4), (7, 7.3), (10.1, 10.15), (14, 14.35), (21, 21.45), (28, 29.7),
          (50, 54), (144, 148), (222, 225), (430, 440), (420, 450), (902, 928), (1240, 1300)]
@@ -45,6 +45,36 @@ def spread(low, high, steps):
     return [low + (high - low) * step / steps for step in range(steps + 1)]
 
 
+def drawn_readings(draw, low, high, is_mild=False):
+    impedance = drawn_antenna(draw, low, high, is_mild)
+    return [f"reading {mhz:.3f} MHz {impedance(mhz).real:.1f} {impedance(mhz).imag:.1f}"
+            for mhz in spread(low, high, draw.choice([1, 3, 10]))]
+
+
+def one_band_job(seed):
+    """One amateur band, with any limits."""
+    draw = random.Random(seed)
+    low, high = draw.choice(BANDS)
+    job = drawn_goal(draw) + [f"loss-limit {draw.choice([0.5, 1, 1, 1, 3, 100])} dB"]
+    job += drawn_cables(draw, high) + drawn_readings(draw, low, high)
+    job.append(f"heat-limit {draw.choice([0, 0.1, 0.5, 1, 3, 3, 3, 6, 100, 100])} dB")
+    return job
+
+
+def three_band_job(seed):
+    """Its antenna has a resonance in each band. Half of them are mild enough that a stub may do."""
+    draw = random.Random(seed)
+    while True:
+        bands = sorted(draw.sample(BANDS, 3))
+        if bands[2][1] <= 20 * bands[0][0] and bands[0][1] < bands[1][0] and bands[1][1] < bands[2][0]:
+            break
+    job = drawn_goal(draw) + drawn_cables(draw, bands[2][1])
+    is_mild = draw.random() < 0.5
+    for low, high in bands:
+        job += [f"band {low} to {high} MHz"] + drawn_readings(draw, low, high, is_mild)
+    return job
+
+
 def stray_sweep(seed):
     """A job and its rows, of which one is a little off, or anywhere at all."""
     draw = random.Random(seed)
@@ -61,13 +91,18 @@ def stray_sweep(seed):
     return job, rows
 
 
-def noisy_sweep(seed):
-    """A job and its 401 to 10,001 rows, with noise of 0.0005 to 0.01 in each part of S."""
+def noisy_rows(draw, impedance, frequencies, noise):
+    """The noise is in each part of S."""
+    return [(mhz, reflection(impedance(mhz)) + complex(draw.gauss(0, noise), draw.gauss(0, noise)))
+            for mhz in frequencies]
+
+
+def noisy_sweep(seed, is_mild=None, steps=None, noise=None):
+    """A job and its rows. What isn't given is drawn: 401 to 10,001 rows, with noise of 0.0005 to 0.01."""
     draw = random.Random(seed)
     low, high = draw.choice(BANDS)
     job = drawn_goal(draw) + drawn_cables(draw, high)
-    impedance = drawn_antenna(draw, low, high, draw.random() < 0.4)
-    steps = draw.choice([400, 1600, 4000, 10_000, 10_000, 10_000])
-    noise = draw.choice([0.0005, 0.002, 0.002, 0.002, 0.005, 0.01])
-    return job, [(mhz, reflection(impedance(mhz)) + complex(draw.gauss(0, noise), draw.gauss(0, noise)))
-                 for mhz in spread(low, high, steps)]
+    impedance = drawn_antenna(draw, low, high, draw.random() < 0.4 if is_mild is None else is_mild)
+    steps = steps or draw.choice([400, 1600, 4000, 10_000, 10_000, 10_000])
+    noise = noise or draw.choice([0.0005, 0.002, 0.002, 0.002, 0.005, 0.01])
+    return job, noisy_rows(draw, impedance, spread(low, high, steps), noise)
