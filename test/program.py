@@ -1,4 +1,5 @@
 """Runs the built program, and reads its advice back as she would."""
+import fcntl
 import os
 import re
 import subprocess
@@ -8,6 +9,11 @@ import time
 from collections import namedtuple
 
 PROGRAM = os.path.abspath(os.environ["PROGRAM"])
+
+# The scripts are started side by side, but the program's times are for a machine whose cores are free.
+# So they take turns: each holds a lock on the program's file until it ends, as run.sh does too.
+_turn = open(PROGRAM, "rb")
+fcntl.flock(_turn, fcntl.LOCK_EX)
 
 Run = namedtuple("Run", "code text seconds megabytes")
 

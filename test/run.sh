@@ -2,6 +2,10 @@
 # Tests the output and exit codes of the built program, $PROGRAM. It runs in an empty folder.
 set -eu
 
+# Waits for its turn, so that it can't slow a script that's timing the program. See program.py.
+exec 9< "$PROGRAM"
+flock 9
+
 # Runs a command, saves what it prints in the files out and err, and checks its exit code.
 expect_exit() {
   expected_code=$1

@@ -35,7 +35,7 @@ def expect_prompt(drawn, seeds):
     """Each is answered in under a minute, and all but one in a hundred, rounded up, in under 10 s and 500 MB."""
     runs = {seed: checked_run(*drawn(seed)) for seed in seeds}
     for seed in seeds:
-        if runs[seed].seconds >= 10:  # The other scripts may have had the cores.
+        if runs[seed].seconds >= 10:  # No other script runs beside it, but the machine may be busy.
             runs[seed] = min(runs[seed], checked_run(*drawn(seed)), key=lambda one: one.seconds)
     times = sorted(one.seconds for one in runs.values())
     slow = [seed for seed, one in runs.items() if one.seconds >= 10 or one.megabytes >= 500]
