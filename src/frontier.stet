@@ -88,10 +88,9 @@ const max_miscuts = 200_000
 // What a wave takes up, apart from its own miscuts.
 const miscuts_per_wave = 20
 
-// A window is kept if its starts span the marks of this many, were the marks shared evenly among
-// all the windows that fit. Starts are halved, so the ones that are kept fill about an eighth of
-// the room.
-const least_windows_spanned = 16
+// A window's even share of the marks is their number over how many windows fit. To be kept, its
+// starts have to span this many shares. Those that do fill about an eighth of the room.
+const least_shares_kept = 16
 
 // A long sweep has tens of thousands of windows. Those with few starts are the quickest to make
 // again, and leaving them out frees most of the room.
@@ -99,7 +98,7 @@ fn Frontier.make_room(edit self) {
   most = max_miscuts / @survey.traces.sum(traced => miscuts_per_wave + traced.errors.size)
   if @windows.size <= most { return }
   @windows.retain((key, _) => {
-    (key.0.last - key.0.first) * most >= least_windows_spanned * @survey.marks.size
+    (key.0.last - key.0.first) * most >= least_shares_kept * @survey.marks.size
   })
 }
 
